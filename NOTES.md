@@ -1,0 +1,30 @@
+# Notes
+
+## Open questions
+The brief leaves these open. Each has the answer that the app gives today.
+
+- **Do free passes pile up?** No. Each expires when the next one arrives, so a reader holds at most one for each serial. That expiry is what it's compared with gift passes by.
+- **When does the wait begin?** The periods run back to back from when the serial was created, and spending a pass doesn't restart them. A newcomer has the current period's pass at once.
+- **What makes an episode "older"?** Its age. The editor says for how many days a serial's episodes are new, and only a gift pass opens one until then.
+- **When on its expiry date does a gift pass end?** At the end of that day, in the time zone of the editor who gave it. Readers see that moment in their own.
+
+## Rules that always hold
+Who may see and do what:
+- A visitor can only join, sign in or reset a password.
+- A reader sees every serial and its list of episodes, and only their own passes, open episodes and bookmarks.
+- Only an editor can create or change a serial, write or post an episode, or give or take back gift passes. Editors read everything without passes.
+- An admin is an editor who also gives out roles.
+
+Passes and episodes:
+- A reader never sees the text of a locked episode, or anything of a draft.
+- A run opens whole or not at all, and episodes that are already open cost nothing.
+- A run takes the soonest-expiring passes that can cover it, and is never refused if the reader's passes can cover it.
+- Confirming spends exactly the passes that the preview showed, or nothing.
+- No pass is spent twice, and each one that's spent opens exactly one episode.
+- Nobody spends a pass that's someone else's, has expired, was taken back or is for another serial.
+- A free pass never opens a new episode, and once it's spent there's no other until its waiting period ends.
+- An episode that's been opened stays open for good.
+- A posted episode is never removed, and the date when it accepts a free pass never moves.
+
+## Other rules
+- Among passes that expire at the same moment, the free pass goes first, then gifts for this serial, and then gifts for any serial.
