@@ -13,3 +13,9 @@ export query shelf(_user: User, db: State) -> List<ShelvedSerial> {
     .keys()
     .map(id => ShelvedSerial { id, details: access.serial(db, id).details })
 }
+
+pub data SerialPage { details: SerialDetails }
+
+export query serial_page(_user: User, db: State, id: Text) -> SerialPage {
+  SerialPage { details: access.serial(db, id).details }
+}

@@ -1,13 +1,21 @@
 // The first screen, which has every serial.
+import icons { Icon }
 import ../../src/library { ShelvedSerial }
 import ./cover { Cover }
 import ./layout { Shell }
+import ../../src/account
 
 view LibraryScreen() at "/" in Shell {
   live shelf = await Server.library.shelf()
+  live is_editor = await Server.account.is_editor()
 
   <title>"Library · Lamplight"</title>
-  <h1>"Library"</h1>
+  <header>
+    <h1>"Library"</h1>
+    if @is_editor {
+      <a class="button primary" href="/new-serial"><Icon name={icons.plus}/>"New serial"</a>
+    }
+  </header>
   if @shelf.is_empty() { <p class="empty">"There are no serials yet."</p> }
   <ul class="shelf">
     for serial in @shelf { <SerialCard serial={serial}/> }

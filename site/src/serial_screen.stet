@@ -1,0 +1,30 @@
+// One serial.
+import icons { Icon }
+import ../../src/library
+import ./cover { Cover }
+import ./layout { Shell }
+import ../../src/account
+
+view SerialScreen(id: Text) at "/serials/{id}" in Shell {
+  live serial = await Server.library.serial_page(id)
+  live is_editor = await Server.account.is_editor()
+  live details = @serial.details
+
+  <title>"{@details.title} · Lamplight"</title>
+  <div class="introduction">
+    <Cover details={@details}/>
+    <div>
+      <p class="eyebrow">{@details.genre.label}</p>
+      <h1>{@details.title}</h1>
+      <p class="muted">"by {@details.author}"</p>
+      <p class="blurb">{@details.blurb}</p>
+      <div class="row">
+        if @is_editor {
+          <a class="button" href="/serials/{id}/edit">
+            <Icon name={icons.settings_2}/>"Edit serial"
+          </a>
+        }
+      </div>
+    </div>
+  </div>
+}

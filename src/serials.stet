@@ -1,0 +1,28 @@
+// What editors do to serials.
+import calls { Edit }
+import server/backend { Staff, Tx }
+import ../share/serial { SerialDetails }
+import ./access
+import ./state { Serial, State }
+
+export mutation create(_: Staff, edit db: State, edit tx: Tx, details: SerialDetails) -> Text {
+  id = tx.new_id()
+  db.serials.insert(id, Serial { details, created_at: tx.now })
+  id
+}
+
+export query details_of(_: Staff, db: State, id: Text) -> SerialDetails {
+  access.serial(db, id).details
+}
+
+export mutation update(
+  _: Staff,
+  edit db: State,
+  id: Text,
+  change: Edit<SerialDetails>,
+) -> SerialDetails {
+  saved = access.serial(db, id)
+  details = change.over(saved.details)
+  db.serials.put(id, Serial { ..saved, details })
+  details
+}
