@@ -1,9 +1,11 @@
 // What the server saves, and the rules that it follows. Rows are held in memory, and each change is
 // synced to a log on disk before the reply is sent.
 import server/members
+import server/private_rows { Private }
 import server/saved_state
 import server/store
-import ../share/serial { SerialDetails }
+import ../share/episode { Body, Manuscript }
+import ../share/serial { SerialDetails, Title }
 import ./roles { Role }
 
 // A form shows the message that follows each `where`.
@@ -11,11 +13,25 @@ pub type UserName = Text
   where not it.is_blank() and it.char_count() <= 100, "Enter a name of up to 100 characters."
 
 pub data Serial { details: SerialDetails, created_at: Moment }
+pub data Draft { manuscript: Manuscript }
+
+// What every reader may know of an episode. It accepts a free pass from `free_from` on.
+pub data Episode { title: Title, minutes: Int, posted_at: Moment, free_from: Moment }
+
+// Only access.stet can look inside what this returns.
+pub fn sealed<T>(take writing: T) -> Private<T> { Private("editors", writing) }
 
 pub type State {
   // By user id. Show these to others, and not email addresses.
   pub names: store.Table<Text, UserName> = store.Table(),
   pub serials: store.Table<Text, Serial> = store.Table(),  // by id
+
+  // By the serial's id and the draft's.
+  pub drafts: store.Table<(Text, Text), Private<Draft>> = store.Table(),
+
+  // By the serial's id and the episode's number, which counts from 1.
+  pub episodes: store.Table<(Text, Int), Episode> = store.Table(),
+  pub texts: store.Table<(Text, Int), Private<Body>> = store.Table(),
 }
 
 pub State is store.Tables
@@ -42,14 +58,27 @@ pub State is saved_state.Stored {
   // nothing is saved. To add a rule, copy one of these, and test it in state.tests.
   fn rules(before: State, after: State, edit tx: saved_state.Tx) {
     // A new table won't compile until it's listed here. Give it a rule, or write `name: _`.
-    State { names, serials } = after
+    State { names, serials, drafts, episodes, texts } = after
     is_editor = tx.role >= Role.editor.rank()
 
     only_own_name = names.all_changes(before.names, (member_id, _, _) => member_id == tx.user_id)
     tx.guard_rule("only an editor can set someone else's name", only_own_name or is_editor)
 
     is_untouched = serials.all_changes(before.serials, (_, _, _) => false)
+      and drafts.all_changes(before.drafts, (_, _, _) => false)
+      and episodes.all_changes(before.episodes, (_, _, _) => false)
+      and texts.all_changes(before.texts, (_, _, _) => false)
     kept_editors = tx.keeps_rule("only an editor can change a serial", is_editor or is_untouched)
     proved require kept_editors
+
+    stays_posted = episodes.all_changes(before.episodes, (_, old_episode, new_episode) => {
+      posted = old_episode else return true
+      new_episode?.free_from == posted.free_from
+    })
+
+    keeps_text = texts.all_changes(before.texts, (_, _, text) => text is not none)
+    kept_posted =
+      tx.keeps_rule("a posted episode stays, and so does its date", stays_posted and keeps_text)
+    proved require kept_posted
   }
 }

@@ -1,24 +1,58 @@
 // These tests break each rule in `State.rules` on purpose. The mutations never do, so nothing else
-// would notice if a rule were weakened or removed. The same works for a rule that you add.
+// would notice if a rule were weakened or removed.
 
-// Returns whether the rules let `user_id` make this edit.
-fn is_allowed(user_id: Str, role: Int = 0, make_edit: fn(edit State)) -> Bool {
-  before = State {}
-  var after = copy before, tx = saved_state.fake_tx(user_id, Moment.epoch(), role)
+const now = Moment.from_seconds(1_000_000)
+
+// Tides has three episodes, of which the last is new.
+fn sample_state() -> State {
+  var sample = State {}
+  details = SerialDetails { title: "Tides", author: "Ines", blurb: "" }
+  sample.serials.put("tides", Serial { details, created_at: Moment.epoch() })
+  for number in 1..=3 {
+    post(edit sample, number, free_from: now + 1h * (number - 2))
+  }
+
+  sample
+}
+
+fn post(edit db: State, number: Int, free_from: Moment) {
+  episode = Episode { title: "Ebb", minutes: 1, posted_at: Moment.epoch(), free_from }
+  db.episodes.put(("tides", number), episode)
+  db.texts.put(("tides", number), sealed("The text."))
+}
+
+// Returns the name of the rule that stops `user_id` from making this edit. Only Eve is an editor.
+fn refusal(user_id: Str, make_edit: fn(edit State)) -> Text? {
+  before = sample_state()
+  role = if user_id == "eve" { Role.editor } else { Role.reader }
+  var after = copy before, tx = saved_state.fake_tx(user_id, now, role.rank())
   make_edit(edit after)
   saved_state.run_rules(before, after, edit tx)
-  tx.broken_rule is none  // It's an Error, whose text() is the rule's message, or else its name.
+  tx.broken_rule.map(rule => "{rule.text()}")
 }
 
 test "only an editor can set someone else's name" {
-  expect is_allowed("ann", current => current.names.put("ann", "Ann"))
-  expect not is_allowed("bo", current => current.names.put("ann", "Ann"))
-  expect is_allowed("bo", Role.editor.rank(), current => current.names.put("ann", "Ann"))
+  expect refusal(each("ann", "eve"), db => db.names.put("ann", "Ann")) is none
+  expect refusal("bo", db => db.names.put("ann", "Ann"))
+    == "only an editor can set someone else's name"
 }
 
 test "only an editor can change a serial" {
-  details = SerialDetails { title: "Tides", author: "Ines", blurb: "" }
-  serial = Serial { details, created_at: Moment.epoch() }
-  expect is_allowed("eve", Role.editor.rank(), current => current.serials.put("tides", serial))
-  expect not is_allowed("ann", current => current.serials.put("tides", serial))
+  rule = "only an editor can change a serial"
+  draft = sealed(Draft { manuscript: Manuscript { title: "Ebb", body: "The text." } })
+  expect refusal("eve", db => post(edit db, 4, now)) is none
+  expect refusal("ann", db => db.serials.remove("tides")) == rule
+  expect refusal("ann", db => db.drafts.put(("tides", "1"), draft)) == rule
+  expect refusal("ann", db => db.texts.put(("tides", 1), sealed("Mine."))) == rule
+  expect refusal("ann", db => {
+    _ = db.episodes.update(("tides", 1), it => { it.title = "Mine" })
+  }) == rule
+}
+
+test "a posted episode stays, and so does its date" {
+  rule = "a posted episode stays, and so does its date"
+  expect refusal("eve", db => db.texts.put(("tides", 3), sealed("Corrected."))) is none
+  expect refusal("eve", db => db.episodes.remove(("tides", 3))) == rule
+  expect refusal("eve", db => db.texts.remove(("tides", 3))) == rule
+  expect refusal("eve", db => post(edit db, 3, now + 2h)) == rule
 }

@@ -1,0 +1,102 @@
+// An editor writes an episode as a draft, posts it, and can correct it afterwards.
+import calls { Edit, Seen }
+import server/backend { Staff, Tx, User }
+import ../share/episode { Manuscript, minutes_to_read }
+import ./access
+import ./state { Draft, Episode, sealed, State }
+
+pub data DraftTitle { key id: Text, title: Text }
+
+// A draft, and the number that it would be posted as.
+pub data ShownDraft { id: Text, manuscript: Manuscript, number: Int }
+
+export query draft_titles(staff: Staff, db: State, serial_id: Text) -> List<DraftTitle> {
+  db.drafts.all()
+    .under(serial_id)
+    .keys()
+    .map(((_, id)) => DraftTitle { id, title: access.draft(db, staff, serial_id, id).title })
+}
+
+export query draft(staff: Staff, db: State, serial_id: Text, id: Text) -> ShownDraft {
+  manuscript = access.draft(db, staff, serial_id, id)
+  ShownDraft { id, manuscript, number: db.episodes.count_under(serial_id) + 1 }
+}
+
+export mutation add_draft(
+  _: Staff,
+  edit db: State,
+  edit tx: Tx,
+  serial_id: Text,
+  manuscript: Manuscript,
+) -> Text {
+  _ = access.serial(db, serial_id)
+  id = tx.new_id()
+  db.drafts.insert((serial_id, id), sealed(Draft { manuscript }))
+  id
+}
+
+export mutation change_draft(
+  staff: Staff,
+  edit db: State,
+  serial_id: Text,
+  id: Text,
+  change: Edit<Manuscript>,
+) -> Manuscript {
+  manuscript = change.over(access.draft(db, staff, serial_id, id))
+  db.drafts.put((serial_id, id), sealed(Draft { manuscript }))
+  manuscript
+}
+
+export mutation delete_draft(
+  staff: Staff,
+  edit db: State,
+  serial_id: Text,
+  seen: Seen<ShownDraft>,
+) {
+  seen.check_unchanged(draft(staff, db, serial_id, seen.value.id))
+  db.drafts.remove((serial_id, seen.value.id))
+}
+
+// Posting uses the draft up, so two editors can't both post it.
+export mutation post(
+  staff: Staff,
+  edit db: State,
+  edit tx: Tx,
+  serial_id: Text,
+  seen: Seen<ShownDraft>,
+) {
+  current = draft(staff, db, serial_id, seen.value.id)
+  seen.check_unchanged(current)
+  ShownDraft { id, manuscript, number } = current
+  episode = Episode {
+    title: manuscript.title,
+    minutes: minutes_to_read(manuscript.body),
+    posted_at: tx.now,
+    free_from: tx.now + 24h * access.serial(db, serial_id).details.new_days,
+  }
+
+  db.episodes.insert((serial_id, number), episode)
+  db.texts.insert((serial_id, number), sealed(manuscript.body))
+  db.drafts.remove((serial_id, id))
+}
+
+export query posted(staff: Staff, db: State, serial_id: Text, number: Int) -> Manuscript {
+  title = access.episode(db, serial_id, number).title
+  body = access.text(db, User.of_staff(staff), serial_id, number) else fail calls.not_found()
+  Manuscript { title, body }
+}
+
+export mutation correct(
+  staff: Staff,
+  edit db: State,
+  serial_id: Text,
+  number: Int,
+  change: Edit<Manuscript>,
+) -> Manuscript {
+  manuscript = change.over(posted(staff, db, serial_id, number))
+  Manuscript { title, body } = manuscript
+  saved = access.episode(db, serial_id, number)
+  db.episodes.put((serial_id, number), Episode { ..saved, title, minutes: minutes_to_read(body) })
+  db.texts.put((serial_id, number), sealed(body))
+  manuscript
+}

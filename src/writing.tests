@@ -1,0 +1,63 @@
+import server/scenarios
+import ./account { joined, signed_in }
+import ./helpers { create_serial, post_episode, write_draft }
+import ./main { play }
+import ./library
+
+with scenarios
+
+test "episodes are numbered in the order they're posted, in each serial" {
+  play(() => {
+    editor = signed_in("admin")
+    (tides, other) = (create_serial(editor), create_serial(editor, "Other"))
+    written_first = write_draft(editor, tides, "Flow")
+    post_episode(editor, other, "Elsewhere")
+    post_episode(editor, tides, "Ebb")
+
+    // The editor saw it as episode 1, which it no longer would be.
+    expect editor.send(Server.writing.post(tides, Seen.of(written_first))) fails e
+      and e.code == "changed_elsewhere"
+    editor.send(Server.writing.post(tides, Seen.of(ShownDraft { ..written_first, number: 2 })))
+    episodes = editor.send(Server.library.serial_page(tides)).episodes
+    expect episodes.map(it => "{it.number} {it.title}") == ["1 Ebb", "2 Flow"]
+  })
+}
+
+test "a draft is posted only once" {
+  play(() => {
+    editor = signed_in("admin")
+    tides = create_serial(editor)
+    posting = Server.writing.post(tides, Seen.of(write_draft(editor, tides, "Ebb")))
+    editor.send(posting)
+    expect editor.send(posting) fails e and e.message == "That draft has been posted or deleted."
+    expect editor.send(Server.library.serial_page(tides)).episodes.size == 1
+    expect editor.send(Server.writing.draft_titles(tides)).is_empty()
+  })
+}
+
+test "the longest text can be corrected, which sends it twice" {
+  play(() => {
+    editor = signed_in("admin")
+    tides = create_serial(editor)
+    post_episode(editor, tides, "Ebb")
+    for letter in ["🌊", "🐚"] {
+      longest = Manuscript { title: "Ebb", body: letter.repeat(100_000) }
+      change = Edit.of(editor.send(Server.writing.posted(tides, 1)), longest)
+      expect editor.send(Server.writing.correct(tides, 1, change)) == longest
+    }
+  })
+}
+
+test "a reader can't read, post or delete a draft, or fetch a text to correct" {
+  play(() => {
+    (editor, ann) = (signed_in("admin"), joined("ann"))
+    tides = create_serial(editor)
+    post_episode(editor, tides, "Ebb")
+    flow = write_draft(editor, tides, "Flow")
+    expect ann.send(Server.writing.draft(tides, flow.id)) fails e and e.kind is :forbidden
+    expect ann.send(Server.writing.post(tides, Seen.of(flow))) fails e and e.kind is :forbidden
+    expect ann.send(Server.writing.delete_draft(tides, Seen.of(flow))) fails e
+      and e.kind is :forbidden
+    expect ann.send(Server.writing.posted(tides, 1)) fails e and e.kind is :forbidden
+  })
+}
