@@ -1,3 +1,4 @@
+import test_tabs { css }
 import server/scenarios
 import ./account { joined, signed_in }
 import ./helpers { create_serial, post_episode, write_draft }
@@ -59,5 +60,47 @@ test "a reader can't read, post or delete a draft, or fetch a text to correct" {
     expect ann.send(Server.writing.delete_draft(tides, Seen.of(flow))) fails e
       and e.kind is :forbidden
     expect ann.send(Server.writing.posted(tides, 1)) fails e and e.kind is :forbidden
+  })
+}
+
+test "an editor writes, previews, edits, posts and corrects an episode" with test_tabs {
+  play(() => {
+    editor = signed_in("admin")
+    tides = create_serial(editor)
+    tab = editor.open_tab("/serials/{tides}")
+    expect tab.is_visible("No episodes have been posted yet.")
+    tab.click("Write an episode")
+    tab.type("Title", "Eb")
+    tab.type("Text", "The sea left.\n\n* * *\n\nIt came back.")
+    tab.click("Save and preview")
+    expect tab.texts(css(".story p")) == ["The sea left.", "It came back."]
+    expect tab.count(css(".story hr")) == 1
+
+    tab.click("Edit draft")
+    tab.type("Title", "Ebb")
+    tab.click("Save and preview")
+    tab.click("Post as episode 1")
+    tab.click("Post")
+    expect tab.is_visible("Episode 1 is posted.") and not tab.is_visible("Drafts")
+    expect tab.is_visible("Ebb") and tab.is_visible("Mar 1, 2027 · 1 min read")
+
+    tab.click("Correct episode 1")
+    tab.type("Title", "Ebb Tide")
+    tab.type("Text", "word ".repeat(500))
+    tab.click("Save")
+    expect tab.is_visible("Ebb Tide") and tab.is_visible("Mar 1, 2027 · 3 min read")
+  })
+}
+
+test "an editor deletes one of two drafts" with test_tabs {
+  play(() => {
+    editor = signed_in("admin")
+    tides = create_serial(editor)
+    _ = (write_draft(editor, tides, "Ebb"), write_draft(editor, tides, "Flow"))
+    tab = editor.open_tab("/serials/{tides}")
+    tab.click("Ebb")
+    tab.click("Delete draft")
+    tab.click("Delete")
+    expect tab.texts(css(".drafts li")) == ["Flow"]
   })
 }

@@ -10,6 +10,7 @@ import ./reset_screens
 import ./serial_forms
 import ./serial_screen
 import ./sign_in { SignInForm }
+import ./writing_screens
 
 // The page's settings, which an ordinary app leaves as they are.
 const config = site.Config {}

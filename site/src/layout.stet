@@ -75,6 +75,10 @@ view NavLink(section: Str, icon: icons.Drawing, label: Str) {
   </a>
 }
 
+pub view BackLink(to: Href, label: Str) {
+  <a class="back-link" href={to}><Icon name={icons.arrow_left}/>{label}</a>
+}
+
 // An input and its label. If what's typed is refused, Stet puts the reason after the label, inside
 // the div.
 pub view Field(label: Str, ...input) {<div><label>{label} <input .../></label></div>}

@@ -2,7 +2,9 @@
 import icons { Icon }
 import ../../src/library
 import ./cover { Cover }
+import ./episode_list { EpisodeList }
 import ./layout { Shell }
+import ./writing_screens { DraftList }
 import ../../src/account
 
 view SerialScreen(id: Text) at "/serials/{id}" in Shell {
@@ -20,6 +22,9 @@ view SerialScreen(id: Text) at "/serials/{id}" in Shell {
       <p class="blurb">{@details.blurb}</p>
       <div class="row">
         if @is_editor {
+          <a class="button primary" href="/serials/{id}/write">
+            <Icon name={icons.pen_line}/>"Write an episode"
+          </a>
           <a class="button" href="/serials/{id}/edit">
             <Icon name={icons.settings_2}/>"Edit serial"
           </a>
@@ -27,4 +32,6 @@ view SerialScreen(id: Text) at "/serials/{id}" in Shell {
       </div>
     </div>
   </div>
+  if @is_editor { <DraftList serial_id={id}/> }
+  <EpisodeList serial_id={id} episodes={@serial.episodes} is_editor={@is_editor}/>
 }

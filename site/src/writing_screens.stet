@@ -1,0 +1,146 @@
+// The screens where an editor writes a draft, proofreads and posts it, and corrects an episode.
+import calls
+import editing { Draft }
+import icons { Icon }
+import router
+import widgets/dialog
+import widgets/toasts
+import ../../share/episode { Manuscript, minutes_to_read }
+import ../../src/serials
+import ../../src/writing
+import ./layout { BackLink, Field, Shell }
+import ./story_text { StoryText }
+
+view NewDraft(serial_id: Text) at "/serials/{serial_id}/write" in Shell {
+  live details = await Server.serials.details_of(serial_id)
+  var typed = Draft<Manuscript>.blank()
+
+  <title>"New episode"</title>
+  <h1>"New episode of {@details.title}"</h1>
+  <form
+    edits={edit @typed}
+    key={serial_id}
+    on.submit={
+      id = await Server.writing.add_draft(serial_id, form)
+      router.push("/serials/{serial_id}/drafts/{id}")
+    }
+  >
+    <ManuscriptFields typed={edit @typed} verb="Save and preview" back="/serials/{serial_id}"/>
+  </form>
+}
+
+view EditDraft(serial_id: Text, id: Text) at "/serials/{serial_id}/drafts/{id}/edit" in Shell {
+  live draft = await Server.writing.draft(serial_id, id)
+  var typed = Draft.of(@draft.manuscript)
+
+  <title>"Edit draft"</title>
+  <h1>"Edit draft"</h1>
+  <form
+    edits={edit @typed}
+    key={id}
+    on.submit={
+      await Server.writing.change_draft(serial_id, id, form)
+      router.push("/serials/{serial_id}/drafts/{id}")
+    }
+  >
+    <ManuscriptFields
+      typed={edit @typed}
+      verb="Save and preview"
+      back="/serials/{serial_id}/drafts/{id}"
+    />
+  </form>
+}
+
+view DraftPreview(serial_id: Text, id: Text) at "/serials/{serial_id}/drafts/{id}" in Shell {
+  live draft = await Server.writing.draft(serial_id, id)
+  live decision = calls.deciding_on(@draft)
+
+  fn post() {
+    number = @draft.number
+    detail = "Readers can open it at once. You can correct it later, but you can't remove it."
+    if await dialog.confirm("Post episode {number}?", detail: detail, accept: "Post") {
+      await Server.writing.post(serial_id, @decision.seen)
+      toasts.show("Episode {number} is posted.", kind: :success)
+      router.replace("/serials/{serial_id}")
+    }
+  }
+
+  fn delete() {
+    if await dialog.confirm("Delete this draft?", accept: "Delete", is_destructive: true) {
+      await Server.writing.delete_draft(serial_id, @decision.seen)
+      router.replace("/serials/{serial_id}")
+    }
+  }
+
+  <title>"Draft: {@draft.manuscript.title}"</title>
+  <div class="row">
+    <BackLink to="/serials/{serial_id}" label="All episodes"/>
+    <button class="ghost end" on.click={await delete()}>"Delete draft"</button>
+    <a class="button" href="/serials/{serial_id}/drafts/{id}/edit">"Edit draft"</a>
+    <button class="primary" on.click={await post()}>
+      <Icon name={icons.send}/>"Post as episode {@draft.number}"
+    </button>
+  </div>
+  <article class="episode">
+    <header>
+      <p class="eyebrow">"Draft · only editors can see it"</p>
+      <h1>{@draft.manuscript.title}</h1>
+    </header>
+    <StoryText body={@draft.manuscript.body}/>
+  </article>
+}
+
+view CorrectEpisode(
+  serial_id: Text,
+  number: Int,
+) at "/serials/{serial_id}/episodes/{number}/edit" in Shell {
+  live manuscript = await Server.writing.posted(serial_id, number)
+  var typed = Draft.of(@manuscript)
+
+  <title>"Correct episode {number}"</title>
+  <h1>"Correct episode {number}"</h1>
+  <form
+    edits={edit @typed}
+    key="{serial_id}/{number}"
+    on.submit={
+      await Server.writing.correct(serial_id, number, form)
+      router.push("/serials/{serial_id}")
+    }
+  >
+    <ManuscriptFields typed={edit @typed} verb="Save" back="/serials/{serial_id}"/>
+  </form>
+}
+
+view ManuscriptFields(edit typed: Draft<Manuscript>, verb: Str, back: Href) {
+  <div class="stack manuscript">
+    <Field label="Title" value={edit @typed.title} required/>
+    <div>
+      <label>"Text" <textarea value={edit @typed.body} required></textarea></label>
+      <small class="muted">"Each line is a paragraph. A line of * * * breaks the scene."</small>
+    </div>
+    <div class="row">
+      <button class="primary">{verb}</button>
+      <button type="button" on.click={router.push(back)}>"Cancel"</button>
+      <small class="muted end">"{minutes_to_read(@typed.body.text())} min read"</small>
+    </div>
+  </div>
+}
+
+// Draws nothing if the serial has no drafts.
+pub view DraftList(serial_id: Str) {
+  live titles = Server.writing.draft_titles(serial_id)
+
+  if @titles is some(drafts) and not drafts.is_empty() {
+    <section>
+      <h2>"Drafts"</h2>
+      <ul class="list drafts">
+        for draft in drafts {
+          <li>
+            <Icon name={icons.file_pen_line}/>
+            <a href="/serials/{serial_id}/drafts/{draft.id}">{draft.title}</a>
+          </li>
+        }
+      </ul>
+    </section>
+  }
+}
