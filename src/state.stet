@@ -12,11 +12,33 @@ import ./roles { Role }
 pub type UserName = Text
   where not it.is_blank() and it.char_count() <= 100, "Enter a name of up to 100 characters."
 
+pub type PassCount = Int where 1 <= it <= 100, "Give from 1 to 100 passes."
+pub type GiftNote = Text where it.char_count() <= 140, "Keep the note to 140 characters."
+
 pub data Serial { details: SerialDetails, created_at: Moment }
 pub data Draft { manuscript: Manuscript }
 
 // What every reader may know of an episode. It accepts a free pass from `free_from` on.
 pub data Episode { title: Title, minutes: Int, posted_at: Moment, free_from: Moment }
+
+// With no `serial_id`, its passes are good for any serial.
+pub data Gift {
+  serial_id: Text?,
+  passes_each: PassCount,
+  expires_at: Moment,
+  note: GiftNote,
+  given_at: Moment,
+  is_taken_back: Bool = false,
+}
+
+// One reader's part of a gift.
+pub data Share { spent: Size = 0 }
+
+pub data ShareIndexes { gift: store.Index<Text> }
+
+pub ShareIndexes is store.Indexes<(Text, Text), Share> {
+  fn add_keys(edit self, key: (Text, Text), _share: Share) { @gift.add(key.1) }
+}
 
 // Only access.stet can look inside what this returns.
 pub fn sealed<T>(take writing: T) -> Private<T> { Private("editors", writing) }
@@ -32,6 +54,11 @@ pub type State {
   // By the serial's id and the episode's number, which counts from 1.
   pub episodes: store.Table<(Text, Int), Episode> = store.Table(),
   pub texts: store.Table<(Text, Int), Private<Body>> = store.Table(),
+
+  pub gifts: store.Table<Text, Gift> = store.Table(),  // by id
+
+  // By the reader's id and the gift's.
+  pub shares: store.Table<(Text, Text), Share, store.InMemory, ShareIndexes> = store.Table(),
 }
 
 pub State is store.Tables
@@ -58,7 +85,7 @@ pub State is saved_state.Stored {
   // nothing is saved. To add a rule, copy one of these, and test it in state.tests.
   fn rules(before: State, after: State, edit tx: saved_state.Tx) {
     // A new table won't compile until it's listed here. Give it a rule, or write `name: _`.
-    State { names, serials, drafts, episodes, texts } = after
+    State { names, serials, drafts, episodes, texts, gifts, shares } = after
     is_editor = tx.role >= Role.editor.rank()
 
     only_own_name = names.all_changes(before.names, (member_id, _, _) => member_id == tx.user_id)
@@ -80,5 +107,21 @@ pub State is saved_state.Stored {
     kept_posted =
       tx.keeps_rule("a posted episode stays, and so does its date", stays_posted and keeps_text)
     proved require kept_posted
+
+    gives_nothing = gifts.all_changes(before.gifts, (_, _, _) => false)
+      and shares.all_changes(before.shares, (_, old_share, _) => old_share is not none)
+    kept_givers =
+      tx.keeps_rule("only an editor can give or take back passes", is_editor or gives_nothing)
+    proved require kept_givers
+
+    keeps_terms = gifts.all_changes(before.gifts, (_, old_gift, new_gift) => {
+      given = old_gift else return true
+      new_gift == Gift { ..given, is_taken_back: true }
+    })
+
+    keeps_shares = shares.all_changes(before.shares, (_, _, share) => share is not none)
+    kept_terms =
+      tx.keeps_rule("a gift can be taken back, but not changed", keeps_terms and keeps_shares)
+    proved require kept_terms
   }
 }

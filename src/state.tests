@@ -3,7 +3,7 @@
 
 const now = Moment.from_seconds(1_000_000)
 
-// Tides has three episodes, of which the last is new.
+// Tides has three episodes, of which the last is new. Ann has a gift of two passes.
 fn sample_state() -> State {
   var sample = State {}
   details = SerialDetails { title: "Tides", author: "Ines", blurb: "" }
@@ -12,7 +12,21 @@ fn sample_state() -> State {
     post(edit sample, number, free_from: now + 1h * (number - 2))
   }
 
+  give(edit sample, "ann", "welcome", good_gift)
   sample
+}
+
+const good_gift = Gift {
+  serial_id: "tides",
+  passes_each: 2,
+  expires_at: now + 1ms,
+  note: "",
+  given_at: now,
+}
+
+fn give(edit db: State, reader_id: Str, gift_id: Str, gift: Gift) {
+  db.gifts.put(gift_id, gift)
+  db.shares.put((reader_id, gift_id), Share {})
 }
 
 fn post(edit db: State, number: Int, free_from: Moment) {
@@ -55,4 +69,21 @@ test "a posted episode stays, and so does its date" {
   expect refusal("eve", db => db.episodes.remove(("tides", 3))) == rule
   expect refusal("eve", db => db.texts.remove(("tides", 3))) == rule
   expect refusal("eve", db => post(edit db, 3, now + 2h)) == rule
+}
+
+test "only an editor can give or take back passes" {
+  rule = "only an editor can give or take back passes"
+  expect refusal("eve", db => give(edit db, "bo", "more", good_gift)) is none
+  expect refusal("bo", db => db.shares.put(("bo", "welcome"), Share {})) == rule
+  expect refusal("bo", db => db.gifts.put("welcome", Gift { ..good_gift, is_taken_back: true }))
+    == rule
+}
+
+test "a gift can be taken back, but not changed" {
+  rule = "a gift can be taken back, but not changed"
+  expect refusal("eve", db => db.gifts.put("welcome", Gift { ..good_gift, is_taken_back: true }))
+    is none
+  expect refusal("eve", db => db.gifts.put("welcome", Gift { ..good_gift, passes_each: 1 })) == rule
+  expect refusal("eve", db => db.gifts.remove("welcome")) == rule
+  expect refusal("eve", db => db.shares.remove(("ann", "welcome"))) == rule
 }

@@ -1,0 +1,126 @@
+// Editors give readers gift passes, see how many have been spent, and can take back the rest.
+import calls
+import server/backend { Now, Staff, Tx }
+import server/members { Member }
+import ./access
+import ./account
+import ./roles
+import ./state { database, Gift, Share, State }
+
+pub type PassCount = state.PassCount
+pub type GiftNote = state.GiftNote
+
+pub data Reader { id: Text, name: Text, email: Text }
+
+// Editors need no passes, and an invitation may still be withdrawn.
+fn can_receive(member: Member) -> Bool {
+  roles.with_rank(member.role) is :reader and not member.disabled and not member.invited
+}
+
+export query readers(_: Staff) -> List<Reader> {
+  database.members().list().items.filter(can_receive).map(member => Reader {
+    id: member.id,
+    name: account.name_of(database.state(), member.id),
+    email: member.name,
+  })
+}
+
+pub type Recipients = everyone | chosen(ids: List<Text>)
+
+// With no `serial_id`, the passes are good for any serial.
+pub data Terms { serial_id: Text?, passes_each: PassCount, expires_at: Moment, note: GiftNote }
+
+// Returns how many readers got the gift.
+export mutation give(_: Staff, edit db: State, edit tx: Tx, to: Recipients, terms: Terms) -> Int {
+  Terms { serial_id, passes_each, expires_at, note } = terms
+  if serial_id is some(id) { _ = access.serial(db, id) }
+  if expires_at <= tx.now {
+    fail calls.invalid("That day has already passed.", field: "last_day")
+  }
+
+  eligible = tx.members.list().items.filter(can_receive).map(member => copy member.id)
+  reader_ids = pick(eligible, to)
+  if reader_ids.is_empty() { fail calls.invalid("A gift needs at least one reader.") }
+
+  gift_id = tx.new_id()
+  db.gifts.insert(gift_id, Gift { serial_id, passes_each, expires_at, note, given_at: tx.now })
+  for reader_id in reader_ids { db.shares.insert((reader_id, gift_id), Share {}) }
+  reader_ids.size
+}
+
+// Someone who is chosen twice is picked once.
+fn pick(eligible: [Text], to: Recipients) -> List<Text> {
+  :chosen(ids) = to else return eligible
+  wanted = Set.of(ids)
+  found = eligible.filter(id => wanted.has(id))
+  if found.size < wanted.size {
+    fail calls.invalid("Someone you chose is no longer a reader, so nothing was given.")
+  }
+
+  found
+}
+
+pub type Status = active | spent | expired | taken_back
+
+pub data GivenGift {
+  id: Text,
+  recipients: Text,
+  serial: Text,
+  note: Text,
+  passes_each: Int,
+  total: Int,
+  spent: Int,
+  given_at: Moment,
+  expires_at: Moment,
+  status: Status,
+}
+
+// Gives the newest gift first.
+export query given(_: Staff, db: State, now: Now) -> List<GivenGift> {
+  db.gifts.all().reversed().to_list().map(((id, gift)) => describe(db, id, gift, now))
+}
+
+fn describe(db: State, id: Str, gift: Gift, now: Moment) -> GivenGift {
+  shares = db.shares.all_with_key(it => it.gift, id).to_list()
+  total = shares.size * gift.passes_each
+  spent = shares.sum(((_, share)) => share.spent)
+  GivenGift {
+    id,
+    recipients: name_a_few(db, shares.map(((key, _)) => copy key.0)),
+    serial: scope(db, gift),
+    note: gift.note,
+    passes_each: gift.passes_each,
+    total,
+    spent,
+    given_at: gift.given_at,
+    expires_at: gift.expires_at,
+    status: status(
+      is_spent: spent == total,
+      is_taken_back: gift.is_taken_back,
+      has_expired: gift.expires_at <= now,
+    ),
+  }
+}
+
+table status(is_spent: Bool, is_taken_back: Bool, has_expired: Bool) -> Status {
+  true | _    | _    => :spent
+  _    | true | _    => :taken_back
+  _    | _    | true => :expired
+  _    | _    | _    => :active
+}
+
+// Says what a gift's passes are good for.
+pub fn scope(db: State, gift: Gift) -> Text {
+  if gift.serial_id is some(id) { access.serial(db, id).details.title } else { "Any serial" }
+}
+
+fn name_a_few(db: State, reader_ids: [Text]) -> Text {
+  if reader_ids.size > 3 { return "{reader_ids.size.with_commas()} readers" }
+  reader_ids.map(id => account.name_of(db, id)).sorted().join(", ")
+}
+
+// A gift's terms never change, so its id is enough to say what the editor saw.
+export mutation take_back(_: Staff, edit db: State, id: Text) {
+  is_found = db.gifts.update(id, gift => { gift.is_taken_back = true })
+  if not is_found { fail calls.not_found("There's no such gift.") }
+}

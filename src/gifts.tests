@@ -1,0 +1,61 @@
+import server/scenarios { wait }
+import ./account { joined, signed_in }
+import ./helpers { create_serial, give_passes, reader_id }
+import ./main { play }
+import ./people { invited }
+
+with scenarios
+
+fn two_passes(lasting: Duration = 1h) -> Terms {
+  Terms { serial_id: none, passes_each: 2, expires_at: Clock.now() + lasting, note: "" }
+}
+
+test "a gift for everyone goes to readers, and not to editors or those who have left" {
+  play(() => {
+    (editor, _, _, (_, leaver_id)) =
+      (signed_in("admin"), joined("ann"), joined("bo"), invited("cy"))
+    editor.send(Server.people.set_disabled(leaver_id, true))
+    editor.send(Server.people.invite("di", "di@example.com", :reader))
+    expect editor.send(Server.gifts.give(:everyone, two_passes())) == 2
+    [gift] = editor.send(Server.gifts.given()) else never
+    expect gift.recipients == "ann, bo" and gift.total == 4 and gift.serial == "Any serial"
+  })
+}
+
+test "a reader who is chosen twice gets the gift once" {
+  play(() => {
+    (editor, _, _) = (signed_in("admin"), joined("ann"), joined("bo"))
+    ann_id = reader_id(editor, "ann")
+    expect editor.send(Server.gifts.give(:chosen([copy ann_id, ann_id]), two_passes())) == 1
+  })
+}
+
+test "a gift is refused whole if its date, serial or any reader is wrong" {
+  play(() => {
+    (editor, _) = (signed_in("admin"), joined("ann"))
+    expect editor.send(Server.gifts.give(:everyone, two_passes(lasting: 0s))) fails e
+      and e.message == "That day has already passed."
+    expect editor.send(Server.gifts.give(:chosen([]), two_passes())) fails e
+      and e.message == "A gift needs at least one reader."
+    with_stranger = Recipients.chosen([reader_id(editor, "ann"), "nobody"])
+    expect editor.send(Server.gifts.give(with_stranger, two_passes())) fails e
+      and e.message.contains("no longer a reader")
+    for_nothing = Terms { ..two_passes(), serial_id: "missing" }
+    expect editor.send(Server.gifts.give(:everyone, for_nothing)) fails e and e.kind is :not_found
+    expect editor.send(Server.gifts.given()).is_empty()
+  })
+}
+
+test "a gift ends when it expires or is taken back, which a reader can't do" {
+  play(() => {
+    (editor, ann) = (signed_in("admin"), joined("ann"))
+    for hours in [1, 5, 5] { give_passes(editor, "ann", 1, lasting: 1h * hours) }
+    taking_back = Server.gifts.take_back(editor.send(Server.gifts.given())[0].id)
+    expect ann.send(taking_back) fails e and e.kind is :forbidden
+    expect ann.send(Server.gifts.give(:everyone, two_passes())) fails e and e.kind is :forbidden
+    editor.send(taking_back)
+    wait(1h)
+    expect editor.send(Server.gifts.given()).map(it => it.status)
+      == [:taken_back, :active, :expired]
+  })
+}
