@@ -19,6 +19,7 @@ h1, h2, h3 { overflow-wrap: anywhere }
 .short-form { max-width: 30rem }
 .field-pair { display: grid; grid-template-columns: repeat(auto-fit, minmax(11rem, 1fr)); gap: 1rem }
 .eyebrow { color: var(--primary-text); font-size: 0.8rem; font-weight: 600; letter-spacing: 0.1em; text-transform: uppercase }
+.aside { display: block; color: var(--muted-foreground) }
 .back-link { display: inline-flex; align-items: center; gap: 0.4rem; color: var(--muted-foreground); text-decoration: none }
 
 .episode { width: 100%; max-width: 38rem; margin-inline: auto }

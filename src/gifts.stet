@@ -1,5 +1,6 @@
 // Editors give readers gift passes, see how many have been spent, and can take back the rest.
 import calls
+import fields
 import server/backend { Now, Staff, Tx }
 import server/members { Member }
 import ./access
@@ -67,13 +68,14 @@ pub data GivenGift {
   recipients: Text,
   serial: Text,
   note: Text,
-  passes_each: Int,
   total: Int,
   spent: Int,
   given_at: Moment,
   expires_at: Moment,
   status: Status,
 }
+
+pub GivenGift is fields.Fields
 
 // Gives the newest gift first.
 export query given(_: Staff, db: State, now: Now) -> List<GivenGift> {
@@ -89,7 +91,6 @@ fn describe(db: State, id: Str, gift: Gift, now: Moment) -> GivenGift {
     recipients: name_a_few(db, shares.map(((key, _)) => copy key.0)),
     serial: scope(db, gift),
     note: gift.note,
-    passes_each: gift.passes_each,
     total,
     spent,
     given_at: gift.given_at,

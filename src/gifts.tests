@@ -1,5 +1,6 @@
+import test_tabs { css, open_blank_tab }
 import server/scenarios { wait }
-import ./account { joined, signed_in }
+import ./account { joined, sign_in_by_form, signed_in }
 import ./helpers { create_serial, give_passes, reader_id }
 import ./main { play }
 import ./people { invited }
@@ -57,5 +58,55 @@ test "a gift ends when it expires or is taken back, which a reader can't do" {
     wait(1h)
     expect editor.send(Server.gifts.given()).map(it => it.status)
       == [:taken_back, :active, :expired]
+  })
+}
+
+test "an editor gives passes until the end of their own day, and takes them back" with test_tabs {
+  play(() => {
+    (editor, _, _) = (signed_in("admin"), joined("ann"), joined("bo"))
+    _ = create_serial(editor)
+    tab = open_blank_tab()
+    tab.set_time_zone("America/New_York")
+    tab.visit("/gifts")
+    sign_in_by_form(tab, "admin", "a-password")
+    expect tab.is_visible("No passes have been given yet.")
+    tab.click("Give passes")
+    tab.type("Readers", "bo")
+    tab.click("bo (bo@example.com)")
+    tab.type("Good for", "Tides")
+    tab.type("Last day to use them", "2027-02-28")
+    tab.click("Give")
+    expect tab.is_visible("That day has already passed.")
+    tab.type("Last day to use them", "2027-03-01")
+    tab.click("Give")
+    expect tab.is_visible("Gave 3 passes to 1 reader.")
+    expect tab.texts(css("tbody td"))
+      == ["bo", "Tides", "0 of 3", "Mar 1, 2027", "Mar 1, 2027, 11:59 PM", "Active", "Take back"]
+    expect "{editor.send(Server.gifts.given())[0].expires_at}" == "2027-03-02T04:59:59.999Z"
+
+    tab.click("Take back from bo")
+    tab.click("Take them back")
+    expect tab.texts(css("tbody .badge")) == ["Taken back"]
+  })
+}
+
+test "an editor gives passes to every reader at once" with test_tabs {
+  play(() => {
+    for name in ["ann", "bo", "cy", "di"] { _ = joined(name) }
+    tab = signed_in("admin").open_tab("/gifts")
+    tab.click("Give passes")
+    tab.click("Every reader (4)")
+    tab.set_network(each(:ok, :lost_reply(1)))
+    tab.click("Give")
+    wait(10s)
+    expect tab.texts(css("tbody td")) == [
+      "4 readers",
+      "Any serial",
+      "0 of 12",
+      "Mar 1, 2027",
+      "Mar 8, 2027, 11:59 PM",
+      "Active",
+      "Take back",
+    ]
   })
 }

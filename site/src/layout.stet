@@ -46,6 +46,7 @@ pub view Shell(children: view()) in Layout {
       <nav>
         <NavLink section="" icon={icons.library_big} label="Library"/>
         if @is_editor {
+          <NavLink section="gifts" icon={icons.gift} label="Gifts"/>
           <NavLink section="people" icon={icons.users} label="People"/>
         }
       </nav>

@@ -1,0 +1,86 @@
+// The dialog in which an editor gives passes.
+import calls
+import locale
+import text_search
+import time
+import widgets/combobox
+import widgets/dialog
+import widgets/toasts
+import ../../src/gifts { GiftNote, PassCount, Reader, Recipients, Terms }
+import ../../src/library { ShelvedSerial }
+import ./layout { Field }
+
+const end_of_day = time.TimeOfDay { hour: 23, minute: 59, second: 59, ms: 999 }
+const most_suggestions = 50
+
+pub view GiftDialog(readers: [Reader], serials: [ShelvedSerial], on.close) {
+  var is_for_everyone = false
+  var chosen = List<combobox.Option>()
+  var in_a_week = locale.local_date(Clock.now() + 24h * 7)
+
+  fn give(serial_id: Text?, passes_each: PassCount, last_day: time.Date, note: GiftNote) {
+    expires_at = locale.moment_at(last_day, end_of_day)
+      else fail calls.invalid("This device's time zone isn't known.")
+    to: Recipients = if @is_for_everyone {
+      :everyone
+    } else {
+      :chosen(@chosen.map(it => copy it.value))
+    }
+
+    count = await Server.gifts.give(to, Terms { serial_id, passes_each, expires_at, note })
+    passes = passes_each.with_noun("pass", "passes")
+    toasts.show("Gave {passes} to {count.with_noun("reader", "readers")}.", kind: :success)
+    await on.close()
+  }
+
+  <dialog.AlertDialog aria-label="New gift" class="roomy" on.close={on.close()}>
+    <form on.submit={await give(form)}>
+      <h2>"New gift"</h2>
+      <label>
+        <input type="checkbox" role="switch" checked={edit @is_for_everyone}/>
+        "Every reader ({readers.size})"
+      </label>
+      if not @is_for_everyone { <ReaderPicker readers={readers} chosen={edit @chosen}/> }
+      <label>
+        "Good for"
+        <select name="serial_id">
+          <option value="">"Any serial"</option>
+          for serial in serials {
+            <option value={serial.id}>{serial.details.title}</option>
+          }
+        </select>
+      </label>
+      <div class="field-pair">
+        <Field label="Passes for each reader" name="passes_each" type="number" value="3" required/>
+        <Field
+          label="Last day to use them"
+          name="last_day"
+          type="date"
+          value={@in_a_week}
+          required
+        />
+      </div>
+      <Field label="Note to readers" name="note" placeholder="Optional"/>
+      <footer>
+        <button type="button" on.click={on.close()}>"Cancel"</button>
+        <button class="primary">"Give"</button>
+      </footer>
+    </form>
+  </dialog.AlertDialog>
+}
+
+view ReaderPicker(readers: [Reader], edit chosen: List<combobox.Option>) {
+  var search = ""
+  live matches = readers
+    .map(reader => combobox.Option { value: reader.id, label: "{reader.name} ({reader.email})" })
+    .filter(option => text_search.contains(option.label, @search))
+
+  <combobox.MultiSelect
+    aria-label="Readers"
+    placeholder="Find readers by name or email"
+    chosen={@chosen}
+    options={@matches[..min(@matches.size, most_suggestions)]}
+    on.search={@search = value}
+    on.change={@chosen = value}
+  />
+}
