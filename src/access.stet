@@ -5,7 +5,7 @@ import server/backend { Staff, User }
 import server/private_rows
 import ../share/episode { Body, Manuscript }
 import ./roles { Role }
-import ./state { Episode, Serial, State }
+import ./state { Episode, Gift, Serial, State, Wait }
 
 pub fn is_editor(user: User) -> Bool { user.role >= Role.editor.rank() }
 
@@ -19,11 +19,17 @@ pub fn episode(db: State, serial_id: Str, number: Int) -> Episode {
   db.episodes.get((serial_id, number)) else fail calls.not_found("There's no such episode.")
 }
 
+pub fn may_read(db: State, user: User, serial_id: Str, number: Int) -> Bool {
+  is_editor(user) or db.openings.has((user.id, serial_id, number))
+}
+
 // Returns none if the episode is locked for this user. There's no other way to an episode's text.
 pub fn text(db: State, user: User, serial_id: Str, number: Int) -> Body? {
-  claim if result is not none { user.role >= Role.editor.rank() }
+  claim if result is not none {
+    user.role >= Role.editor.rank() or db.openings.has((user.id, serial_id, number))
+  }
 
-  if not is_editor(user) { return none }
+  if not may_read(db, user, serial_id, number) { return none }
   stored = try db.texts.get((serial_id, number))
   stored.read(private_rows.read_as(stored.owner))
 }
@@ -33,4 +39,22 @@ pub fn draft(db: State, _: Staff, serial_id: Str, id: Str) -> Manuscript {
   stored = db.drafts.get((serial_id, id))
     else fail calls.not_found("That draft has been posted or deleted.")
   stored.read(private_rows.read_as(stored.owner))?.manuscript else never
+}
+
+// A gift, and how many of its passes one reader hasn't spent.
+pub data HeldGift { id: Text, gift: Gift, left: Int }
+
+pub fn HeldGift.is_live(self, now: Moment) -> Bool {
+  @left > 0 and now < @gift.expires_at and not @gift.is_taken_back
+}
+
+pub fn own_gifts(db: State, user: User) -> List<HeldGift> {
+  db.shares.all().under(user.id).to_list().map(((key, share)) => {
+    gift = db.gifts.get(key.1) else panic("a gift is never removed")
+    HeldGift { id: key.1, left: gift.passes_each - share.spent, gift }
+  })
+}
+
+pub fn own_wait(db: State, user: User, serial_id: Str) -> Wait? {
+  db.waits.get((user.id, serial_id))
 }

@@ -1,9 +1,10 @@
 // What the scenes share.
 import calls { Seen }
-import server/scenarios { TestClient }
+import server/scenarios { TestClient, wait }
 import ../share/episode { Manuscript }
 import ../share/serial { SerialDetails, Title }
 import ./gifts { PassCount, Terms }
+import ./runs { Plan, Run }
 import ./serials
 import ./writing { ShownDraft }
 
@@ -35,4 +36,24 @@ pub fn give_passes(
 ) {
   terms = Terms { serial_id, passes_each: count, expires_at: Clock.now() + lasting, note: "" }
   _ = editor.send(Server.gifts.give(:chosen([reader_id(editor, name)]), terms))
+}
+
+// Posts three episodes on March 1, and two more a week later. So it returns just after 09:00 on
+// March 8, when a waiting period has just begun, 1 to 3 are older, and 4 and 5 are new.
+pub fn publish_tides(editor: TestClient) -> Text {
+  tides = create_serial(editor)
+  for title in ["Ebb", "Slack", "Flood"] { post_episode(editor, tides, title) }
+  wait(24h * 7)
+  for title in ["Surge", "Wrack"] { post_episode(editor, tides, title) }
+  tides
+}
+
+pub fn plan_for(reader: TestClient, serial_id: Str, first: Int, last: Int) -> Plan {
+  preview = reader.send(Server.runs.preview(Run { serial_id, first, last }))
+  :ready(plan) = preview else panic("the run can't be opened")
+  plan
+}
+
+pub fn open_run(reader: TestClient, serial_id: Str, first: Int, last: Int) {
+  reader.send(Server.runs.confirm(Seen.of(plan_for(reader, serial_id, first, last))))
 }

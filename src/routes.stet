@@ -7,6 +7,7 @@ import ./gifts
 import ./library
 import ./people
 import ./reset
+import ./runs
 import ./serials
 import ./state { database }
 import ./writing
@@ -25,6 +26,7 @@ pub fn add(edit router: backend.Router) {
   library.add_routes(edit router)
   people.add_routes(edit router)
   reset.add_routes(edit router)
+  runs.add_routes(edit router)
   serials.add_routes(edit router)
   writing.add_routes(edit router)
   backend.add_sign_out(edit router, database)

@@ -7,6 +7,7 @@ import server/store
 import ../share/episode { Body, Manuscript }
 import ../share/serial { SerialDetails, Title }
 import ./roles { Role }
+import ./spending_rules
 
 // A form shows the message that follows each `where`.
 pub type UserName = Text
@@ -40,6 +41,14 @@ pub ShareIndexes is store.Indexes<(Text, Text), Share> {
   fn add_keys(edit self, key: (Text, Text), _share: Share) { @gift.add(key.1) }
 }
 
+pub type Payment = free | gift(id: Text)
+
+// An episode that a reader has opened.
+pub data Opening { reader_id: Text, paid_with: Payment, opened_at: Moment }
+
+// What a reader last spent a serial's free pass on, and when their next one was due.
+pub data Wait { after_episode: Int, until: Moment }
+
 // Only access.stet can look inside what this returns.
 pub fn sealed<T>(take writing: T) -> Private<T> { Private("editors", writing) }
 
@@ -59,6 +68,12 @@ pub type State {
 
   // By the reader's id and the gift's.
   pub shares: store.Table<(Text, Text), Share, store.InMemory, ShareIndexes> = store.Table(),
+
+  // By the reader's id and the serial's.
+  pub waits: store.Table<(Text, Text), Wait> = store.Table(),
+
+  // By the reader's id, the serial's id and the episode's number.
+  pub openings: store.Table<(Text, Text, Int), Opening> = store.Table(),
 }
 
 pub State is store.Tables
@@ -85,7 +100,7 @@ pub State is saved_state.Stored {
   // nothing is saved. To add a rule, copy one of these, and test it in state.tests.
   fn rules(before: State, after: State, edit tx: saved_state.Tx) {
     // A new table won't compile until it's listed here. Give it a rule, or write `name: _`.
-    State { names, serials, drafts, episodes, texts, gifts, shares } = after
+    State { names, serials, drafts, episodes, texts, gifts, shares, waits: _, openings } = after
     is_editor = tx.role >= Role.editor.rank()
 
     only_own_name = names.all_changes(before.names, (member_id, _, _) => member_id == tx.user_id)
@@ -123,5 +138,40 @@ pub State is saved_state.Stored {
     kept_terms =
       tx.keeps_rule("a gift can be taken back, but not changed", keeps_terms and keeps_shares)
     proved require kept_terms
+
+    kept_open = tx.keeps_rule(
+      "an episode stays open for good",
+      openings.all_old_rows(before.openings, _ => false),
+    )
+    proved require kept_open
+
+    kept_free_passes = tx.keeps_rule(
+      "a free pass is only spent by opening an episode",
+      spending_rules.loses_no_free_pass(before, after),
+    )
+    proved require kept_free_passes
+
+    tx.guard_rule(
+      "a reader opens an episode with their own pass that's good for it",
+      spending_rules.spends_only_good_passes(before, after, tx.user_id, tx.now),
+    )
+    tx.guard_rule(
+      "no free pass is spent twice",
+      spending_rules.waits_between_free_passes(before, after, tx.now),
+    )
+  }
+
+  // These are also tested on all the saved rows, when a new release starts.
+  fn invariants(before: State, after: State, edit checks: saved_state.Checks) {
+    kept_counts = checks.keeps_rule(
+      "each gift pass that's spent opens one episode",
+      spending_rules.counts_spent_gifts(before, after),
+    )
+    proved require kept_counts
+
+    checks.guard_rule(
+      "no gift pass is spent twice",
+      spending_rules.stays_within_gifts(before, after),
+    )
   }
 }

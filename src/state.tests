@@ -3,7 +3,8 @@
 
 const now = Moment.from_seconds(1_000_000)
 
-// Tides has three episodes, of which the last is new. Ann has a gift of two passes.
+// Tides has three episodes, of which the last is new. Ann has a gift of two passes, and three that
+// are no good. Cy has just spent a free pass.
 fn sample_state() -> State {
   var sample = State {}
   details = SerialDetails { title: "Tides", author: "Ines", blurb: "" }
@@ -13,7 +14,25 @@ fn sample_state() -> State {
   }
 
   give(edit sample, "ann", "welcome", good_gift)
+  give(edit sample, "ann", "expired", Gift { ..good_gift, expires_at: now })
+  give(edit sample, "ann", "taken back", Gift { ..good_gift, is_taken_back: true })
+  give(edit sample, "ann", "elsewhere", Gift { ..good_gift, serial_id: "other" })
+  spend_free(edit sample, "cy", 1)
   sample
+}
+
+fn open(edit db: State, reader_id: Str, number: Int, paid_with: Payment) {
+  db.openings.put((reader_id, "tides", number), Opening { reader_id, paid_with, opened_at: now })
+}
+
+fn spend_free(edit db: State, reader_id: Str, number: Int) {
+  open(edit db, reader_id, number, :free)
+  db.waits.put((reader_id, "tides"), Wait { after_episode: number, until: now + 1ms })
+}
+
+fn spend_gift(edit db: State, gift_id: Str, count: Size) {
+  for number in 1..=count { open(edit db, "ann", number, :gift(gift_id)) }
+  db.shares.put(("ann", gift_id), Share { spent: count })
 }
 
 const good_gift = Gift {
@@ -86,4 +105,43 @@ test "a gift can be taken back, but not changed" {
   expect refusal("eve", db => db.gifts.put("welcome", Gift { ..good_gift, passes_each: 1 })) == rule
   expect refusal("eve", db => db.gifts.remove("welcome")) == rule
   expect refusal("eve", db => db.shares.remove(("ann", "welcome"))) == rule
+}
+
+test "an episode stays open for good" {
+  expect refusal(each("cy", "eve"), db => db.openings.remove(("cy", "tides", 1)))
+    == "an episode stays open for good"
+}
+
+test "a free pass is only spent by opening an episode" {
+  rule = "a free pass is only spent by opening an episode"
+  expect refusal("cy", db => db.waits.remove(("cy", "tides"))) == rule
+  wait = Wait { after_episode: each(1, 2), until: now + 1h }
+  expect refusal("cy", db => db.waits.put(("cy", "tides"), wait)) == rule
+}
+
+test "a reader opens an episode with their own pass that's good for it" {
+  rule = "a reader opens an episode with their own pass that's good for it"
+  expect refusal("ann", db => spend_gift(edit db, "welcome", 2)) is none
+  expect refusal("ann", db => spend_free(edit db, "ann", 2)) is none
+  expect refusal("ann", db => spend_free(edit db, "ann", 3)) == rule
+  expect refusal("eve", db => spend_gift(edit db, "welcome", 1)) == rule
+  bad_gift = each("expired", "taken back", "elsewhere")
+  expect refusal("ann", db => spend_gift(edit db, bad_gift, 1)) == rule
+}
+
+test "no free pass is spent twice" {
+  rule = "no free pass is spent twice"
+  expect refusal("cy", db => spend_free(edit db, "cy", 2)) == rule
+  expect refusal("ann", db => open(edit db, "ann", 1, :free)) == rule
+  expect refusal("ann", db => {
+    for number in 1..=2 { spend_free(edit db, "ann", number) }
+  }) == rule
+}
+
+test "each gift pass that's spent opens one episode, and none is spent twice" {
+  rule = "each gift pass that's spent opens one episode"
+  expect refusal("bo", db => open(edit db, "bo", 1, :gift("welcome"))) == rule
+  expect refusal("ann", db => open(edit db, "ann", 1, :gift("welcome"))) == rule
+  expect refusal("ann", db => db.shares.put(("ann", "welcome"), Share { spent: 1 })) == rule
+  expect refusal("ann", db => spend_gift(edit db, "welcome", 3)) == "no gift pass is spent twice"
 }

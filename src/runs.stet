@@ -1,0 +1,97 @@
+// A reader previews the passes that a run of episodes would take, and confirms to open it.
+import calls { Seen }
+import server/backend { Now, User }
+import ./access
+import ./passes { Age }
+import ./state { Opening, Payment, State, Wait }
+import ./wallet
+
+pub type Pass = passes.Pass
+
+pub data Run { serial_id: Text, first: Int, last: Int }
+
+// A locked episode, and the pass that would open it.
+pub data Step { key number: Int, title: Text, pass: Pass }
+
+pub data Plan { run: Run, steps: List<Step> }
+
+// Why a run can't be opened. `new` is how many of its locked episodes refuse a free pass.
+pub data Shortfall { locked: Int, new: Int, gift_passes: Int, has_free_pass: Bool }
+
+pub type Preview = already_open | short(Shortfall) | ready(Plan)
+
+export query preview(user: User, db: State, now: Now, run: Run) -> Preview {
+  locked = locked_episodes(db, user, run, now)
+  if locked.is_empty() { return :already_open }
+
+  held = wallet.for_serial(db, user, run.serial_id, now)
+  chosen = passes.choose(locked.map(episode => episode.age), held) else return :short(Shortfall {
+    locked: locked.size,
+    new: locked.count(episode => episode.age is :new),
+    gift_passes: held.gifts.size,
+    has_free_pass: held.free_pass_expiry is not none,
+  })
+
+  steps = List.filled_by(locked.size, i => Step {
+    number: locked[i].number,
+    title: locked[i].title,
+    pass: chosen[i],
+  })
+
+  :ready(Plan { run, steps })
+}
+
+data LockedEpisode { number: Int, title: Text, age: Age }
+
+fn locked_episodes(db: State, user: User, run: Run, now: Moment) -> List<LockedEpisode> {
+  if run.last < run.first { fail calls.invalid("A run can't end before it begins.") }
+
+  var locked = List<LockedEpisode>()
+  for number in run.first..=run.last {
+    episode = access.episode(db, run.serial_id, number)
+    if access.may_read(db, user, run.serial_id, number) { continue }
+    locked.push(LockedEpisode {
+      number,
+      title: episode.title,
+      age: passes.age(episode.free_from, now),
+    })
+  }
+
+  locked
+}
+
+// The plan that the reader saw is only compared with a fresh one, and never acted on. So an old or
+// forged preview spends nothing.
+export mutation confirm(user: User, edit db: State, now: Now, seen: Seen<Plan>) {
+  plan = match preview(user, db, now, seen.value.run) {
+    :ready(current) => current
+    :already_open => fail calls.invalid("That's already open, so no passes were spent.")
+    :short(_) => fail calls.invalid("Your passes no longer cover this run, so none were spent.")
+  }
+
+  seen.check_unchanged(
+    plan,
+    message: "This preview has changed, so no passes were spent. Check it and confirm again.",
+  )
+  for step in plan.steps { open(edit db, user.id, plan.run.serial_id, step, now) }
+}
+
+fn open(edit db: State, reader_id: Str, serial_id: Str, step: Step, now: Moment) {
+  paid_with: Payment = match step.pass {
+    :free(expires_at) => {
+      db.waits.put((reader_id, serial_id), Wait { after_episode: step.number, until: expires_at })
+      :free
+    }
+    :gift(pass) => {
+      is_held = db.shares.update((reader_id, pass.gift_id), share => { share.spent += 1 })
+      if not is_held { panic("a plan has only the reader's own gifts") }
+      :gift(pass.gift_id)
+    }
+  }
+
+  db.openings.insert((reader_id, serial_id, step.number), Opening {
+    reader_id,
+    paid_with,
+    opened_at: now,
+  })
+}

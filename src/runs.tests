@@ -1,0 +1,95 @@
+import calls { Edit }
+import server/scenarios { TestClient, wait }
+import ../share/serial { SerialDetails }
+import ./account { joined, signed_in }
+import ./helpers { give_passes, open_run, plan_for, publish_tides }
+import ./main { play }
+import ./gifts
+import ./serials
+
+with scenarios
+
+// Describes a preview, with each pass's kind and the hours until it expires, rounded up.
+fn previewed(reader: TestClient, serial_id: Str, first: Int, last: Int) -> Text {
+  match reader.send(Server.runs.preview(Run { serial_id, first, last })) {
+    :already_open => "open"
+    :short(shortfall) => "short: {shortfall.locked} locked, {shortfall.gift_passes} gifts"
+    :ready(plan) => plan.steps
+      .map(step => {
+        kind = if step.pass is :free(_) { "free" } else { "gift" }
+        "{step.number} {kind} {(step.pass.expiry() - Clock.now()).round_up(1h) / 1h}h"
+      })
+      .join(", ")
+  }
+}
+
+test "a run takes the soonest passes, and skips what's open" {
+  play(() => {
+    (editor, ann) = (signed_in("admin"), joined("ann"))
+    tides = publish_tides(editor)
+    give_passes(editor, "ann", 3, lasting: 90h)
+    give_passes(editor, "ann", 2, lasting: 5h, serial_id: tides)
+    expect previewed(ann, tides, 2, 2) == "2 gift 5h"
+    open_run(ann, tides, 2, 2)
+    expect previewed(ann, tides, 1, 4) == "1 free 24h, 3 gift 5h, 4 gift 90h"
+    open_run(ann, tides, 1, 4)
+    expect previewed(ann, tides, 1, 4) == "open"
+    expect previewed(ann, tides, 1, 5) == "5 gift 90h"
+  })
+}
+
+test "expired, taken back, others' and other serials' gifts don't count" {
+  play(() => {
+    (editor, ann, _) = (signed_in("admin"), joined("ann"), joined("bo"))
+    tides = publish_tides(editor)
+    give_passes(editor, "ann", 1)
+    editor.send(Server.gifts.take_back(editor.send(Server.gifts.given())[0].id))
+    give_passes(editor, "ann", 1, lasting: 1h)
+    give_passes(editor, "ann", 1, serial_id: helpers.create_serial(editor, "Other"))
+    give_passes(editor, "bo", 1)
+    wait(1h)
+    expect previewed(ann, tides, 4, 4) == "short: 1 locked, 0 gifts"
+  })
+}
+
+test "one free pass comes with each waiting period, and they don't pile up" {
+  play(() => {
+    (editor, ann, bo) = (signed_in("admin"), joined("ann"), joined("bo"))
+    tides = publish_tides(editor)
+    wait(4h)
+    open_run(ann, tides, 1, 1)
+    expect previewed(bo, tides, 1, 1) == "1 free 20h"
+    wait(19h + 59m)
+    expect previewed(ann, tides, 2, 2) == "short: 1 locked, 0 gifts"
+    wait(1m)
+    expect previewed(ann, tides, 2, 2) == "2 free 24h"
+    wait(48h)
+    expect previewed(ann, tides, 2, 3) == "short: 2 locked, 0 gifts"
+  })
+}
+
+test "changing a serial's terms brings back no free pass, and moves no episode's date" {
+  play(() => {
+    (editor, ann) = (signed_in("admin"), joined("ann"))
+    tides = publish_tides(editor)
+    open_run(ann, tides, 1, 1)
+    details = editor.send(Server.serials.details_of(tides))
+    change = Edit.of(details, SerialDetails { ..details, wait_hours: 5, new_days: 0 })
+    _ = editor.send(Server.serials.update(tides, change))
+    wait(23h)
+    expect previewed(ann, tides, 2, 2) == "short: 1 locked, 0 gifts"
+    wait(1h)
+    expect previewed(ann, tides, 2, 2) == "2 free 5h"
+    expect previewed(ann, tides, 4, 4) == "short: 1 locked, 0 gifts"
+  })
+}
+
+test "a run has to be of episodes that exist" {
+  play(() => {
+    (tides, ann) = (publish_tides(signed_in("admin")), joined("ann"))
+    expect previewed(ann, tides, 2, 1) fails e and e.message == "A run can't end before it begins."
+    for (first, last) in [(0, 1), (5, 6), (1, Int.max_value())] {
+      expect previewed(ann, tides, first, last) fails e and e.message == "There's no such episode."
+    }
+  })
+}
