@@ -22,6 +22,11 @@ h1, h2, h3 { overflow-wrap: anywhere }
 .aside { display: block; color: var(--muted-foreground) }
 .back-link { display: inline-flex; align-items: center; gap: 0.4rem; color: var(--muted-foreground); text-decoration: none }
 
+/* Each kind of pass has its own color, wherever it's mentioned. */
+.free { --ink: light-dark(#0d6159, #6fd3c4) }
+.gift { --ink: light-dark(#8a4d00, #f0bb62) }
+.tickets { display: grid; grid-template-columns: repeat(auto-fill, minmax(min(100%, 18rem), 1fr)); gap: 0.75rem; padding: 0 }
+
 .episode { width: 100%; max-width: 38rem; margin-inline: auto }
 .episode > header { display: grid; gap: 0.5rem; margin-block: 1.5rem 2.5rem; text-align: center }
 

@@ -44,10 +44,6 @@ pub fn draft(db: State, _: Staff, serial_id: Str, id: Str) -> Manuscript {
 // A gift, and how many of its passes one reader hasn't spent.
 pub data HeldGift { id: Text, gift: Gift, left: Int }
 
-pub fn HeldGift.is_live(self, now: Moment) -> Bool {
-  @left > 0 and now < @gift.expires_at and not @gift.is_taken_back
-}
-
 pub fn own_gifts(db: State, user: User) -> List<HeldGift> {
   db.shares.all().under(user.id).to_list().map(((key, share)) => {
     gift = db.gifts.get(key.1) else panic("a gift is never removed")

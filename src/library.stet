@@ -1,7 +1,8 @@
 // The serials, as someone who is browsing sees them.
-import server/backend { User }
+import server/backend { Now, User }
 import ../share/serial { SerialDetails }
 import ./access
+import ./passes
 import ./state { State }
 
 pub data ShelvedSerial { key id: Text, details: SerialDetails }
@@ -20,15 +21,21 @@ pub data ListedEpisode {
   minutes: Int,
   posted_at: Moment,
   free_from: Moment,
+  is_new: Bool,
+  is_open: Bool,
 }
 
 pub data SerialPage { details: SerialDetails, episodes: List<ListedEpisode> }
 
-export query serial_page(_user: User, db: State, id: Text) -> SerialPage {
-  episodes = db.episodes.all().under(id).map(row => {
-    state.Episode { title, minutes, posted_at, free_from } = row.value()
-    ListedEpisode { number: row.key().1, title, minutes, posted_at, free_from }
-  })
-
+export query serial_page(user: User, db: State, now: Now, id: Text) -> SerialPage {
+  episodes =
+    db.episodes.all().under(id).keys().map(((_, number)) => listed(db, user, id, number, now))
   SerialPage { details: access.serial(db, id).details, episodes }
+}
+
+pub fn listed(db: State, user: User, serial_id: Str, number: Int, now: Moment) -> ListedEpisode {
+  state.Episode { title, minutes, posted_at, free_from } = access.episode(db, serial_id, number)
+  is_new = passes.age(free_from, now) is :new
+  is_open = access.may_read(db, user, serial_id, number)
+  ListedEpisode { number, title, minutes, posted_at, free_from, is_new, is_open }
 }

@@ -10,6 +10,7 @@ import ./reset
 import ./runs
 import ./serials
 import ./state { database }
+import ./wallet
 import ./writing
 
 // To keep one user from filling the server, add `calls_per_tenant` (`stet doc OVERLOAD`).
@@ -28,6 +29,7 @@ pub fn add(edit router: backend.Router) {
   reset.add_routes(edit router)
   runs.add_routes(edit router)
   serials.add_routes(edit router)
+  wallet.add_routes(edit router)
   writing.add_routes(edit router)
   backend.add_sign_out(edit router, database)
   router.background(() => account_mail.send_codes(database))

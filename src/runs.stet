@@ -24,7 +24,7 @@ export query preview(user: User, db: State, now: Now, run: Run) -> Preview {
   locked = locked_episodes(db, user, run, now)
   if locked.is_empty() { return :already_open }
 
-  held = wallet.for_serial(db, user, run.serial_id, now)
+  held = wallet.spendable(db, user, run.serial_id, now)
   chosen = passes.choose(locked.map(episode => episode.age), held) else return :short(Shortfall {
     locked: locked.size,
     new: locked.count(episode => episode.age is :new),

@@ -1,4 +1,34 @@
-.episodes > li { padding-inline: 0.75rem }
-.episodes div a { color: inherit; font: 600 1.1rem var(--font-heading); text-decoration: none }
-.episodes div a:hover { text-decoration: underline }
-.ordinal { flex: none; min-width: 1.75rem; color: var(--muted-foreground); font: 1.3rem var(--font-heading); text-align: center }
+.episodes { padding: 0; border-top: 1px solid var(--border); list-style: none }
+
+.episodes > li {
+  display: grid;
+  grid-template-columns: 2rem minmax(0, 1fr) auto 2.5rem;
+  align-items: center;
+  gap: 0.25rem 0.75rem;
+  margin: 0;
+  padding: 0.7rem 0.5rem;
+  border-bottom: 1px solid var(--border);
+}
+
+.ordinal { color: var(--muted-foreground); font: 1.3rem var(--font-heading); text-align: center; white-space: nowrap }
+.heading a { color: inherit; font: 600 1.15rem var(--font-heading); overflow-wrap: anywhere; text-decoration: none }
+.heading a:hover { text-decoration: underline }
+
+.availability {
+  display: grid;
+  grid-template-columns: 1fr auto;
+  place-items: center end;
+  gap: 0 0.4rem;
+  color: var(--ink, var(--muted-foreground));
+  font-size: 0.875rem;
+}
+
+.availability.open { color: var(--primary-text); font-weight: 600 }
+.availability small { grid-column: 1 / -1; color: var(--muted-foreground) }
+
+@media (width < 40rem) {
+  .episodes > li { grid-template-columns: 1.5rem minmax(0, 1fr) 2.5rem }
+  .ordinal, .control { grid-row: 1 / 3 }
+  .control { grid-column: 3 }
+  .availability { grid-area: 2 / 2; grid-template-columns: auto 1fr; justify-items: start }
+}

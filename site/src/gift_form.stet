@@ -34,6 +34,7 @@ pub view GiftDialog(readers: [Reader], serials: [ShelvedSerial], on.close) {
   }
 
   <dialog.AlertDialog aria-label="New gift" class="roomy" on.close={on.close()}>
+    // allow(unchecked-edit): this form adds a gift, and only suggests a date.
     <form on.submit={await give(form)}>
       <h2>"New gift"</h2>
       <label>

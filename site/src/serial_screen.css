@@ -3,6 +3,13 @@
 .introduction .row { margin-top: 0.6rem }
 .blurb { max-width: 44rem; white-space: pre-line }
 
+.contents, .lists { display: grid; grid-template-columns: minmax(0, 1fr); gap: 2rem; align-items: start }
+
+@media (width >= 60rem) {
+  .contents { grid-template-columns: minmax(0, 1fr) 19rem; gap: 3rem; margin-top: 1rem }
+  .contents > :global(aside) { order: 1; position: sticky; top: 5rem }
+}
+
 @media (width < 40rem) {
   .introduction { --cover-width: 5.5rem; gap: 1rem }
   h1 { font-size: 1.6rem }

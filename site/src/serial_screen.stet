@@ -1,14 +1,17 @@
 // One serial.
 import icons { Icon }
 import ../../src/library
+import ../../src/wallet
 import ./cover { Cover }
 import ./episode_list { EpisodeList }
 import ./layout { Shell }
+import ./pass_panel { PassPanel }
 import ./writing_screens { DraftList }
 import ../../src/account
 
 view SerialScreen(id: Text) at "/serials/{id}" in Shell {
   live serial = await Server.library.serial_page(id)
+  live passes = await Server.wallet.for_serial(id)
   live is_editor = await Server.account.is_editor()
   live details = @serial.details
 
@@ -32,6 +35,11 @@ view SerialScreen(id: Text) at "/serials/{id}" in Shell {
       </div>
     </div>
   </div>
-  if @is_editor { <DraftList serial_id={id}/> }
-  <EpisodeList serial_id={id} episodes={@serial.episodes} is_editor={@is_editor}/>
+  <div class="contents">
+    <PassPanel details={@details} passes={@passes} is_editor={@is_editor}/>
+    <div class="lists">
+      if @is_editor { <DraftList serial_id={id}/> }
+      <EpisodeList serial_id={id} episodes={@serial.episodes} is_editor={@is_editor}/>
+    </div>
+  </div>
 }

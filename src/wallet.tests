@@ -1,0 +1,35 @@
+import test_tabs { css }
+import server/scenarios { wait }
+import ./account { joined, signed_in }
+import ./helpers { create_serial, give_passes, open_run, publish_tides }
+import ./main { play }
+
+with scenarios
+
+test "a serial shows the passes that are good for it, as they're given and spent" with test_tabs {
+  play(() => {
+    (editor, ann) = (signed_in("admin"), joined("ann"))
+    tides = publish_tides(editor)
+    tab = ann.open_tab("/serials/{tides}")
+    lines = css(".ticket div > *")
+    expect tab.texts(lines) == ["1 free pass", "Expires Mar 9, 2027, 9:00 AM"]
+    expect tab.has_text(css(".terms"), "every 24 hours")
+      and tab.has_text(css(".terms"), "for 7 days")
+
+    give_passes(editor, "ann", 4)
+    give_passes(editor, "ann", 1, lasting: 2h)
+    give_passes(editor, "ann", 2, lasting: 30h, serial_id: tides)
+    give_passes(editor, "ann", 9, serial_id: create_serial(editor, "Other"))
+    open_run(ann, tides, 1, 3)
+    wait(3s)
+    expect tab.texts(css(".ticket strong"))
+      == ["Next free pass in 23 hours", "1 gift pass", "4 gift passes"]
+    expect tab.texts(css(".ticket small")) == [
+      "Arrives Mar 9, 2027, 9:00 AM",
+      "Expires Mar 9, 2027, 3:00 PM",
+      "Tides",
+      "Expires Mar 11, 2027, 9:00 AM",
+      "Any serial",
+    ]
+  })
+}
