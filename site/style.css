@@ -16,6 +16,7 @@ h1, h2, h3 { overflow-wrap: anywhere }
 .shell > main { max-width: 70rem }
 .brand { font: 700 1.35rem var(--font-heading) }
 .own-name { max-width: 10rem; overflow: hidden; text-overflow: ellipsis; white-space: nowrap }
+dialog.roomy { width: 34rem }
 .short-form { max-width: 30rem }
 .field-pair { display: grid; grid-template-columns: repeat(auto-fit, minmax(11rem, 1fr)); gap: 1rem }
 .eyebrow { color: var(--primary-text); font-size: 0.8rem; font-weight: 600; letter-spacing: 0.1em; text-transform: uppercase }

@@ -1,4 +1,5 @@
 import calls { Edit }
+import test_tabs { css }
 import server/scenarios { TestClient, wait }
 import ../share/serial { SerialDetails }
 import ./account { joined, signed_in }
@@ -91,5 +92,60 @@ test "a run has to be of episodes that exist" {
     for (first, last) in [(0, 1), (5, 6), (1, Int.max_value())] {
       expect previewed(ann, tides, first, last) fails e and e.message == "There's no such episode."
     }
+  })
+}
+
+// ## Through the page
+
+test "a reader ticks a run, sees its passes, and opens it" with test_tabs {
+  play(() => {
+    (editor, ann) = (signed_in("admin"), joined("ann"))
+    tides = publish_tides(editor)
+    give_passes(editor, "ann", 5)
+    give_passes(editor, "ann", 2, lasting: 2h)
+    open_run(ann, tides, 2, 2)
+    tab = ann.open_tab("/serials/{tides}")
+    tab.click("Pick episode 4")
+    tab.click("Pick episode 1")
+    expect tab.is_checked("Pick episode 3") and not tab.is_checked("Pick episode 5")
+    expect tab.is_visible("Episodes 1–4 · 3 locked")
+
+    tab.click("Preview passes")
+    expect tab.texts(css(".steps .episode-title")) == ["1. Ebb", "3. Flood", "4. Surge"]
+    expect tab.texts(css(".steps .pass")) == [
+      "Free pass expires Mar 9, 2027, 9:00 AM",
+      "Gift pass expires Mar 8, 2027, 11:00 AM",
+      "Gift pass expires Mar 11, 2027, 9:00 AM",
+    ]
+    expect tab.is_visible("This skips 1 episode that you've already opened.")
+
+    tab.click("Spend 3 passes")
+    expect tab.is_visible("You've opened 3 episodes for good.") and tab.is_visible("4 of 5 open")
+    expect not tab.is_visible("Open episodes") and not tab.is_visible("Preview passes")
+    record = editor.open_tab("/gifts")
+    expect record.texts(css("tbody td:nth-child(3)")) == ["2 of 2", "1 of 5"]
+    expect record.texts(css("tbody .badge")) == ["All spent", "Active"]
+  })
+}
+
+test "a reader is told why a run is too long, and shortens it" with test_tabs {
+  play(() => {
+    (editor, ann) = (signed_in("admin"), joined("ann"))
+    tides = publish_tides(editor)
+    give_passes(editor, "ann", 1)
+    tab = ann.open_tab("/serials/{tides}")
+    tab.click("Pick all locked")
+    tab.click("Preview passes")
+    expect tab.is_visible("This takes 5 passes, and you have only 2.")
+    expect tab.count(css("dialog .primary")) == 0
+    tab.type("From", "4. Surge")
+    expect tab.is_visible(
+      "New episodes don't accept a free pass. This takes 2 gift passes, and you have only 1."
+    )
+    tab.type("Through", "3. Flood")
+    expect tab.texts(css(".steps .episode-title")) == ["3. Flood"]
+    tab.type("From", "2. Slack")
+    tab.click("Spend 2 passes")
+    expect tab.is_visible("2 of 5 open")
   })
 }

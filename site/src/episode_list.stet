@@ -1,32 +1,72 @@
-// A serial's episodes.
+// A serial's episodes, from which a reader picks a run to open.
 import icons { Icon }
 import locale
 import ../../src/library { ListedEpisode }
+import ./picking { Span, toggled }
+import ./run_picker { RunBar, RunDialog }
 
 pub view EpisodeList(serial_id: Str, episodes: [ListedEpisode], is_editor: Bool) {
+  var ticked: Span? = none
+  var previewed: Span? = none
+  live locked = episodes.filter(episode => not episode.is_open).map(episode => episode.number)
+  live picked = @ticked?.narrowed_to(@locked)
+
   <section class="stack">
     <div class="row">
       <h2>"Episodes"</h2>
       if not is_editor {
-        <span class="muted">
-          "{episodes.count(episode => episode.is_open)} of {episodes.size} open"
-        </span>
+        <span class="muted">"{episodes.size - @locked.size} of {episodes.size} open"</span>
+      }
+      if @locked.size > 1 {
+        <button class="small end" on.click={@ticked = Span { first: 1, last: episodes.size }}>
+          "Pick all locked"
+        </button>
       }
     </div>
     if episodes.is_empty() { <p class="empty">"No episodes have been posted yet."</p> }
+    if not @locked.is_empty() {
+      <small class="muted">
+        "Tick the first and last episode that you'd like to open. You'll see the passes before any are spent."
+      </small>
+    }
     <ol class="episodes">
       for episode in episodes {
-        <li>
+        is_picked = @picked?.has(episode.number) else false
+        <li class.picked={is_picked and not episode.is_open}>
           <Heading serial_id={serial_id} episode={episode}/>
           <Availability episode={episode} shows_open={not is_editor}/>
-          <span class="control">
-            if is_editor {
-              <CorrectLink serial_id={serial_id} number={episode.number}/>
-            }
-          </span>
+          if is_editor {
+            <CorrectLink serial_id={serial_id} number={episode.number}/>
+          } else if not episode.is_open {
+            <label class="control">
+              <input
+                type="checkbox"
+                aria-label="Pick episode {episode.number}"
+                checked={is_picked}
+                on.change={@ticked = toggled(@picked, episode.number)}
+              />
+            </label>
+          }
         </li>
       }
     </ol>
+    if @picked is some(span) {
+      <RunBar
+        span={span}
+        locked={@locked}
+        on.clear={@ticked = none}
+        on.preview={@previewed = span}
+      />
+    }
+    if @previewed is some(span) {
+      <RunDialog
+        serial_id={serial_id}
+        episodes={episodes}
+        span={span}
+        on.close={@previewed = none}
+        on.opened={(@ticked, @previewed) = (none, none)}
+      />
+    }
   </section>
 }
 
@@ -56,7 +96,7 @@ view Availability(episode: ListedEpisode, shows_open: Bool) {
 
 view CorrectLink(serial_id: Str, number: Int) {
   <a
-    class="button ghost icon"
+    class="button ghost icon control"
     href="/serials/{serial_id}/episodes/{number}/edit"
     aria-label="Correct episode {number}"
   >

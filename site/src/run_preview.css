@@ -1,0 +1,15 @@
+.steps { max-height: 42vh; overflow-y: auto; text-align: start }
+.episode-title { font: 600 1.05rem var(--font-heading); overflow-wrap: anywhere }
+
+.pass {
+  display: grid;
+  flex: none;
+  padding: 0.3rem 0.7rem;
+  border-inline-start: 3px solid var(--ink);
+  border-radius: 4px;
+  background: color-mix(in srgb, var(--ink) 13%, var(--card));
+  font-size: 0.875rem;
+}
+
+.pass strong { color: var(--ink) }
+button.primary { width: 100%; min-height: 2.75rem }
