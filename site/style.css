@@ -28,7 +28,7 @@ dialog.roomy { width: 34rem }
 .gift { --ink: light-dark(#8a4d00, #f0bb62) }
 .tickets { display: grid; grid-template-columns: repeat(auto-fill, minmax(min(100%, 18rem), 1fr)); gap: 0.75rem; padding: 0 }
 
-.episode { width: 100%; max-width: 38rem; margin-inline: auto }
+.episode { width: 100%; max-width: 38rem; margin-inline: auto; font-size: 20px }
 .episode > header { display: grid; gap: 0.5rem; margin-block: 1.5rem 2.5rem; text-align: center }
 
 .lobby { max-width: 28rem; padding-top: 8vh }

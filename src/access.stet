@@ -54,3 +54,7 @@ pub fn own_gifts(db: State, user: User) -> List<HeldGift> {
 pub fn own_wait(db: State, user: User, serial_id: Str) -> Wait? {
   db.waits.get((user.id, serial_id))
 }
+
+pub fn own_bookmark(db: State, user: User, serial_id: Str) -> Int? {
+  db.bookmarks.get((user.id, serial_id))
+}

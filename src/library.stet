@@ -25,12 +25,16 @@ pub data ListedEpisode {
   is_open: Bool,
 }
 
-pub data SerialPage { details: SerialDetails, episodes: List<ListedEpisode> }
+pub data SerialPage { details: SerialDetails, episodes: List<ListedEpisode>, bookmark: Int? }
 
 export query serial_page(user: User, db: State, now: Now, id: Text) -> SerialPage {
   episodes =
     db.episodes.all().under(id).keys().map(((_, number)) => listed(db, user, id, number, now))
-  SerialPage { details: access.serial(db, id).details, episodes }
+  SerialPage {
+    details: access.serial(db, id).details,
+    episodes,
+    bookmark: access.own_bookmark(db, user, id),
+  }
 }
 
 pub fn listed(db: State, user: User, serial_id: Str, number: Int, now: Moment) -> ListedEpisode {

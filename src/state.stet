@@ -71,6 +71,7 @@ pub type State {
 
   // By the reader's id and the serial's.
   pub waits: store.Table<(Text, Text), Wait> = store.Table(),
+  pub bookmarks: store.Table<(Text, Text), Int> = store.Table(),  // the episode they read last
 
   // By the reader's id, the serial's id and the episode's number.
   pub openings: store.Table<(Text, Text, Int), Opening> = store.Table(),
@@ -100,11 +101,27 @@ pub State is saved_state.Stored {
   // nothing is saved. To add a rule, copy one of these, and test it in state.tests.
   fn rules(before: State, after: State, edit tx: saved_state.Tx) {
     // A new table won't compile until it's listed here. Give it a rule, or write `name: _`.
-    State { names, serials, drafts, episodes, texts, gifts, shares, waits: _, openings } = after
+    State {
+      names,
+      serials,
+      drafts,
+      episodes,
+      texts,
+      gifts,
+      shares,
+      waits: _,
+      bookmarks,
+      openings,
+    } = after
+
     is_editor = tx.role >= Role.editor.rank()
 
     only_own_name = names.all_changes(before.names, (member_id, _, _) => member_id == tx.user_id)
     tx.guard_rule("only an editor can set someone else's name", only_own_name or is_editor)
+
+    only_own_place = bookmarks.all_changes(before.bookmarks, (key, _, _) => key.0 == tx.user_id)
+    kept_bookmarks = tx.keeps_rule("nobody moves someone else's bookmark", only_own_place)
+    proved require kept_bookmarks
 
     is_untouched = serials.all_changes(before.serials, (_, _, _) => false)
       and drafts.all_changes(before.drafts, (_, _, _) => false)

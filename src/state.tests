@@ -70,6 +70,12 @@ test "only an editor can set someone else's name" {
     == "only an editor can set someone else's name"
 }
 
+test "nobody moves someone else's bookmark" {
+  expect refusal("ann", db => db.bookmarks.put(("ann", "tides"), 1)) is none
+  expect refusal("eve", db => db.bookmarks.put(("ann", "tides"), 1))
+    == "nobody moves someone else's bookmark"
+}
+
 test "only an editor can change a serial" {
   rule = "only an editor can change a serial"
   draft = sealed(Draft { manuscript: Manuscript { title: "Ebb", body: "The text." } })

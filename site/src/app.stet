@@ -7,6 +7,7 @@ import ./account_screen
 import ./gifts_screen
 import ./library_screen
 import ./people_screen
+import ./reading_screen
 import ./reset_screens
 import ./serial_forms
 import ./serial_screen

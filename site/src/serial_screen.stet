@@ -31,6 +31,15 @@ view SerialScreen(id: Text) at "/serials/{id}" in Shell {
           <a class="button" href="/serials/{id}/edit">
             <Icon name={icons.settings_2}/>"Edit serial"
           </a>
+        } else if not @serial.episodes.is_empty() {
+          <a class="button primary" href="/serials/{id}/episodes/{@serial.bookmark else 1}">
+            <Icon name={icons.book_open}/>
+            if @serial.bookmark is some(number) {
+              "Continue from episode {number}"
+            } else {
+              "Start reading"
+            }
+          </a>
         }
       </div>
     </div>

@@ -1,0 +1,68 @@
+import test_tabs { css }
+import server/scenarios
+import ./account { joined, signed_in }
+import ./helpers { open_run, publish_tides }
+import ./main { play }
+import ./people { invited }
+
+with scenarios
+
+test "a locked episode's text isn't sent until the reader opens it" with test_tabs {
+  play(() => {
+    tides = publish_tides(signed_in("admin"))
+    tab = joined("ann").open_tab("/serials/{tides}")
+    tab.click("Start reading")
+    expect tab.is_visible("This episode is locked")
+      and not tab.received_text().contains("The text of")
+    tab.click("Spend 1 pass")
+    expect tab.texts(css(".story p")) == ["The text of Ebb."]
+
+    tab.click("Next: Slack")
+    expect tab.is_visible("Your next free pass arrives Mar 9, 2027, 9:00 AM.")
+    expect tab.is_visible("This takes 1 pass, and you have none.")
+    expect not tab.received_text().contains("The text of Slack")
+    tab.visit("/serials/{tides}/episodes/5")
+    expect tab.is_visible("It accepts a free pass from Mar 15, 2027, 9:00 AM.")
+    expect tab.is_visible("This is the latest episode.")
+    tab.visit("/serials/{tides}/episodes/6")
+    expect tab.is_visible("There's no such episode.")
+  })
+}
+
+test "a reader's place and text size are kept" with test_tabs {
+  play(() => {
+    (tides, ann) = (publish_tides(signed_in("admin")), joined("ann"))
+    open_run(ann, tides, 2, 2)
+    tab = ann.open_tab("/serials/{tides}/episodes/2")
+    tab.click("Larger text")
+    tab.click("Next: Flood")
+    tab.visit("/serials/{tides}")
+    tab.click("Continue from episode 2")
+    expect tab.texts(css("h1")) == ["Slack"]
+    expect tab.attribute(css("article"), "style")?.contains("22px") == true
+    expect joined("bo").open_tab("/serials/{tides}").is_visible("Start reading")
+  })
+}
+
+test "opening an episode opens only that one, and only for that reader" {
+  play(() => {
+    (editor, ann, bo) = (signed_in("admin"), joined("ann"), joined("bo"))
+    (tides, other) = (publish_tides(editor), publish_tides(editor))
+    open_run(ann, tides, 1, 1)
+    expect ann.send(Server.reading.text(tides, 1)) == "The text of Ebb."
+    expect ann.send(Server.reading.text(tides, 2)) is none
+    expect ann.send(Server.reading.text(other, 1)) is none
+    expect bo.send(Server.reading.text(tides, 1)) is none
+    expect bo.send(Server.reading.set_bookmark(tides, 1)) fails e and e.kind is :forbidden
+  })
+}
+
+test "an editor reads without passes, until they stop being one" {
+  play(() => {
+    (admin, (eve, eve_id)) = (signed_in("admin"), invited("eve", :editor))
+    tides = publish_tides(admin)
+    expect eve.send(Server.reading.text(tides, 5)) == "The text of Wrack."
+    admin.send(Server.people.set_role(eve_id, :reader))
+    expect eve.send(Server.reading.text(tides, 5)) is none
+  })
+}
