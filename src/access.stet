@@ -5,7 +5,7 @@ import server/backend { Staff, User }
 import server/private_rows
 import ../share/episode { Body, Manuscript }
 import ./roles { Role }
-import ./state { Episode, Gift, Serial, State, Wait }
+import ./state { Episode, Gift, Opening, Serial, State, Wait }
 
 pub fn is_editor(user: User) -> Bool { user.role >= Role.editor.rank() }
 
@@ -57,4 +57,13 @@ pub fn own_wait(db: State, user: User, serial_id: Str) -> Wait? {
 
 pub fn own_bookmark(db: State, user: User, serial_id: Str) -> Int? {
   db.bookmarks.get((user.id, serial_id))
+}
+
+pub fn own_opening_count(db: State, user: User, serial_id: Str) -> Int {
+  db.openings.count_under((user.id, serial_id))
+}
+
+// Each comes with its serial's id and its episode's number.
+pub fn own_openings(db: State, user: User) -> List<(Text, Int, Opening)> {
+  db.openings.all().under(user.id).to_list().map(((key, opening)) => (key.1, key.2, opening))
 }

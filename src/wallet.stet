@@ -1,4 +1,5 @@
 // The passes that a reader holds.
+import fields
 import server/backend { Now, User }
 import ./access { HeldGift }
 import ./gifts
@@ -63,4 +64,44 @@ export query for_serial(user: User, db: State, now: Now, serial_id: Text) -> Ser
     free: free_pass(db, user, serial_id, now),
     gifts: gifts_for(db, user, serial_id, now).map(held => shown(db, held)),
   }
+}
+
+pub data BegunSerial { key id: Text, title: Text, pass: FreePass }
+pub data AllPasses { gifts: List<GiftPasses>, free: List<BegunSerial> }
+
+export query all_passes(user: User, db: State, now: Now) -> AllPasses {
+  begun = db.serials.all().keys().filter(id => access.own_opening_count(db, user, id) > 0)
+  AllPasses {
+    gifts: live_gifts(db, user, now).map(held => shown(db, held)),
+    free: begun.map(id => BegunSerial {
+      id,
+      title: access.serial(db, id).details.title,
+      pass: free_pass(db, user, id, now),
+    }),
+  }
+}
+
+pub data SpentPass {
+  serial_id: Text,
+  serial: Text,
+  number: Int,
+  title: Text,
+  kind: Text,
+  spent_at: Moment,
+}
+
+pub SpentPass is fields.Fields
+
+// Gives the latest first.
+export query history(user: User, db: State) -> List<SpentPass> {
+  spent = access.own_openings(db, user).map(((serial_id, number, opening)) => SpentPass {
+    serial_id,
+    serial: access.serial(db, serial_id).details.title,
+    number,
+    title: access.episode(db, serial_id, number).title,
+    kind: if opening.paid_with is :free { "Free" } else { "Gift" },
+    spent_at: opening.opened_at,
+  })
+
+  spent.sorted_by(pass => pass.spent_at).reversed()
 }

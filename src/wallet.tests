@@ -33,3 +33,29 @@ test "a serial shows the passes that are good for it, as they're given and spent
     ]
   })
 }
+
+test "the Passes screen has what's left, and what each pass was spent on" with test_tabs {
+  play(() => {
+    (editor, ann, bo) = (signed_in("admin"), joined("ann"), joined("bo"))
+    tides = publish_tides(editor)
+    give_passes(editor, "ann", 5, lasting: 90h, serial_id: create_serial(editor, "Other"))
+    give_passes(editor, "ann", 3)
+    open_run(ann, tides, 3, 4)
+    give_passes(editor, "ann", 7, lasting: 1h)
+    wait(1h)
+    open_run(ann, tides, 1, 1)
+
+    tab = ann.open_tab("/")
+    tab.click("Passes")
+    expect tab.texts(css(".ticket strong"))
+      == ["1 gift pass", "5 gift passes", "Next free pass in 22 hours"]
+    expect tab.texts(css("tbody td")).chunks(4).map(row => row.join(" | ")) == [
+      "1. Ebb | Tides | Gift | Mar 8, 2027, 10:00 AM",
+      "4. Surge | Tides | Gift | Mar 8, 2027, 9:00 AM",
+      "3. Flood | Tides | Free | Mar 8, 2027, 9:00 AM",
+    ]
+
+    other = bo.open_tab("/passes")
+    expect other.count(css(".ticket")) == 0 and other.is_visible("You haven't spent a pass yet.")
+  })
+}

@@ -6,6 +6,7 @@ import ./layout { Lobby }
 import ./account_screen
 import ./gifts_screen
 import ./library_screen
+import ./passes_screen
 import ./people_screen
 import ./reading_screen
 import ./reset_screens

@@ -48,6 +48,8 @@ pub view Shell(children: view()) in Layout {
         if @is_editor {
           <NavLink section="gifts" icon={icons.gift} label="Gifts"/>
           <NavLink section="people" icon={icons.users} label="People"/>
+        } else {
+          <NavLink section="passes" icon={icons.ticket} label="Passes"/>
         }
       </nav>
       <div class="row">
