@@ -4,15 +4,38 @@ import ../share/serial { SerialDetails }
 import ./access
 import ./passes
 import ./state { State }
+import ./wallet { FreePass }
 
-pub data ShelvedSerial { key id: Text, details: SerialDetails }
+pub data ShelvedSerial {
+  key id: Text,
+  details: SerialDetails,
+  episode_count: Int,
+  opened_count: Int,
+  free_pass: FreePass?,  // none if no locked episode would accept one
+}
 
 // Gives the newest serial first.
-export query shelf(_user: User, db: State) -> List<ShelvedSerial> {
-  db.serials.all()
-    .reversed()
-    .keys()
-    .map(id => ShelvedSerial { id, details: access.serial(db, id).details })
+export query shelf(user: User, db: State, now: Now) -> List<ShelvedSerial> {
+  db.serials.all().reversed().keys().map(id => ShelvedSerial {
+    id,
+    details: access.serial(db, id).details,
+    episode_count: db.episodes.count_under(id),
+    opened_count: access.own_opening_count(db, user, id),
+    free_pass: if has_use_for_free_pass(db, user, id, now) {
+      wallet.free_pass(db, user, id, now)
+    } else {
+      none
+    },
+  })
+}
+
+fn has_use_for_free_pass(db: State, user: User, serial_id: Str, now: Moment) -> Bool {
+  for number in 1..=db.episodes.count_under(serial_id) {
+    episode = listed(db, user, serial_id, number, now)
+    if not episode.is_open and not episode.is_new { return true }
+  }
+
+  false
 }
 
 pub data ListedEpisode {

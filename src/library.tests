@@ -1,7 +1,7 @@
 import test_tabs { css, open_tab }
 import server/scenarios { anonymous, wait }
 import ./account { join_by_form, joined, signed_in }
-import ./helpers { open_run, post_episode, publish_tides }
+import ./helpers { create_serial, open_run, post_episode, publish_tides }
 import ./main { play }
 
 with scenarios
@@ -45,5 +45,23 @@ test "an episode comes of age while the reader is looking" with test_tabs {
     expect tab.count(css(".availability.gift")) == 2
     wait(15s)
     expect tab.count(css(".availability.gift")) == 0
+  })
+}
+
+test "the library puts a reader's own serials first, and says where a free pass would help"
+    with test_tabs {
+  play(() => {
+    (editor, ann, bo) = (signed_in("admin"), joined("ann"), joined("bo"))
+    tides = publish_tides(editor)
+    post_episode(editor, create_serial(editor, "All New"), "Pilot")
+    open_run(ann, tides, 1, 1)
+
+    tab = ann.open_tab("/")
+    expect tab.texts(css("h2, h3")) == ["You're reading", "Tides", "More to read", "All New"]
+    expect tab.texts(css(".standing small"))
+      == ["1 of 5 open", "Free pass in 23 hours", "1 episode"]
+    newcomer = bo.open_tab("/")
+    expect newcomer.texts(css("h2, h3")) == ["All New", "Tides"]
+    expect newcomer.texts(css(".standing small")) == ["1 episode", "5 episodes", "Free pass ready"]
   })
 }
