@@ -11,10 +11,9 @@
 
 h1 { font-size: 2.1rem }
 h2 { font-size: 1.4rem }
-h1, h2, h3 { overflow-wrap: anywhere }
+h1, h2, h3 { font-family: var(--font-heading); overflow-wrap: anywhere }
 
-.shell > main { max-width: 70rem }
-.brand { font: 700 1.35rem var(--font-heading) }
+.brand { display: flex; align-items: center; gap: 0.6rem; text-decoration: none; font: 700 1.35rem var(--font-heading) }
 .own-name { max-width: 10rem; overflow: hidden; text-overflow: ellipsis; white-space: nowrap }
 dialog.roomy { width: 34rem }
 .short-form { max-width: 30rem }
@@ -29,11 +28,11 @@ dialog.roomy { width: 34rem }
 .tickets { display: grid; grid-template-columns: repeat(auto-fill, minmax(min(100%, 18rem), 1fr)); gap: 0.75rem; padding: 0 }
 
 .episode { width: 100%; max-width: 38rem; margin-inline: auto; font-size: 20px }
-.episode > header { display: grid; gap: 0.5rem; margin-block: 1.5rem 2.5rem; text-align: center }
+.episode > header { display: grid; justify-content: center; gap: 0.5rem; margin-block: 2rem 2.5rem; text-align: center }
+.episode > header > * { margin: 0 }
 
 .lobby { max-width: 28rem; padding-top: 8vh }
-.lobby .brand { display: grid; justify-items: center; font-size: 2.6rem; text-decoration: none }
-.tagline { font: italic 1.2rem / 1.4 var(--font-heading); color: var(--muted-foreground); text-align: center }
+.refusal { padding: 4rem 1rem; text-align: center }
 
 .sign-in { width: 100%; max-width: 24rem; margin-inline: auto }
 .signed-out { visibility: hidden }

@@ -2,7 +2,7 @@
 // import that file here.
 import calls { CallError }
 import site
-import ./layout { Lobby }
+import ./layout { Shell }
 import ./account_screen
 import ./gifts_screen
 import ./library_screen
@@ -12,7 +12,7 @@ import ./reading_screen
 import ./reset_screens
 import ./serial_forms
 import ./serial_screen
-import ./sign_in { SignInForm }
+import ./welcome { Welcome }
 import ./writing_screens
 
 // The page's settings, which an ordinary app leaves as they are.
@@ -20,15 +20,11 @@ const config = site.Config {}
 
 // This takes a screen's place if there's no such address, or if a query that the screen awaits is
 // refused.
-view ErrorPage(error: CallError) at else in Lobby {
+view ErrorPage(error: CallError) at else in Shell {
   // If a session has just ended, the layout is already offering a sign-in.
   if error.kind is :signed_out and not Server.session_ended {
-    <p class="tagline">
-      "Stories, one episode at a time. Wait for a free pass, or read ahead with a gift."
-    </p>
-    <SignInForm/>
+    <Welcome/>
   } else {
-    <h1>{error.message}</h1>
-    <a href="/">"Go to the library"</a>
+    <div class="refusal"><h1>{error.message}</h1><a href="/">"Go to the library"</a></div>
   }
 }

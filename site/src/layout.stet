@@ -66,7 +66,7 @@ pub view Shell(children: view()) in Layout {
   </div>
 }
 
-view Brand() {
+pub view Brand() {
   <a class="brand" href="/"><Icon name={icons.lamp}/>"Lamplight"</a>
 }
 

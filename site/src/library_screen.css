@@ -10,7 +10,8 @@
 .shelf > li:hover { border-color: var(--primary) }
 .shelf > li > div { display: flex; flex: 1; flex-direction: column; gap: 0.35rem; min-width: 0 }
 
-h3 { font-size: 1.3rem }
+h3, p { margin: 0 }
+h3 { font-size: 1.4rem }
 h3 a { color: inherit; text-decoration: none }
 
 /* The title's link covers its whole card. */

@@ -57,6 +57,8 @@ view Standing(serial: ShelvedSerial) {
         aria-label="Episodes open"
       ></progress>
       <small>"{serial.opened_count} of {serial.episode_count} open"</small>
+    } else if serial.episode_count == 0 {
+      <small>"Coming soon"</small>
     } else {
       <small>{serial.episode_count.with_noun("episode", "episodes")}</small>
     }

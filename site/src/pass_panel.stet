@@ -17,7 +17,7 @@ pub view PassPanel(details: SerialDetails, passes: SerialPasses, is_editor: Bool
     <small class="muted terms">
       "A free pass arrives every {details.wait_hours.with_noun("hour", "hours")}, and lasts until the next one. "
       if details.new_days > 0 {
-        "A new episode takes only a gift pass for {details.new_days.with_noun("day", "days")}. "
+        "An episode is new for {details.new_days.with_noun("day", "days")}, and needs a gift pass until then. "
       }
       "The passes that expire soonest are spent first."
     </small>

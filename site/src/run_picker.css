@@ -11,7 +11,7 @@
   box-shadow: 0 8px 24px -8px #0006;
 }
 
-.run-bar p { flex: 1 }
+.run-bar p { flex: 1; margin: 0 }
 
 /* On a phone, the bar has to clear the links along the bottom. */
 @media (width < 48rem) {

@@ -1,9 +1,10 @@
 .steps { max-height: 42vh; overflow-y: auto; text-align: start }
-.episode-title { font: 600 1.05rem var(--font-heading); overflow-wrap: anywhere }
+.episode-title { align-self: center; font: 600 1.05rem var(--font-heading); overflow-wrap: anywhere }
 
 .pass {
   display: grid;
   flex: none;
+  min-width: 14.5rem;
   padding: 0.3rem 0.7rem;
   border-inline-start: 3px solid var(--ink);
   border-radius: 4px;
@@ -13,3 +14,7 @@
 
 .pass strong { color: var(--ink) }
 button.primary { width: 100%; min-height: 2.75rem }
+
+@media (width < 40rem) {
+  .steps > li { display: grid; gap: 0.3rem }
+}

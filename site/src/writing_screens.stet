@@ -112,7 +112,7 @@ view CorrectEpisode(
 }
 
 view ManuscriptFields(edit typed: Draft<Manuscript>, verb: Str, back: Href) {
-  <div class="stack manuscript">
+  <div class="stack">
     <Field label="Title" value={edit @typed.title} required/>
     <div>
       <label>"Text" <textarea value={edit @typed.body} required></textarea></label>
