@@ -1,24 +1,85 @@
+import calls { Edit }
 import server/access_test { Customer }
-import server/scenarios { anonymous }
+import server/scenarios { Reply, TestClient, anonymous }
 import server/two_worlds
+import ../share/episode { Manuscript }
 import ./account { joined, signed_in }
+import ./gifts { Terms }
+import ./helpers {
+  create_serial, give_passes, open_run, post_episode, publish_tides, reader_id, write_draft,
+}
 import ./main { play }
 import ./people { invited }
+import ./writing
+import ./reading
+import ./runs
 
-// This fails if a user can see or change what's another's, or use what's only for staff. It finds
-// each export by itself, so keep it when you replace the example. If the app is meant to share
-// something, list that here.
+// This fails if a reader can see or change what's another's, or use what's only for editors. It
+// finds each export by itself. Serials are for everyone, so the routes that name them are listed as
+// shared, and the tests below see that those give away nothing else.
 test "each route keeps users apart" with scenarios {
   set_time_limit(5m)
   access_test.run(play, set_up_users, [
     :shared("/_calls/account/join"),
     :shared("/_calls/reset/*"),
+    :shared("/_calls/library/* /_calls/reading/episode_page /_calls/runs/preview"),
+    :shared_input("/_calls/wallet/for_serial /_calls/reading/text", "serial_id"),
   ])
 }
 
-// The test above lets a `:shared` route send anything. This one plays a scene twice, changing only
-// a secret, and fails if any route then sends an outsider something different. Copy it for each
-// thing that your app hides, such as a private title or a bid.
+// Each of these plays a scene twice, changing only a secret, and fails if any route then sends an
+// outsider something different.
+test "nothing that a reader is sent depends on a locked episode's words, or on a draft"
+    with scenarios {
+  set_time_limit(5m)
+  two_worlds.run(play, worlds => {
+    (editor, ann) = (signed_in("admin"), joined("ann"))
+    tides = create_serial(editor)
+    post_episode(editor, tides, "Ebb")
+    draft = write_draft(editor, tides, "Flow")
+    _ = worlds.secretly_either(
+      owner: editor,
+      outsiders: [copy ann, anonymous()],
+      () => rewrite(editor, tides, draft, "The butler did it."),
+      () => rewrite(editor, tides, draft, "It was the vicar all along."),
+    )
+
+    look_around(ann, tides)
+  })
+}
+
+fn rewrite(editor: TestClient, serial_id: Str, draft: writing.ShownDraft, ending: Str) -> Reply {
+  redrafted = Edit.of(draft.manuscript, Manuscript { title: ending, body: ending })
+  _ = editor.send(Server.writing.change_draft(serial_id, draft.id, redrafted))
+  posted = editor.send(Server.writing.posted(serial_id, 1))
+  editor.post_call(Server.writing.correct(serial_id, 1, Edit.of(posted, Manuscript {
+    ..posted,
+    body: ending,
+  })))
+}
+
+// Makes the calls whose arguments have to agree, which the test wouldn't hit on by itself.
+fn look_around(reader: TestClient, serial_id: Str) {
+  _ = reader.send(Server.reading.text(serial_id, 1))
+  _ = reader.send(Server.reading.episode_page(serial_id, 1))
+  _ = reader.send(Server.runs.preview(runs.Run { serial_id, first: 1, last: 1 }))
+}
+
+test "a reader can't tell what another has been given, has opened or has read" with scenarios {
+  set_time_limit(5m)
+  two_worlds.run(play, worlds => {
+    (editor, ann, bo) = (signed_in("admin"), joined("ann"), joined("bo"))
+    tides = publish_tides(editor)
+    _ = worlds.secretly(owner: ann, outsiders: [copy bo], () => {
+      give_passes(editor, "ann", 3)
+      open_run(ann, tides, 1, 2)
+      ann.post_call(Server.reading.set_bookmark(tides, 2))
+    })
+
+    look_around(bo, tides)
+  })
+}
+
 test "only editors can tell what a member's email address is" with scenarios {
   set_time_limit(5m)
   two_worlds.run(play, worlds => {
@@ -45,6 +106,7 @@ fn set_up_users(name: Str) -> Customer {
   expect signed_out.post("/_calls/sign_out", "").status() == 204
   ((clerk, _), (leaver, leaver_id)) =
     (invited("clerk-{name}", :editor), invited("left-{name}", :editor))
+  read_with_a_gift(admin, user, name)
   Customer {
     people: [user],
     staff: [copy admin, copy clerk],  // They may see every user's data.
@@ -52,4 +114,14 @@ fn set_up_users(name: Str) -> Customer {
     refused: [(signed_out, "/_calls/account/my_name"), (clerk, only_for_admins)],
     leavers: [(leaver, admin.new_call(Server.people.set_disabled(leaver_id, true)))],
   }
+}
+
+fn read_with_a_gift(editor: TestClient, reader: TestClient, name: Str) {
+  serial_id = create_serial(editor)
+  for title in ["Ebb", "Flow"] { post_episode(editor, serial_id, title) }
+  terms = Terms { serial_id, passes_each: 2, expires_at: Clock.now() + 1000h, note: "For {name}" }
+  _ = editor.send(Server.gifts.give(:chosen([reader_id(editor, name)]), terms))
+  open_run(reader, serial_id, 1, 1)
+  reader.send(Server.reading.set_bookmark(serial_id, 1))
+  look_around(reader, serial_id)
 }
