@@ -26,3 +26,14 @@ export mutation update(
   db.serials.put(id, Serial { ..saved, details })
   details
 }
+
+// How many readers have opened an episode with each kind of pass.
+pub data EpisodeReaders { key number: Int, by_free_pass: Int, by_gift: Int }
+
+export query readership(_: Staff, db: State, id: Text) -> List<EpisodeReaders> {
+  db.episodes.all().under(id).keys().map(key => EpisodeReaders {
+    number: key.1,
+    by_free_pass: db.openings.count_by(it => it.by_free_pass, key),
+    by_gift: db.openings.count_by(it => it.by_gift, key),
+  })
+}

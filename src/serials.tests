@@ -1,7 +1,7 @@
 import test_tabs { css }
 import server/scenarios
 import ./account { joined, signed_in }
-import ./helpers { create_serial }
+import ./helpers { create_serial, give_passes, open_run, publish_tides }
 import ./main { play }
 import ./library
 
@@ -59,5 +59,25 @@ test "a reader isn't offered an editor's buttons, and is refused their calls" wi
     expect ann.send(Server.serials.create(details)) fails e and e.kind is :forbidden
     expect ann.send(Server.serials.update(id, Edit.of(details, details))) fails e
       and e.kind is :forbidden
+  })
+}
+
+test "an editor sees how many readers have opened each episode, and how" with test_tabs {
+  play(() => {
+    (editor, ann, bo) = (signed_in("admin"), joined("ann"), joined("bo"))
+    (tides, other) = (publish_tides(editor), publish_tides(editor))
+    open_run(bo, other, 3, 3)
+    tab = editor.open_tab("/serials/{tides}")
+    expect tab.is_visible("Nobody has opened an episode yet.")
+
+    give_passes(editor, "ann", 3)
+    open_run(ann, tides, 1, 4)
+    open_run(bo, tides, 1, 1)
+    tab.reload()
+    expect tab.texts(css(".legend span")) == ["2 by free pass", "3 by gift pass"]
+    expect tab.texts(css(".readership small:last-child")) == ["2", "1", "1", "1", "0"]
+    expect tab.attribute(css(".readership li:nth-child(1) .free"), "style")?.contains("100%")
+      == true
+    expect tab.attribute(css(".readership li:nth-child(2) .gift"), "style")?.contains("50%") == true
   })
 }

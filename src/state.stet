@@ -46,6 +46,19 @@ pub type Payment = free | gift(id: Text)
 // An episode that a reader has opened.
 pub data Opening { reader_id: Text, paid_with: Payment, opened_at: Moment }
 
+// Each index is by the serial's id and the episode's number.
+pub data OpeningIndexes {
+  by_free_pass: store.Index<(Text, Int)>,
+  by_gift: store.Index<(Text, Int)>,
+}
+
+pub OpeningIndexes is store.Indexes<(Text, Text, Int), Opening> {
+  fn add_keys(edit self, key: (Text, Text, Int), opening: Opening) {
+    episode = (key.1, key.2)
+    if opening.paid_with is :free { @by_free_pass.add(episode) } else { @by_gift.add(episode) }
+  }
+}
+
 // What a reader last spent a serial's free pass on, and when their next one was due.
 pub data Wait { after_episode: Int, until: Moment }
 
@@ -74,7 +87,8 @@ pub type State {
   pub bookmarks: store.Table<(Text, Text), Int> = store.Table(),  // the episode they read last
 
   // By the reader's id, the serial's id and the episode's number.
-  pub openings: store.Table<(Text, Text, Int), Opening> = store.Table(),
+  pub openings: store.Table<(Text, Text, Int), Opening, store.InMemory, OpeningIndexes> =
+    store.Table(),
 }
 
 pub State is store.Tables

@@ -1,12 +1,15 @@
-// Goes beside a serial's episodes. It has the reader's passes, and says how they work.
+// Goes beside a serial's episodes. It has a reader's passes or an editor's figures, and says how
+// passes work.
 import ../../share/serial { SerialDetails }
 import ../../src/wallet { SerialPasses }
+import ./readership { Readership }
 import ./tickets { FreeTicket, GiftTicket }
 
-pub view PassPanel(details: SerialDetails, passes: SerialPasses, is_editor: Bool) {
+pub view PassPanel(serial_id: Str, details: SerialDetails, passes: SerialPasses, is_editor: Bool) {
   <aside class="stack">
     if is_editor {
-      <h2>"Readers' passes"</h2>
+      <h2>"Opened by readers"</h2>
+      <Readership serial_id={serial_id}/>
     } else {
       <h2>"Your passes"</h2>
       <ul class="tickets">

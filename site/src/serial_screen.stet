@@ -45,7 +45,7 @@ view SerialScreen(id: Text) at "/serials/{id}" in Shell {
     </div>
   </div>
   <div class="contents">
-    <PassPanel details={@details} passes={@passes} is_editor={@is_editor}/>
+    <PassPanel serial_id={id} details={@details} passes={@passes} is_editor={@is_editor}/>
     <div class="lists">
       if @is_editor { <DraftList serial_id={id}/> }
       <EpisodeList serial_id={id} episodes={@serial.episodes} is_editor={@is_editor}/>
