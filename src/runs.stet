@@ -21,6 +21,13 @@ pub data Shortfall { locked: Int, new: Int, gift_passes: Int, has_free_pass: Boo
 pub type Preview = already_open | short(Shortfall) | ready(Plan)
 
 export query preview(user: User, db: State, now: Now, run: Run) -> Preview {
+  // A plan leaves out no locked episode, and charges for none that's open.
+  claim if succeeds and result is :ready(plan) {
+    plan.run == run
+      and not plan.steps.is_empty()
+      and are_the_locked(plan.steps.map(step => step.number), db, user, run)
+  }
+
   locked = locked_episodes(db, user, run, now)
   if locked.is_empty() { return :already_open }
 
@@ -41,13 +48,27 @@ export query preview(user: User, db: State, now: Now, run: Run) -> Preview {
   :ready(Plan { run, steps })
 }
 
+// Whether these are all of the run's locked episodes, and no others.
+spec fn are_the_locked(numbers: [Int], db: State, user: User, run: Run) -> Bool {
+  every number: Int {
+    numbers.has(number)
+      == (run.first <= number <= run.last and not access.may_read(db, user, run.serial_id, number))
+  }
+}
+
 data LockedEpisode { number: Int, title: Text, age: Age }
 
 fn locked_episodes(db: State, user: User, run: Run, now: Moment) -> List<LockedEpisode> {
+  claim if succeeds { are_the_locked(result.map(it => it.number), db, user, run) }
+
   if run.last < run.first { fail calls.invalid("A run can't end before it begins.") }
 
   var locked = List<LockedEpisode>()
   for number in run.first..=run.last {
+    invariant every earlier in run.first..number {
+      access.may_read(db, user, run.serial_id, earlier) or locked.any(it => it.number == earlier)
+    }
+
     episode = access.episode(db, run.serial_id, number)
     if access.may_read(db, user, run.serial_id, number) { continue }
     locked.push(LockedEpisode {
@@ -63,6 +84,10 @@ fn locked_episodes(db: State, user: User, run: Run, now: Moment) -> List<LockedE
 // The plan that the reader saw is only compared with a fresh one, and never acted on. So an old or
 // forged preview spends nothing.
 export mutation confirm(user: User, edit db: State, now: Now, seen: Seen<Plan>) {
+  // A run opens whole, and can then never be confirmed again.
+  claim if succeeds { is_all_open(db, user.id, seen.value.run) }
+  claim if is_all_open(old db, user.id, seen.value.run) { fails }
+
   plan = match preview(user, db, now, seen.value.run) {
     :ready(current) => current
     :already_open => fail calls.invalid("That's already open, so no passes were spent.")
@@ -73,7 +98,25 @@ export mutation confirm(user: User, edit db: State, now: Now, seen: Seen<Plan>) 
     plan,
     message: "This preview has changed, so no passes were spent. Check it and confirm again.",
   )
-  for step in plan.steps { open(edit db, user.id, plan.run.serial_id, step, now) }
+
+  serial_id = plan.run.serial_id
+  for done, step in plan.steps {
+    invariant every number: Int {
+      is_open(db, user.id, serial_id, number)
+        == (is_open(old db, user.id, serial_id, number)
+          or plan.steps[..done].any(it => it.number == number))
+    }
+
+    open(edit db, user.id, serial_id, step, now)
+  }
+}
+
+spec fn is_all_open(db: State, reader_id: Str, run: Run) -> Bool {
+  every number in run.first..=run.last { is_open(db, reader_id, run.serial_id, number) }
+}
+
+spec fn is_open(db: State, reader_id: Str, serial_id: Str, number: Int) -> Bool {
+  db.openings.row((reader_id, serial_id, number)) is not none
 }
 
 fn open(edit db: State, reader_id: Str, serial_id: Str, step: Step, now: Moment) {
