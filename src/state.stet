@@ -6,6 +6,7 @@ import server/saved_state
 import server/store
 import ../share/episode { Body, Manuscript }
 import ../share/serial { SerialDetails, Title }
+import ./editing_rules
 import ./roles { Role }
 import ./spending_rules
 
@@ -112,17 +113,18 @@ pub State is saved_state.Stored {
   staff_role = Role.editor.rank()  // The lowest rank for an export that takes `Staff`.
 
   // This runs after every change, whichever mutation, job or sign-up made it. If a rule is broken,
-  // nothing is saved. To add a rule, copy one of these, and test it in state.tests.
+  // nothing is saved. Those with `proved require` are also proved never to be.
   fn rules(before: State, after: State, edit tx: saved_state.Tx) {
-    // A new table won't compile until it's listed here. Give it a rule, or write `name: _`.
+    // A new table won't compile until it's listed here. Those with `_` are read by
+    // editing_rules.stet and spending_rules.stet.
     State {
       names,
-      serials,
-      drafts,
-      episodes,
-      texts,
-      gifts,
-      shares,
+      serials: _,
+      drafts: _,
+      episodes: _,
+      texts: _,
+      gifts: _,
+      shares: _,
       waits: _,
       bookmarks,
       openings,
@@ -137,37 +139,20 @@ pub State is saved_state.Stored {
     kept_bookmarks = tx.keeps_rule("nobody moves someone else's bookmark", only_own_place)
     proved require kept_bookmarks
 
-    is_untouched = serials.all_changes(before.serials, (_, _, _) => false)
-      and drafts.all_changes(before.drafts, (_, _, _) => false)
-      and episodes.all_changes(before.episodes, (_, _, _) => false)
-      and texts.all_changes(before.texts, (_, _, _) => false)
-    kept_editors = tx.keeps_rule("only an editor can change a serial", is_editor or is_untouched)
+    may_edit = is_editor or editing_rules.leaves_serials_alone(before, after)
+    kept_editors = tx.keeps_rule("only an editor can change a serial", may_edit)
     proved require kept_editors
 
-    stays_posted = episodes.all_changes(before.episodes, (_, old_episode, new_episode) => {
-      posted = old_episode else return true
-      new_episode?.free_from == posted.free_from
-    })
-
-    keeps_text = texts.all_changes(before.texts, (_, _, text) => text is not none)
-    kept_posted =
-      tx.keeps_rule("a posted episode stays, and so does its date", stays_posted and keeps_text)
+    stays_posted = editing_rules.keeps_posted_episodes(before, after)
+    kept_posted = tx.keeps_rule("a posted episode stays, and so does its date", stays_posted)
     proved require kept_posted
 
-    gives_nothing = gifts.all_changes(before.gifts, (_, _, _) => false)
-      and shares.all_changes(before.shares, (_, old_share, _) => old_share is not none)
-    kept_givers =
-      tx.keeps_rule("only an editor can give or take back passes", is_editor or gives_nothing)
+    may_give = is_editor or editing_rules.leaves_gifts_alone(before, after)
+    kept_givers = tx.keeps_rule("only an editor can give or take back passes", may_give)
     proved require kept_givers
 
-    keeps_terms = gifts.all_changes(before.gifts, (_, old_gift, new_gift) => {
-      given = old_gift else return true
-      new_gift == Gift { ..given, is_taken_back: true }
-    })
-
-    keeps_shares = shares.all_changes(before.shares, (_, _, share) => share is not none)
-    kept_terms =
-      tx.keeps_rule("a gift can be taken back, but not changed", keeps_terms and keeps_shares)
+    has_same_terms = editing_rules.keeps_gift_terms(before, after)
+    kept_terms = tx.keeps_rule("a gift can be taken back, but not changed", has_same_terms)
     proved require kept_terms
 
     kept_open = tx.keeps_rule(

@@ -1,0 +1,30 @@
+// What `State.rules` asks of any change to a serial or a gift.
+import ./state { Gift, State }
+
+pub fn leaves_serials_alone(before: State, after: State) -> Bool {
+  after.serials.all_changes(before.serials, (_, _, _) => false)
+    and after.drafts.all_changes(before.drafts, (_, _, _) => false)
+    and after.episodes.all_changes(before.episodes, (_, _, _) => false)
+    and after.texts.all_changes(before.texts, (_, _, _) => false)
+}
+
+pub fn keeps_posted_episodes(before: State, after: State) -> Bool {
+  after.texts.all_changes(before.texts, (_, _, text) => text is not none)
+    and after.episodes.all_changes(before.episodes, (_, old_episode, new_episode) => {
+      posted = old_episode else return true
+      new_episode?.free_from == posted.free_from
+    })
+}
+
+pub fn leaves_gifts_alone(before: State, after: State) -> Bool {
+  after.gifts.all_changes(before.gifts, (_, _, _) => false)
+    and after.shares.all_changes(before.shares, (_, old_share, _) => old_share is not none)
+}
+
+pub fn keeps_gift_terms(before: State, after: State) -> Bool {
+  after.shares.all_changes(before.shares, (_, _, share) => share is not none)
+    and after.gifts.all_changes(before.gifts, (_, old_gift, new_gift) => {
+      given = old_gift else return true
+      new_gift == Gift { ..given, is_taken_back: true }
+    })
+}
