@@ -1,0 +1,94 @@
+#!/usr/bin/env python3
+"""Runs the built server on a serial of 1,000 episodes, of which the last is as long as can be.
+
+A reader opens them all in one run, and still has them after the server is killed.
+"""
+import contextlib
+import json
+import os
+import re
+import subprocess
+import time
+import urllib.request
+import uuid
+from pathlib import Path
+
+URL = os.environ["URL"]
+EPISODES = 1000
+LONGEST_TEXT = "🌊" * 100_000
+PASSWORD = "a-password-for-tests"
+LOG = Path("server.log")
+
+
+class Client:
+    def __init__(self):
+        self.opener = urllib.request.build_opener(urllib.request.HTTPCookieProcessor())
+
+    def call(self, export, **arguments):
+        headers = {"Content-Type": "application/json", "Idempotency-Key": str(uuid.uuid4())}
+        body = json.dumps(arguments, ensure_ascii=False).encode()
+        request = urllib.request.Request(f"{URL}/_calls/{export}", body, headers)
+        with self.opener.open(request, timeout=30) as reply:
+            return json.loads(reply.read() or "null")
+
+
+def wait_for(find):
+    for _ in range(300):
+        with contextlib.suppress(OSError):
+            if found := find():
+                return found
+        time.sleep(0.1)
+    raise TimeoutError(LOG.read_text()[-2000:])
+
+
+@contextlib.contextmanager
+def server():
+    settings = dict(os.environ, ADMIN_EMAIL="eve@example.com", ADMIN_PASSWORD=PASSWORD, SMTP="log")
+    with LOG.open("a") as log:
+        process = subprocess.Popen([os.environ["PROGRAM"]], env=settings, stdout=log, stderr=log)
+    try:
+        wait_for(lambda: urllib.request.urlopen(f"{URL}/healthz"))
+        yield
+    finally:
+        process.kill()
+        process.wait()
+
+
+def join(reader):
+    account = {"name": "Ann", "email": "ann@example.com", "password": PASSWORD}
+    reader.call("account/join", **account)
+    code = wait_for(lambda: re.search(r"mail: +(\w{4}-\w{4}-\w{4})", LOG.read_text()))[1]
+    reader.call("account/join", code=code, **account)
+
+
+def publish(editor):
+    details = {"title": "Tides", "author": "Ines", "blurb": "", "new_days": 0}
+    serial_id = editor.call("serials/create", details=details)
+    for number in range(1, EPISODES + 1):
+        body = LONGEST_TEXT if number == EPISODES else "Short."
+        manuscript = {"title": f"Part {number}", "body": body}
+        draft_id = editor.call("writing/add_draft", serial_id=serial_id, manuscript=manuscript)
+        seen = {"id": draft_id, "manuscript": manuscript, "number": number}
+        editor.call("writing/post", serial_id=serial_id, seen=seen)
+    return serial_id
+
+
+editor, reader = Client(), Client()
+with server():
+    editor.call("account/sign_in", email="eve@example.com", password=PASSWORD)
+    join(reader)
+    tides = publish(editor)
+    terms = {"passes_each": 100, "expires_at": "9999-12-31T00:00:00Z", "note": ""}
+    for _ in range(EPISODES // 100):
+        editor.call("gifts/give", to="everyone", terms=terms)
+
+    assert reader.call("reading/text", serial_id=tides, number=EPISODES) is None
+    preview = reader.call("runs/preview", run={"serial_id": tides, "first": 1, "last": EPISODES})
+    reader.call("runs/confirm", seen=preview["ready"])
+
+with server():
+    assert reader.call("reading/text", serial_id=tides, number=EPISODES) == LONGEST_TEXT
+    assert len(reader.call("wallet/history")) == EPISODES
+
+    # The free pass paid for one episode, so one gift pass is left.
+    assert [gift["count"] for gift in reader.call("wallet/all_passes")["gifts"]] == [1]
