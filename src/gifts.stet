@@ -83,12 +83,11 @@ export query given(_: Staff, db: State, now: Now) -> List<GivenGift> {
 }
 
 fn describe(db: State, id: Str, gift: Gift, now: Moment) -> GivenGift {
-  shares = db.shares.all_with_key(it => it.gift, id).to_list()
-  total = shares.size * gift.passes_each
-  spent = shares.sum(((_, share)) => share.spent)
+  total = db.shares.count_by(it => it.gift, id) * gift.passes_each
+  spent = db.shares.sum_by(it => it.gift, id)
   GivenGift {
     id,
-    recipients: name_a_few(db, shares.map(((key, _)) => copy key.0)),
+    recipients: name_or_count_recipients(db, id),
     serial: scope(db, gift),
     note: gift.note,
     total,
@@ -115,9 +114,11 @@ pub fn scope(db: State, gift: Gift) -> Text {
   if gift.serial_id is some(id) { access.serial(db, id).details.title } else { "Any serial" }
 }
 
-fn name_a_few(db: State, reader_ids: [Text]) -> Text {
-  if reader_ids.size > 3 { return "{reader_ids.size.with_commas()} readers" }
-  reader_ids.map(id => account.name_of(db, id)).sorted().join(", ")
+fn name_or_count_recipients(db: State, gift_id: Str) -> Text {
+  count = db.shares.count_by(it => it.gift, gift_id)
+  if count > 3 { return "{count.with_commas()} readers" }
+  keys = db.shares.all_with_key(it => it.gift, gift_id).keys()
+  keys.map(((reader_id, _)) => account.name_of(db, reader_id)).sorted().join(", ")
 }
 
 // A gift's terms never change, so its id is enough to say what the editor saw.

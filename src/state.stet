@@ -39,7 +39,7 @@ pub data Share { spent: Size = 0 }
 pub data ShareIndexes { gift: store.Index<Text> }
 
 pub ShareIndexes is store.Indexes<(Text, Text), Share> {
-  fn add_keys(edit self, key: (Text, Text), _share: Share) { @gift.add(key.1) }
+  fn add_keys(edit self, key: (Text, Text), share: Share) { @gift.add_amount(key.1, share.spent) }
 }
 
 pub type Payment = free | gift(id: Text)
