@@ -1,7 +1,7 @@
 import test_tabs { css, open_tab }
 import server/scenarios { anonymous, wait }
 import ./account { join_by_form, joined, signed_in }
-import ./helpers { create_serial, open_run, post_episode, publish_tides }
+import ./helpers { create_serial, give_passes, open_run, post_episode, publish_tides }
 import ./main { play }
 
 with scenarios
@@ -63,5 +63,11 @@ test "the library puts a reader's own serials first, and says where a free pass 
     newcomer = bo.open_tab("/")
     expect newcomer.texts(css("h2, h3")) == ["All New", "Tides"]
     expect newcomer.texts(css(".standing small")) == ["1 episode", "5 episodes", "Free pass ready"]
+
+    // Bo still has his free pass, but only new episodes are left.
+    give_passes(editor, "bo", 3, lasting: 1h)
+    open_run(bo, tides, 1, 3)
+    newcomer.reload()
+    expect newcomer.texts(css(".standing small")) == ["3 of 5 open", "1 episode"]
   })
 }

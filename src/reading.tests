@@ -24,6 +24,8 @@ test "a locked episode's text isn't sent until the reader opens it" with test_ta
     tab.visit("/serials/{tides}/episodes/5")
     expect tab.is_visible("It accepts a free pass from Mar 15, 2027, 9:00 AM.")
     expect tab.is_visible("This is the latest episode.")
+    tab.click("Previous")
+    expect tab.texts(css("h1")) == ["Surge"]
     tab.visit("/serials/{tides}/episodes/6")
     expect tab.is_visible("There's no such episode.")
   })

@@ -3,7 +3,7 @@ import test_tabs { css }
 import server/scenarios { TestClient, wait }
 import ../share/serial { SerialDetails }
 import ./account { joined, signed_in }
-import ./helpers { give_passes, open_run, plan_for, publish_tides }
+import ./helpers { create_serial, give_passes, open_run, post_episode, publish_tides }
 import ./main { play }
 import ./gifts
 import ./serials
@@ -46,7 +46,7 @@ test "expired, taken back, others' and other serials' gifts don't count" {
     give_passes(editor, "ann", 1)
     editor.send(Server.gifts.take_back(editor.send(Server.gifts.given())[0].id))
     give_passes(editor, "ann", 1, lasting: 1h)
-    give_passes(editor, "ann", 1, serial_id: helpers.create_serial(editor, "Other"))
+    give_passes(editor, "ann", 1, serial_id: create_serial(editor, "Other"))
     give_passes(editor, "bo", 1)
     wait(1h)
     expect previewed(ann, tides, 4, 4) == "short: 1 locked, 0 gifts"
@@ -82,6 +82,8 @@ test "changing a serial's terms brings back no free pass, and moves no episode's
     wait(1h)
     expect previewed(ann, tides, 2, 2) == "2 free 5h"
     expect previewed(ann, tides, 4, 4) == "short: 1 locked, 0 gifts"
+    post_episode(editor, tides, "Foam")
+    expect previewed(ann, tides, 6, 6) == "6 free 5h"
   })
 }
 

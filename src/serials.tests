@@ -54,6 +54,8 @@ test "a reader isn't offered an editor's buttons, and is refused their calls" wi
     expect not tab.is_visible("Edit serial")
     tab.visit("/serials/{id}/edit")
     expect tab.texts(css("h1")) == ["You don't have permission to do that."]
+    tab.visit("/new-serial")
+    expect tab.texts(css("h1")) == ["Only an editor can create a serial."]
 
     details = ann.send(Server.library.serial_page(id)).details
     expect ann.send(Server.serials.create(details)) fails e and e.kind is :forbidden

@@ -1,6 +1,7 @@
 import test_tabs { css }
 import server/scenarios { wait }
 import ./account { joined, signed_in }
+import ./gifts { Terms }
 import ./helpers { create_serial, give_passes, open_run, publish_tides }
 import ./main { play }
 
@@ -57,5 +58,24 @@ test "the Passes screen has what's left, and what each pass was spent on" with t
 
     other = bo.open_tab("/passes")
     expect other.count(css(".ticket")) == 0 and other.is_visible("You haven't spent a pass yet.")
+  })
+}
+
+test "of two gifts that expire together, the one for any serial is kept" with test_tabs {
+  play(() => {
+    (editor, ann) = (signed_in("admin"), joined("ann"))
+    tides = publish_tides(editor)
+    for_any = Terms {
+      serial_id: none,
+      passes_each: 1,
+      expires_at: Clock.now() + 1h,
+      note: "Enjoy!",
+    }
+
+    _ = editor.send(Server.gifts.give(:everyone, for_any))
+    _ = editor.send(Server.gifts.give(:everyone, Terms { ..for_any, serial_id: tides, note: "" }))
+    open_run(ann, tides, 5, 5)
+    expect ann.open_tab("/passes").texts(css(".ticket.gift div > *"))
+      == ["1 gift pass", "Expires Mar 8, 2027, 10:00 AM", "Any serial", "Enjoy!"]
   })
 }
