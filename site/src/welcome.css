@@ -1,4 +1,5 @@
 .welcome { display: grid; align-items: center; gap: 1.5rem }
+.welcome > :global(.sign-in) { width: calc(100% - 2rem) }
 
 .pitch {
   display: grid;
