@@ -27,11 +27,11 @@ Passes and episodes:
 - A posted episode is never removed, and the date when it accepts a free pass never moves.
 
 ## Other rules
-- Among passes that expire at the same moment, the free pass goes first, then gifts for this serial, and then gifts for any serial.
+- Among passes that expire at the same moment, the free pass goes first, then gifts for this serial, and then gifts for any serial. Gifts that still tie go in the order that they were given.
 - A free pass goes on the first older episode in the run that's locked.
 - A gift is 1 to 100 passes for each reader, for one serial or for any. A gift to every reader leaves out those who are disabled, are only invited or join later.
 - Taking a gift back ends its unspent passes for everyone who got it, and can't be undone.
-- Changing the waiting period redraws the periods, so an unspent free pass's expiry may move. A reader who is waiting still gets their next pass when they were told.
+- Changing the waiting period redraws the periods, so an unspent free pass's expiry may move. A reader who is waiting still gets their next pass when they were told. The new periods count from the expiry of the last free pass that the reader spent, or from the serial's creation if they've spent none.
 - Changing how long episodes are new only affects those that are posted afterwards.
 - An episode is written as a draft, of up to 100,000 characters, and gets the next number when it's posted. Its title and text can be corrected later.
 - A locked episode shows its title, its dates and its reading time, at 230 words a minute.
