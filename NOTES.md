@@ -22,7 +22,8 @@ Passes and episodes:
 - Confirming spends exactly the passes that the preview showed, or nothing.
 - No pass is spent twice, and each one that's spent opens exactly one episode.
 - Nobody spends a pass that's someone else's, has expired, was taken back or is for another serial.
-- A free pass never opens a new episode, and once it's spent there's no other until its waiting period ends.
+- A reader gets one free pass for a serial in each waiting period, and it never opens a new episode.
+- A serial is never removed, and the date that its periods count from never moves.
 - An episode that's been opened stays open for good.
 - A posted episode is never removed, and the date when it accepts a free pass never moves.
 

@@ -8,6 +8,14 @@ pub fn leaves_serials_alone(before: State, after: State) -> Bool {
     and after.texts.all_changes(before.texts, (_, _, _) => false)
 }
 
+// Its waiting periods are counted from when it was created.
+pub fn keeps_serials(before: State, after: State) -> Bool {
+  after.serials.all_changes(before.serials, (_, old_serial, new_serial) => {
+    created = old_serial else return true
+    new_serial?.created_at == created.created_at
+  })
+}
+
 pub fn keeps_posted_episodes(before: State, after: State) -> Bool {
   after.texts.all_changes(before.texts, (_, _, text) => text is not none)
     and after.episodes.all_changes(before.episodes, (_, old_episode, new_episode) => {

@@ -30,10 +30,30 @@ pub fn age(free_from: Moment, now: Moment) -> Age {
 pub fn free_pass_expiry(due: Moment, wait_hours: WaitHours, now: Now) -> Moment? {
   claim (result is none) == (now < due)
   claim if result is some(expiry) { now < expiry <= now + 1h * wait_hours }
+  claim every end: Moment {
+    (result == end) == ends_current_period(end, due, wait_hours, now)
+  }
 
   if now < due { return none }
   wait = 1h * wait_hours
   due + (now - due).round_down(wait) + wait
+}
+
+// Whether `now` is in one of the periods that run back to back from `start`, and it ends at `end`.
+pub spec fn ends_current_period(end: Moment, start: Moment, hours: WaitHours, now: Moment) -> Bool {
+  period = hours * 3_600_000_000
+  start <= now < end
+    and end.micros() - period <= now.micros()
+    and (end.micros() - start.micros()) % period == 0
+}
+
+// A reader who spends a free pass waits until its expiry. So they get no other in that period, and
+// afterwards they have just the pass that they'd have had anyway.
+pub proof fn one_free_pass_a_period(due: Moment, hours: WaitHours, spent_at: Now, later: Now) {
+  claim if free_pass_expiry(due, hours, spent_at) is some(until) {
+    free_pass_expiry(until, hours, later)
+      == if later < until { none } else { free_pass_expiry(due, hours, later) }
+  }
 }
 
 // Given the ages of a run's locked episodes, returns the pass to spend on each, or none if the

@@ -38,6 +38,19 @@ pub fn waits_between_free_passes(before: State, after: State, now: Moment) -> Bo
   })
 }
 
+// A shorter wait would give a reader a second free pass in one period, and a longer one would cost
+// them part of the next.
+pub fn waits_out_the_period(before: State, after: State, now: Moment) -> Bool {
+  after.waits.all_changes(before.waits, (key, old_wait, new_wait) => {
+    wait = new_wait else return true
+    serial = before.serials.get(key.1) else return false
+    start = old_wait?.until else serial.created_at
+    period = serial.details.wait_hours * 3_600_000_000
+    end = wait.until.micros()
+    end - period <= now.micros() < end and (end - start.micros()) % period == 0
+  })
+}
+
 pub fn loses_no_free_pass(before: State, after: State) -> Bool {
   after.waits.all_changes(before.waits, (key, _, new_wait) => {
     wait = new_wait else return false

@@ -143,6 +143,10 @@ pub State is saved_state.Stored {
     kept_editors = tx.keeps_rule("only an editor can change a serial", may_edit)
     proved require kept_editors
 
+    stays_created = editing_rules.keeps_serials(before, after)
+    kept_serials = tx.keeps_rule("a serial stays, and so does its date", stays_created)
+    proved require kept_serials
+
     stays_posted = editing_rules.keeps_posted_episodes(before, after)
     kept_posted = tx.keeps_rule("a posted episode stays, and so does its date", stays_posted)
     proved require kept_posted
@@ -174,6 +178,10 @@ pub State is saved_state.Stored {
     tx.guard_rule(
       "no free pass is spent twice",
       spending_rules.waits_between_free_passes(before, after, tx.now),
+    )
+    tx.guard_rule(
+      "a wait ends when the waiting period does",
+      spending_rules.waits_out_the_period(before, after, tx.now),
     )
   }
 

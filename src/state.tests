@@ -2,6 +2,7 @@
 // would notice if a rule were weakened or removed.
 
 const now = Moment.from_seconds(1_000_000)
+const period_end = Moment.epoch() + 24h * 12
 
 // Tides has three episodes, of which the last is new. Ann has a gift of two passes, and three that
 // are no good. Cy has just spent a free pass.
@@ -25,9 +26,9 @@ fn open(edit db: State, reader_id: Str, number: Int, paid_with: Payment) {
   db.openings.put((reader_id, "tides", number), Opening { reader_id, paid_with, opened_at: now })
 }
 
-fn spend_free(edit db: State, reader_id: Str, number: Int) {
+fn spend_free(edit db: State, reader_id: Str, number: Int, until: Moment = period_end) {
   open(edit db, reader_id, number, :free)
-  db.waits.put((reader_id, "tides"), Wait { after_episode: number, until: now + 1ms })
+  db.waits.put((reader_id, "tides"), Wait { after_episode: number, until })
 }
 
 fn spend_gift(edit db: State, gift_id: Str, count: Size) {
@@ -88,6 +89,18 @@ test "only an editor can change a serial" {
   }) == rule
 }
 
+test "a serial stays, and so does its date" {
+  rule = "a serial stays, and so does its date"
+  expect refusal("eve", db => {
+    _ = db.serials.update("tides", it => { it.details.wait_hours = 1 })
+  }) is none
+
+  expect refusal("eve", db => db.serials.remove("tides")) == rule
+  expect refusal("eve", db => {
+    _ = db.serials.update("tides", it => { it.created_at = now })
+  }) == rule
+}
+
 test "a posted episode stays, and so does its date" {
   rule = "a posted episode stays, and so does its date"
   expect refusal("eve", db => db.texts.put(("tides", 3), sealed("Corrected."))) is none
@@ -142,6 +155,12 @@ test "no free pass is spent twice" {
   expect refusal("ann", db => {
     for number in 1..=2 { spend_free(edit db, "ann", number) }
   }) == rule
+}
+
+test "a wait ends when the waiting period does" {
+  until = each(now + 1ms, now + 24h, period_end - 1ms, period_end + 1ms, period_end + 24h)
+  expect refusal("ann", db => spend_free(edit db, "ann", 1, until: until))
+    == "a wait ends when the waiting period does"
 }
 
 test "each gift pass that's spent opens one episode, and none is spent twice" {

@@ -3,6 +3,7 @@ import fields
 import server/backend { Now, User }
 import ./access { HeldGift }
 import ./gifts
+import ./holdings
 import ./passes { GiftPass, Wallet }
 import ./state { State }
 
@@ -10,6 +11,17 @@ pub type FreePass = ready(expires_at: Moment) | waiting(until: Moment)
 
 // Nothing is saved when a free pass arrives or expires. It's worked out from the time.
 pub fn free_pass(db: State, user: User, serial_id: Str, now: Now) -> FreePass {
+  claim succeeds == (db.serials.row(serial_id) is not none)
+  claim if succeeds {
+    every expiry: Moment {
+      (result == :ready(expiry)) == holdings.holds_free_pass(db, user.id, serial_id, now, expiry)
+    }
+  }
+
+  claim if succeeds and result is :waiting(until) {
+    now < until and holdings.free_pass_due(db, user.id, serial_id) == until
+  }
+
   serial = access.serial(db, serial_id)
   due = access.own_wait(db, user, serial_id)?.until else serial.created_at
   expiry = passes.free_pass_expiry(due, serial.details.wait_hours, now) else return :waiting(due)
