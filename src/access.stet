@@ -49,6 +49,18 @@ pub fn draft(db: State, _: Staff, serial_id: Str, id: Str) -> Manuscript {
 pub data HeldGift { id: Text, gift: Gift, left: Int }
 
 pub fn own_gifts(db: State, user: User) -> List<HeldGift> {
+  claim every held in result {
+    db.gifts.row(held.id) == held.gift
+      and db.shares.row((user.id, held.id)) is some(share)
+      and held.left == held.gift.passes_each - share.spent
+  }
+
+  claim every id: Text {
+    if db.shares.row((user.id, id)) is not none { result.any(held => held.id == id) }
+  }
+
+  claim every j in 0..result.size, i in 0..j { result[i].id != result[j].id }
+
   db.shares.all().under(user.id).to_list().map(((key, share)) => {
     gift = db.gifts.get(key.1) else panic("a gift is never removed")
     HeldGift { id: key.1, left: gift.passes_each - share.spent, gift }

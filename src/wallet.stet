@@ -41,16 +41,62 @@ fn gifts_for(db: State, user: User, serial_id: Str, now: Moment) -> List<HeldGif
 }
 
 pub fn spendable(db: State, user: User, serial_id: Str, now: Now) -> Wallet {
+  // It has each pass that the saved rows say the reader holds, and no others.
+  claim succeeds == (db.serials.row(serial_id) is not none)
+  claim if succeeds {
+    every expiry: Moment {
+      (result.free_pass_expiry == expiry)
+        == holdings.holds_free_pass(db, user.id, serial_id, now, expiry)
+    }
+  }
+
+  claim if succeeds {
+    every pass: GiftPass {
+      result.gifts.count(it => it == pass)
+        == holdings.gift_passes_held(db, user.id, serial_id, now, pass)
+    }
+  }
+
   var wallet = Wallet { free_pass_expiry: none, gifts: [] }
   if free_pass(db, user, serial_id, now) is :ready(expiry) { wallet.free_pass_expiry = expiry }
-  for held in gifts_for(db, user, serial_id, now) {
+  good_gifts = gifts_for(db, user, serial_id, now)
+  prove every j in 0..good_gifts.size, i in 0..j { good_gifts[i].id != good_gifts[j].id }
+  prove every pass: GiftPass {
+    if holdings.gift_passes_held(db, user.id, serial_id, now, pass) > 0 {
+      good_gifts.any(it => it.id == pass.gift_id)
+    }
+  }
+
+  for done, held in good_gifts {
+    invariant every other: GiftPass {
+      wallet.gifts.count(it => it == other)
+        == if good_gifts[..done].any(it => it.id == other.gift_id) {
+          holdings.gift_passes_held(db, user.id, serial_id, now, other)
+        } else {
+          0
+        }
+    }
+
     pass = GiftPass {
       gift_id: held.id,
       expires_at: held.gift.expires_at,
       is_for_any_serial: held.gift.serial_id is none,
     }
 
-    wallet.gifts.grow_by(held.left, pass)
+    prove not good_gifts[..done].any(it => it.id == held.id)
+    prove every other: GiftPass {
+      if other.gift_id == held.id {
+        holdings.gift_passes_held(db, user.id, serial_id, now, other)
+          == if other == pass { held.left } else { 0 }
+      }
+    }
+
+    spec earlier = wallet.gifts
+    wallet.gifts.append(List.filled(held.left, pass))
+    prove every other: GiftPass {
+      wallet.gifts.count(it => it == other)
+        == earlier.count(it => it == other) + if other == pass { held.left } else { 0 }
+    }
   }
 
   wallet
