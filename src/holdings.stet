@@ -1,6 +1,6 @@
 // The words in which claims say what a reader holds. They read the saved rows themselves, and share
 // no code with what they judge, so don't merge them with wallet.stet or access.stet.
-import ./passes { GiftPass }
+import ./passes { GiftPass, Pass }
 import ./state { State }
 
 // When a reader's next free pass arrives, or arrived. It's none if there's no such serial.
@@ -37,4 +37,11 @@ pub spec fn gift_passes_held(
     and not gift.is_taken_back
     and (gift.serial_id is none or gift.serial_id == serial_id)
   if is_as_given and is_good { max(gift.passes_each - share.spent, 0) } else { 0 }
+}
+
+pub spec fn passes_held(db: State, reader_id: Str, serial_id: Str, now: Moment, pass: Pass) -> Int {
+  match pass {
+    :free(expiry) => Int(holds_free_pass(db, reader_id, serial_id, now, expiry))
+    :gift(gift) => gift_passes_held(db, reader_id, serial_id, now, gift)
+  }
 }

@@ -94,13 +94,13 @@ fn first_passes(gifts: [GiftPass], count: Size) -> List<Pass>? {
 }
 
 // Each episode gets one pass, and no new episode gets a free one.
-spec fn covers(chosen: [Pass], locked: [Age]) -> Bool {
+pub spec fn covers(chosen: [Pass], locked: [Age]) -> Bool {
   chosen.size == locked.size
     and every i in 0..chosen.size { chosen[i] is :gift(_) or locked[i] is :older }
 }
 
 // No pass is taken more often than the wallet has it.
-spec fn is_held(chosen: [Pass], wallet: Wallet) -> Bool {
+pub spec fn is_held(chosen: [Pass], wallet: Wallet) -> Bool {
   chosen.count(pass => pass is :free(_)) <= 1 and every pass in chosen {
     match pass {
       :free(expiry) => wallet.free_pass_expiry == expiry
@@ -109,11 +109,11 @@ spec fn is_held(chosen: [Pass], wallet: Wallet) -> Bool {
   }
 }
 
-// No pass that's left over, and that the run could have used, expires before one that's taken.
-spec fn expires_soonest(chosen: [Pass], locked: [Age], wallet: Wallet) -> Bool {
+// No pass that's left over, and that the run could have used, should go before one that's taken.
+pub spec fn expires_soonest(chosen: [Pass], locked: [Age], wallet: Wallet) -> Bool {
   every pass in chosen {
     (every gift in wallet.gifts {
-      if left_over(gift, chosen, wallet) > 0 { pass.expiry() <= gift.expires_at }
+      if left_over(gift, chosen, wallet) > 0 { not goes_before(:gift(gift), pass) }
     })
       and if wallet.free_pass_expiry is some(expiry) and locked.has(:older) {
         chosen.has(:free(expiry)) or pass.expiry() < expiry
@@ -123,4 +123,23 @@ spec fn expires_soonest(chosen: [Pass], locked: [Age], wallet: Wallet) -> Bool {
 
 spec fn left_over(gift: GiftPass, chosen: [Pass], wallet: Wallet) -> Int {
   wallet.gifts.count(held => held == gift) - chosen.count(pass => pass == :gift(gift))
+}
+
+// The pass that expires sooner goes first. In a tie, it's the one that's good for fewer episodes.
+pub spec fn goes_before(a: Pass, b: Pass) -> Bool {
+  a.expiry() < b.expiry() or (a.expiry() == b.expiry() and breadth(a) < breadth(b))
+}
+
+spec fn breadth(pass: Pass) -> Int {
+  match pass {
+    :free(_) => 0
+    :gift(gift) => if gift.is_for_any_serial { 2 } else { 1 }
+  }
+}
+
+pub spec fn Wallet.count_of(self, pass: Pass) -> Int {
+  match pass {
+    :free(expiry) => Int(@free_pass_expiry == expiry)
+    :gift(gift) => @gifts.count(held => held == gift)
+  }
 }

@@ -1,8 +1,15 @@
 // A reader previews the passes that a run of episodes would take, and confirms to open it.
+part proofs/runs
+
 import calls { Seen }
 import server/backend { Now, User }
 import ./access
-import ./passes { Age }
+import ./holdings
+import ./passes { Age, GiftPass, Wallet }
+import ./run_spec {
+  accepts_free_pass, are_the_locked, is_all_open, is_open, is_posted, needs_pass, pays_for,
+  takes_soonest,
+}
 import ./state { Opening, Payment, State, Wait }
 import ./wallet
 
@@ -21,18 +28,30 @@ pub data Shortfall { locked: Int, new: Int, gift_passes: Int, has_free_pass: Boo
 pub type Preview = already_open | short(Shortfall) | ready(Plan)
 
 export query preview(user: User, db: State, now: Now, run: Run) -> Preview {
-  // A plan leaves out no locked episode, and charges for none that's open.
+  claim if db.serials.row(run.serial_id) is not none { succeeds == is_posted(db, run) }
+  claim if succeeds {
+    (result is :already_open) == every number: Int { not needs_pass(db, user, run, number) }
+  }
+
   claim if succeeds and result is :ready(plan) {
     plan.run == run
       and not plan.steps.is_empty()
-      and are_the_locked(plan.steps.map(step => step.number), db, user, run)
+      and pays_for(plan.steps, db, user, now, run)
+      and takes_soonest(plan.steps, db, user, now, run)
+  }
+
+  // A reader is only told that they're short if there's no way at all for them to pay.
+  claim if succeeds and result is :short(_) {
+    every steps: List<Step> { not pays_for(steps, db, user, now, run) }
   }
 
   locked = locked_episodes(db, user, run, now)
   if locked.is_empty() { return :already_open }
 
   held = wallet.spendable(db, user, run.serial_id, now)
-  chosen = passes.choose(locked.map(episode => episode.age), held) else return :short(Shortfall {
+  choice = passes.choose(locked.map(episode => episode.age), held)
+  proof if choice is none { no_way_pays(locked, held, db, user, now, run) }
+  chosen = choice else return :short(Shortfall {
     locked: locked.size,
     new: locked.count(episode => episode.age is :new),
     gift_passes: held.gifts.size,
@@ -45,21 +64,16 @@ export query preview(user: User, db: State, now: Now, run: Run) -> Preview {
     pass: chosen[i],
   })
 
+  proof choice_makes_a_plan(steps, chosen, locked, held, db, user, now, run)
   :ready(Plan { run, steps })
-}
-
-// Whether these are all of the run's locked episodes, and no others.
-spec fn are_the_locked(numbers: [Int], db: State, user: User, run: Run) -> Bool {
-  every number: Int {
-    numbers.has(number)
-      == (run.first <= number <= run.last and not access.may_read(db, user, run.serial_id, number))
-  }
 }
 
 data LockedEpisode { number: Int, title: Text, age: Age }
 
 fn locked_episodes(db: State, user: User, run: Run, now: Moment) -> List<LockedEpisode> {
+  claim succeeds == is_posted(db, run)
   claim if succeeds { are_the_locked(result.map(it => it.number), db, user, run) }
+  claim if succeeds { have_their_ages(result, db, run, now) }
 
   if run.last < run.first { fail calls.invalid("A run can't end before it begins.") }
 
@@ -109,14 +123,6 @@ export mutation confirm(user: User, edit db: State, now: Now, seen: Seen<Plan>) 
 
     open(edit db, user.id, serial_id, step, now)
   }
-}
-
-spec fn is_all_open(db: State, reader_id: Str, run: Run) -> Bool {
-  every number in run.first..=run.last { is_open(db, reader_id, run.serial_id, number) }
-}
-
-spec fn is_open(db: State, reader_id: Str, serial_id: Str, number: Int) -> Bool {
-  db.openings.row((reader_id, serial_id, number)) is not none
 }
 
 fn open(edit db: State, reader_id: Str, serial_id: Str, step: Step, now: Moment) {

@@ -1,0 +1,71 @@
+// The words in which runs.stet says what a preview and a confirmation do. They read the saved rows
+// themselves, and share no code with what they judge.
+import server/backend { User }
+import ./holdings
+import ./passes { Pass }
+import ./roles { Role }
+import ./runs { Run, Step }
+import ./state { State }
+
+pub spec fn is_posted(db: State, run: Run) -> Bool {
+  run.first <= run.last and every number in run.first..=run.last {
+    db.episodes.row((run.serial_id, number)) is not none
+  }
+}
+
+pub spec fn is_open(db: State, reader_id: Str, serial_id: Str, number: Int) -> Bool {
+  db.openings.row((reader_id, serial_id, number)) is not none
+}
+
+pub spec fn is_all_open(db: State, reader_id: Str, run: Run) -> Bool {
+  every number in run.first..=run.last { is_open(db, reader_id, run.serial_id, number) }
+}
+
+// Whether the episode is in the run, and takes a pass. None does for an editor.
+pub spec fn needs_pass(db: State, user: User, run: Run, number: Int) -> Bool {
+  run.first <= number <= run.last
+    and user.role < Role.editor.rank()
+    and not is_open(db, user.id, run.serial_id, number)
+}
+
+pub spec fn accepts_free_pass(db: State, serial_id: Str, number: Int, now: Moment) -> Bool {
+  db.episodes.row((serial_id, number)) is some(episode) and episode.free_from <= now
+}
+
+// Whether these are all of the run's locked episodes, once each and in order, and no others.
+pub spec fn are_the_locked(numbers: [Int], db: State, user: User, run: Run) -> Bool {
+  (every number: Int { numbers.has(number) == needs_pass(db, user, run, number) })
+    and every j in 0..numbers.size, i in 0..j { numbers[i] < numbers[j] }
+}
+
+// Whether the steps are one way for the reader to pay for the run: each locked episode gets a pass
+// that it accepts, and no pass is taken more often than the reader holds it.
+pub spec fn pays_for(steps: [Step], db: State, user: User, now: Moment, run: Run) -> Bool {
+  are_the_locked(steps.map(step => step.number), db, user, run)
+    and (every step in steps {
+      step.pass is :gift(_) or accepts_free_pass(db, run.serial_id, step.number, now)
+    })
+    and every pass: Pass { left_over(pass, steps, db, user, now, run) >= 0 }
+}
+
+// No pass that's left over, and that the run could have used, should go before one that's taken.
+pub spec fn takes_soonest(steps: [Step], db: State, user: User, now: Moment, run: Run) -> Bool {
+  has_older = any step in steps { accepts_free_pass(db, run.serial_id, step.number, now) }
+  every spare: Pass {
+    if left_over(spare, steps, db, user, now, run) > 0 and (spare is :gift(_) or has_older) {
+      every step in steps { not passes.goes_before(spare, step.pass) }
+    }
+  }
+}
+
+pub spec fn left_over(
+  pass: Pass,
+  steps: [Step],
+  db: State,
+  user: User,
+  now: Moment,
+  run: Run,
+) -> Int {
+  holdings.passes_held(db, user.id, run.serial_id, now, pass)
+    - steps.count(step => step.pass == pass)
+}
