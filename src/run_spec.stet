@@ -5,7 +5,7 @@ import ./holdings
 import ./passes { Pass }
 import ./roles { Role }
 import ./runs { Run, Step }
-import ./state { State }
+import ./state { Opening, Payment, State, Wait }
 
 pub spec fn is_posted(db: State, run: Run) -> Bool {
   run.first <= run.last and every number in run.first..=run.last {
@@ -68,4 +68,88 @@ pub spec fn left_over(
 ) -> Int {
   holdings.passes_held(db, user.id, run.serial_id, now, pass)
     - steps.count(step => step.pass == pass)
+}
+
+// ## What a confirmation changes
+
+// Whether `after` is `before` with these episodes opened and these passes spent, and no other edit.
+pub spec fn carries_out(
+  steps: [Step],
+  before: State,
+  after: State,
+  reader_id: Str,
+  serial_id: Str,
+  now: Moment,
+) -> Bool {
+  opens_just(steps, before, after, reader_id, serial_id, now)
+    and spends_just_gifts(steps, before, after, reader_id)
+    and spends_just_free_pass(steps, before, after, reader_id, serial_id)
+    and identical(after, State {
+      ..before,
+      openings: after.openings,
+      shares: after.shares,
+      waits: after.waits,
+    })
+}
+
+pub spec fn opens_just(
+  steps: [Step],
+  before: State,
+  after: State,
+  reader_id: Str,
+  serial_id: Str,
+  now: Moment,
+) -> Bool {
+  (every step in steps {
+    after.openings.row((reader_id, serial_id, step.number))
+      == Opening { reader_id, paid_with: payment(step.pass), opened_at: now }
+  })
+    and every key: (Text, Text, Int) {
+      after.openings.row(key) == before.openings.row(key)
+        or (key.0 == reader_id
+          and key.1 == serial_id
+          and any step in steps { step.number == key.2 })
+    }
+}
+
+pub spec fn spends_just_gifts(steps: [Step], before: State, after: State, reader_id: Str) -> Bool {
+  every key: (Text, Text) {
+    match (before.shares.row(key), after.shares.row(key)) {
+      (some(was), some(share)) => share.spent
+        == was.spent + if key.0 == reader_id { taken_from(key.1, steps) } else { 0 }
+      (none, none) => true
+      else => false
+    }
+  }
+}
+
+pub spec fn spends_just_free_pass(
+  steps: [Step],
+  before: State,
+  after: State,
+  reader_id: Str,
+  serial_id: Str,
+) -> Bool {
+  (every step in steps {
+    if step.pass is :free(until) {
+      after.waits.row((reader_id, serial_id)) == Wait { after_episode: step.number, until }
+    }
+  })
+    and every key: (Text, Text) {
+      after.waits.row(key) == before.waits.row(key)
+        or (key.0 == reader_id
+          and key.1 == serial_id
+          and any step in steps { step.pass is :free(_) })
+    }
+}
+
+pub spec fn taken_from(gift_id: Str, steps: [Step]) -> Int {
+  steps.count(step => step.pass is :gift(pass) and pass.gift_id == gift_id)
+}
+
+spec fn payment(pass: Pass) -> Payment {
+  match pass {
+    :free(_) => :free
+    :gift(gift) => :gift(gift.gift_id)
+  }
 }

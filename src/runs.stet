@@ -7,8 +7,8 @@ import ./access
 import ./holdings
 import ./passes { Age, GiftPass, Wallet }
 import ./run_spec {
-  accepts_free_pass, are_the_locked, is_all_open, is_open, is_posted, needs_pass, pays_for,
-  takes_soonest,
+  accepts_free_pass, are_the_locked, carries_out, is_all_open, is_open, is_posted, needs_pass,
+  pays_for, takes_soonest,
 }
 import ./state { Opening, Payment, State, Wait }
 import ./wallet
@@ -98,6 +98,34 @@ fn locked_episodes(db: State, user: User, run: Run, now: Moment) -> List<LockedE
 // The plan that the reader saw is only compared with a fresh one, and never acted on. So an old or
 // forged preview spends nothing.
 export mutation confirm(user: User, edit db: State, now: Now, seen: Seen<Plan>) {
+  spec shown = seen.value
+
+  // It accepts the plan that a preview would give now, and no other.
+  claim if preview(user, old db, now, shown.run) returns fresh {
+    succeeds == (fresh == :ready(shown))
+  }
+
+  claim if succeeds {
+    pays_for(shown.steps, old db, user, now, shown.run)
+      and takes_soonest(shown.steps, old db, user, now, shown.run)
+  }
+
+  // It does exactly what was shown, or nothing.
+  claim if succeeds {
+    carries_out(shown.steps, old db, db, user.id, shown.run.serial_id, now)
+  }
+
+  claim if fails { identical(db, old db) }
+
+  // Nothing opens outside the run, or for anyone else.
+  claim every reader_id: Text, serial_id: Text, number: Int {
+    if is_open(db, reader_id, serial_id, number) != is_open(old db, reader_id, serial_id, number) {
+      reader_id == user.id
+        and serial_id == shown.run.serial_id
+        and shown.run.first <= number <= shown.run.last
+    }
+  }
+
   // A run opens whole, and can then never be confirmed again.
   claim if succeeds { is_all_open(db, user.id, seen.value.run) }
   claim if is_all_open(old db, user.id, seen.value.run) { fails }
@@ -115,11 +143,9 @@ export mutation confirm(user: User, edit db: State, now: Now, seen: Seen<Plan>) 
 
   serial_id = plan.run.serial_id
   for done, step in plan.steps {
-    invariant every number: Int {
-      is_open(db, user.id, serial_id, number)
-        == (is_open(old db, user.id, serial_id, number)
-          or plan.steps[..done].any(it => it.number == number))
-    }
+    invariant run_spec.opens_just(plan.steps[..done], old db, db, user.id, serial_id, now)
+    invariant run_spec.spends_just_gifts(plan.steps[..done], old db, db, user.id)
+    invariant run_spec.spends_just_free_pass(plan.steps[..done], old db, db, user.id, serial_id)
 
     open(edit db, user.id, serial_id, step, now)
   }
