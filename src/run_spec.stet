@@ -143,6 +143,16 @@ pub spec fn spends_just_free_pass(
     }
 }
 
+pub spec fn overspends_no_gift(steps: [Step], db: State, reader_id: Str) -> Bool {
+  every id: Text { taken_from(id, steps) <= unspent(db, reader_id, id) }
+}
+
+pub spec fn unspent(db: State, reader_id: Str, gift_id: Str) -> Int {
+  gift = db.gifts.row(gift_id) else return 0
+  share = db.shares.row((reader_id, gift_id)) else return 0
+  max(gift.passes_each - share.spent, 0)
+}
+
 pub spec fn taken_from(gift_id: Str, steps: [Step]) -> Int {
   steps.count(step => step.pass is :gift(pass) and pass.gift_id == gift_id)
 }

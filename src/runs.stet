@@ -117,6 +117,9 @@ export mutation confirm(user: User, edit db: State, now: Now, seen: Seen<Plan>) 
 
   claim if fails { identical(db, old db) }
 
+  // It takes no more of a gift's passes than the reader has left.
+  claim if succeeds { run_spec.overspends_no_gift(shown.steps, old db, user.id) }
+
   // Nothing opens outside the run, or for anyone else.
   claim every reader_id: Text, serial_id: Text, number: Int {
     if is_open(db, reader_id, serial_id, number) != is_open(old db, reader_id, serial_id, number) {
@@ -141,6 +144,7 @@ export mutation confirm(user: User, edit db: State, now: Now, seen: Seen<Plan>) 
     message: "This preview has changed, so no passes were spent. Check it and confirm again.",
   )
 
+  proof paying_overspends_no_gift(plan.steps, db, user, now, plan.run)
   serial_id = plan.run.serial_id
   for done, step in plan.steps {
     invariant run_spec.opens_just(plan.steps[..done], old db, db, user.id, serial_id, now)

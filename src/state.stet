@@ -171,18 +171,23 @@ pub State is saved_state.Stored {
     )
     proved require kept_free_passes
 
-    tx.guard_rule(
+    kept_good_passes = tx.keeps_rule(
       "a reader opens an episode with their own pass that's good for it",
       spending_rules.spends_only_good_passes(before, after, tx.user_id, tx.now),
     )
-    tx.guard_rule(
+    proved require kept_good_passes
+
+    kept_free_once = tx.keeps_rule(
       "no free pass is spent twice",
       spending_rules.waits_between_free_passes(before, after, tx.now),
     )
-    tx.guard_rule(
+    proved require kept_free_once
+
+    kept_periods = tx.keeps_rule(
       "a wait ends when the waiting period does",
       spending_rules.waits_out_the_period(before, after, tx.now),
     )
+    proved require kept_periods
   }
 
   // These are also tested on all the saved rows, when a new release starts.
@@ -193,9 +198,10 @@ pub State is saved_state.Stored {
     )
     proved require kept_counts
 
-    checks.guard_rule(
+    kept_gifts_once = checks.keeps_rule(
       "no gift pass is spent twice",
       spending_rules.stays_within_gifts(before, after),
     )
+    proved require kept_gifts_once
   }
 }

@@ -133,3 +133,28 @@ proof fn gifts_taken_fit(steps: [Step], gifts: [GiftPass]) {
     }
   }
 }
+
+proof fn paying_overspends_no_gift(steps: [Step], db: State, user: User, now: Moment, run: Run) {
+  require pays_for(steps, db, user, now, run)
+  claim run_spec.overspends_no_gift(steps, db, user.id)
+
+  prove every step in steps {
+    holdings.passes_held(db, user.id, run.serial_id, now, step.pass) > 0
+  } by {
+    prove run_spec.left_over(step.pass, steps, db, user, now, run) >= 0
+  }
+
+  // The passes that a reader holds of one gift are all alike, so counting one counts them all.
+  prove every id: Text {
+    run_spec.taken_from(id, steps) <= run_spec.unspent(db, user.id, id)
+  } by {
+    if steps.first_where(step => step.pass is :gift(pass) and pass.gift_id == id) is some(first) {
+      count_same(
+        steps,
+        step => step.pass is :gift(pass) and pass.gift_id == id,
+        step => step.pass == first.pass,
+      )
+      prove run_spec.left_over(first.pass, steps, db, user, now, run) >= 0
+    }
+  }
+}
