@@ -24,6 +24,27 @@ pub fn keeps_posted_episodes(before: State, after: State) -> Bool {
     })
 }
 
+pub fn dates_new_episodes(before: State, after: State, now: Moment) -> Bool {
+  after.episodes.all_changes(before.episodes, (key, old_episode, new_episode) => {
+    if old_episode is not none { return true }
+    serial = after.serials.get(key.0) else return false
+    new_episode?.posted_at == now and new_episode?.free_from == now + 24h * serial.details.new_days
+  })
+}
+
+// Other rules see that no serial, text or gift is removed, so these two only look at one table.
+pub fn episodes_are_whole(before: State, after: State) -> Bool {
+  after.episodes.all_changes(before.episodes, (key, old_episode, _) => {
+    old_episode is not none or (after.serials.has(key.0) and after.texts.has(key))
+  })
+}
+
+pub fn shares_have_gifts(before: State, after: State) -> Bool {
+  after.shares.all_changes(before.shares, (key, old_share, _) => {
+    old_share is not none or after.gifts.has(key.1)
+  })
+}
+
 pub fn leaves_gifts_alone(before: State, after: State) -> Bool {
   after.gifts.all_changes(before.gifts, (_, _, _) => false)
     and after.shares.all_changes(before.shares, (_, old_share, _) => old_share is not none)

@@ -133,7 +133,9 @@ pub State is saved_state.Stored {
     is_editor = tx.role >= Role.editor.rank()
 
     only_own_name = names.all_changes(before.names, (member_id, _, _) => member_id == tx.user_id)
-    tx.guard_rule("only an editor can set someone else's name", only_own_name or is_editor)
+    may_name = only_own_name or is_editor
+    kept_names = tx.keeps_rule("only an editor can set someone else's name", may_name)
+    proved require kept_names
 
     only_own_place = bookmarks.all_changes(before.bookmarks, (key, _, _) => key.0 == tx.user_id)
     kept_bookmarks = tx.keeps_rule("nobody moves someone else's bookmark", only_own_place)
@@ -150,6 +152,10 @@ pub State is saved_state.Stored {
     stays_posted = editing_rules.keeps_posted_episodes(before, after)
     kept_posted = tx.keeps_rule("a posted episode stays, and so does its date", stays_posted)
     proved require kept_posted
+
+    is_dated = editing_rules.dates_new_episodes(before, after, tx.now)
+    kept_dates = tx.keeps_rule("an episode is new for as long as its serial says", is_dated)
+    proved require kept_dates
 
     may_give = is_editor or editing_rules.leaves_gifts_alone(before, after)
     kept_givers = tx.keeps_rule("only an editor can give or take back passes", may_give)
@@ -203,5 +209,13 @@ pub State is saved_state.Stored {
       spending_rules.stays_within_gifts(before, after),
     )
     proved require kept_gifts_once
+
+    has_gifts = editing_rules.shares_have_gifts(before, after)
+    kept_shares = checks.keeps_rule("a reader's share is of a gift that exists", has_gifts)
+    proved require kept_shares
+
+    is_whole = editing_rules.episodes_are_whole(before, after)
+    kept_whole = checks.keeps_rule("an episode has a serial and a text", is_whole)
+    proved require kept_whole
   }
 }

@@ -2,6 +2,7 @@
 // would notice if a rule were weakened or removed.
 
 const now = Moment.from_seconds(1_000_000)
+const in_a_week = now + 24h * 7
 const period_end = Moment.epoch() + 24h * 12
 
 // Tides has three episodes, of which the last is new. Ann has a gift of two passes, and three that
@@ -50,7 +51,7 @@ fn give(edit db: State, reader_id: Str, gift_id: Str, gift: Gift) {
 }
 
 fn post(edit db: State, number: Int, free_from: Moment) {
-  episode = Episode { title: "Ebb", minutes: 1, posted_at: Moment.epoch(), free_from }
+  episode = Episode { title: "Ebb", minutes: 1, posted_at: now, free_from }
   db.episodes.put(("tides", number), episode)
   db.texts.put(("tides", number), sealed("The text."))
 }
@@ -80,7 +81,7 @@ test "nobody moves someone else's bookmark" {
 test "only an editor can change a serial" {
   rule = "only an editor can change a serial"
   draft = sealed(Draft { manuscript: Manuscript { title: "Ebb", body: "The text." } })
-  expect refusal("eve", db => post(edit db, 4, now)) is none
+  expect refusal("eve", db => post(edit db, 4, in_a_week)) is none
   expect refusal("ann", db => db.serials.remove("tides")) == rule
   expect refusal("ann", db => db.drafts.put(("tides", "1"), draft)) == rule
   expect refusal("ann", db => db.texts.put(("tides", 1), sealed("Mine."))) == rule
@@ -107,6 +108,24 @@ test "a posted episode stays, and so does its date" {
   expect refusal("eve", db => db.episodes.remove(("tides", 3))) == rule
   expect refusal("eve", db => db.texts.remove(("tides", 3))) == rule
   expect refusal("eve", db => post(edit db, 3, now + 2h)) == rule
+}
+
+test "an episode is new for as long as its serial says" {
+  free_from = each(now, in_a_week - 1ms, in_a_week + 1ms)
+  expect refusal("eve", db => post(edit db, 4, free_from))
+    == "an episode is new for as long as its serial says"
+}
+
+test "an episode has a serial and a text" {
+  expect refusal("eve", db => {
+    post(edit db, 4, in_a_week)
+    db.texts.remove(("tides", 4))
+  }) == "an episode has a serial and a text"
+}
+
+test "a reader's share is of a gift that exists" {
+  expect refusal("eve", db => db.shares.put(("bo", "missing"), Share {}))
+    == "a reader's share is of a gift that exists"
 }
 
 test "only an editor can give or take back passes" {
