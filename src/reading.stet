@@ -1,8 +1,11 @@
 // Reading an episode, and keeping one's place.
 import calls
 import server/backend { Now, User }
+import server/private_rows { Private }
+import ../share/episode { Body }
 import ./access
 import ./library { ListedEpisode }
+import ./roles { Role }
 import ./state { State }
 
 pub data EpisodePage { serial_title: Text, episode: ListedEpisode, next: ListedEpisode? }
@@ -26,6 +29,19 @@ export query episode_page(
 // Gives none for a locked episode. It's apart from the query above, which an open page runs every
 // few seconds since it takes the time.
 export query text(user: User, db: State, serial_id: Text, number: Int) -> Text? {
+  // Everyone who may read the episode gets its text, and nobody else does.
+  spec may_read =
+    user.role >= Role.editor.rank() or db.openings.row((user.id, serial_id, number)) is not none
+  claim succeeds
+    and (result is not none) == (may_read and db.texts.row((serial_id, number)) is not none)
+
+  // It's the text that's saved for that episode.
+  claim if succeeds and result is some(given) {
+    Body.of(given) is some(body)
+      and db.texts.row((serial_id, number)) is some(saved)
+      and saved == Private(saved.owner, body)
+  }
+
   access.text(db, user, serial_id, number)
 }
 

@@ -65,6 +65,13 @@ export mutation post(
   serial_id: Text,
   seen: Seen<ShownDraft>,
 ) {
+  // The episode gets the text that the editor saw, and no other episode's changes.
+  spec key = (serial_id, seen.value.number)
+  claim if succeeds {
+    db.texts.row(key) == sealed(seen.value.manuscript.body)
+      and db.texts.differs_only_at(old db.texts, key)
+  }
+
   current = draft(staff, db, serial_id, seen.value.id)
   seen.check_unchanged(current)
   ShownDraft { id, manuscript, number } = current
@@ -93,6 +100,11 @@ export mutation correct(
   number: Int,
   change: Edit<Manuscript>,
 ) -> Manuscript {
+  claim if succeeds {
+    db.texts.row((serial_id, number)) == sealed(result.body)
+      and db.texts.differs_only_at(old db.texts, (serial_id, number))
+  }
+
   manuscript = change.over(posted(staff, db, serial_id, number))
   Manuscript { title, body } = manuscript
   saved = access.episode(db, serial_id, number)
