@@ -1,4 +1,4 @@
-import calls { Edit }
+import calls { Edit, Seen }
 import server/access_test { Customer }
 import server/scenarios { Reply, TestClient, anonymous }
 import server/two_worlds
@@ -6,7 +6,8 @@ import ../share/episode { Manuscript }
 import ./account { joined, signed_in }
 import ./gifts { Terms }
 import ./helpers {
-  create_serial, give_passes, open_run, post_episode, publish_tides, reader_id, write_draft,
+  create_serial, give_passes, open_run, plan_for, post_episode, publish_tides, reader_id,
+  write_draft,
 }
 import ./main { play }
 import ./people { invited }
@@ -35,7 +36,8 @@ test "nothing that a reader is sent depends on a locked episode's words, or on a
   two_worlds.run(play, worlds => {
     (editor, ann) = (signed_in("admin"), joined("ann"))
     tides = create_serial(editor)
-    post_episode(editor, tides, "Ebb")
+    for title in ["Ebb", "Slack"] { post_episode(editor, tides, title) }
+    give_passes(editor, "ann", 1)
     draft = write_draft(editor, tides, "Flow")
     _ = worlds.secretly_either(
       owner: editor,
@@ -45,6 +47,7 @@ test "nothing that a reader is sent depends on a locked episode's words, or on a
     )
 
     look_around(ann, tides)
+    confirm_around(ann, tides)
   })
 }
 
@@ -64,6 +67,21 @@ fn look_around(reader: TestClient, serial_id: Str) {
   _ = reader.send(Server.reading.episode_page(serial_id, 1))
   _ = reader.send(Server.runs.preview(runs.Run { serial_id, first: 1, last: 1 }))
 }
+
+// Gets each answer that a confirmation can give. The reader has one pass, and spends it on the
+// second episode, so the first stays locked.
+fn confirm_around(reader: TestClient, serial_id: Str) {
+  (first, second) = (plan_for(reader, serial_id, 1, 1), plan_for(reader, serial_id, 2, 2))
+  forged = runs.Plan { run: first.run, steps: second.steps }
+  expect confirm(reader, forged) fails e and e.message.starts_with("This preview has changed")
+  confirm(reader, second)
+  expect confirm(reader, second) fails e and e.message.starts_with("That's already open")
+  expect confirm(reader, first) fails e and e.message.starts_with("Your passes no longer cover")
+  expect confirm(anonymous(), first) fails e and e.kind is :signed_out
+  expect reader.send(Server.reading.text(serial_id, 2)) == "The text of Slack."
+}
+
+fn confirm(reader: TestClient, plan: runs.Plan) { reader.send(Server.runs.confirm(Seen.of(plan))) }
 
 test "a reader can't tell what another has been given, has opened or has read" with scenarios {
   set_time_limit(5m)

@@ -30,10 +30,10 @@ export query episode_page(
 // few seconds since it takes the time.
 export query text(user: User, db: State, serial_id: Text, number: Int) -> Text? {
   // Everyone who may read the episode gets its text, and nobody else does.
-  spec may_read =
-    user.role >= Role.editor.rank() or db.openings.row((user.id, serial_id, number)) is not none
   claim succeeds
-    and (result is not none) == (may_read and db.texts.row((serial_id, number)) is not none)
+    and (result is not none)
+      == (is_readable(db, user, serial_id, number)
+        and db.texts.row((serial_id, number)) is not none)
 
   // It's the text that's saved for that episode.
   claim if succeeds and result is some(given) {
@@ -46,10 +46,22 @@ export query text(user: User, db: State, serial_id: Text, number: Int) -> Text? 
 }
 
 export mutation set_bookmark(user: User, edit db: State, serial_id: Text, number: Int) {
+  claim succeeds
+    == ((old db).episodes.row((serial_id, number)) is not none
+      and is_readable(old db, user, serial_id, number))
+  claim if succeeds { db.bookmarks.row((user.id, serial_id)) == number }
+  claim db.bookmarks.differs_only_at(old db.bookmarks, (user.id, serial_id))
+    and identical(db, State { ..old db, bookmarks: db.bookmarks })
+
   _ = access.episode(db, serial_id, number)
   if not access.may_read(db, user, serial_id, number) {
     fail calls.forbidden("You haven't opened that episode.")
   }
 
   db.bookmarks.put((user.id, serial_id), number)
+}
+
+// This doesn't call `access.may_read`, or a mistake there would change the claims too.
+spec fn is_readable(db: State, user: User, serial_id: Str, number: Int) -> Bool {
+  user.role >= Role.editor.rank() or db.openings.row((user.id, serial_id, number)) is not none
 }
