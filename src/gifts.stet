@@ -33,6 +33,16 @@ pub data Terms { serial_id: Text?, passes_each: PassCount, expires_at: Moment, n
 
 // Returns how many readers got the gift.
 export mutation give(_: Staff, edit db: State, edit tx: Tx, to: Recipients, terms: Terms) -> Int {
+  // Nobody gets passes on other terms, or without being chosen.
+  claim every key: (Text, Text) {
+    if db.shares.row(key) != (old db).shares.row(key) {
+      db.shares.row(key) == Share { spent: 0 }
+        and db.gifts.row(key.1) is some(gift)
+        and has_terms(gift, terms)
+        and if to is :chosen(ids) { ids.has(key.0) }
+    }
+  }
+
   Terms { serial_id, passes_each, expires_at, note } = terms
   if serial_id is some(id) { _ = access.serial(db, id) }
   if expires_at <= tx.now {
@@ -47,6 +57,13 @@ export mutation give(_: Staff, edit db: State, edit tx: Tx, to: Recipients, term
   db.gifts.insert(gift_id, Gift { serial_id, passes_each, expires_at, note, given_at: tx.now })
   for reader_id in reader_ids { db.shares.insert((reader_id, gift_id), Share {}) }
   reader_ids.size
+}
+
+spec fn has_terms(gift: Gift, terms: Terms) -> Bool {
+  gift.serial_id == terms.serial_id
+    and gift.passes_each == terms.passes_each
+    and gift.expires_at == terms.expires_at
+    and not gift.is_taken_back
 }
 
 // Someone who is chosen twice is picked once.
@@ -123,6 +140,10 @@ fn name_or_count_recipients(db: State, gift_id: Str) -> Text {
 
 // A gift's terms never change, so its id is enough to say what the editor saw.
 export mutation take_back(_: Staff, edit db: State, id: Text) {
+  claim succeeds == ((old db).gifts.row(id) is not none)
+  claim if succeeds { db.gifts.row(id)?.is_taken_back == true }
+  claim db.gifts.differs_only_at(old db.gifts, id)
+
   is_found = db.gifts.update(id, gift => { gift.is_taken_back = true })
   if not is_found { fail calls.not_found("There's no such gift.") }
 }

@@ -72,6 +72,10 @@ export mutation post(
       and db.texts.differs_only_at(old db.texts, key)
   }
 
+  claim if succeeds {
+    db.episodes.row(key) is some(listed) and describes(listed, seen.value.manuscript)
+  }
+
   current = draft(staff, db, serial_id, seen.value.id)
   seen.check_unchanged(current)
   ShownDraft { id, manuscript, number } = current
@@ -105,10 +109,19 @@ export mutation correct(
       and db.texts.differs_only_at(old db.texts, (serial_id, number))
   }
 
+  claim if succeeds {
+    db.episodes.row((serial_id, number)) is some(listed) and describes(listed, result)
+  }
+
   manuscript = change.over(posted(staff, db, serial_id, number))
   Manuscript { title, body } = manuscript
   saved = access.episode(db, serial_id, number)
   db.episodes.put((serial_id, number), Episode { ..saved, title, minutes: minutes_to_read(body) })
   db.texts.put((serial_id, number), sealed(body))
   manuscript
+}
+
+// Every reader sees an Episode, so all that it takes from the text is the reading time.
+spec fn describes(listed: Episode, manuscript: Manuscript) -> Bool {
+  listed.title == manuscript.title and listed.minutes == minutes_to_read(manuscript.body)
 }
