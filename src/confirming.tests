@@ -6,7 +6,7 @@ import test_tabs { css }
 import server/scenarios { TestClient, anonymous, kill, start, wait }
 import ./account { joined, signed_in }
 import ./gifts
-import ./helpers { give_passes, plan_for, publish_tides }
+import ./helpers { create_serial, give_passes, plan_for, post_episode, publish_tides }
 import ./library
 import ./main { play }
 import ./runs
@@ -53,6 +53,22 @@ test "five confirmations race for one free pass and one gift pass" {
       won = tasks.map_index(5, i => ann.post_call(racing[i]).status() == 200)
       expect won[..3].count(it => it) == 1 and won[3..].count(it => it) == 1
       expect ann.send(Server.library.serial_page(tides)).episodes.map(it => it.is_open) == won
+    })
+  })
+}
+
+test "of two overlapping runs and a repeat that race, just one is opened" {
+  play(() => {
+    (editor, ann) = (signed_in("admin"), joined("ann"))
+    tides = create_serial(editor)
+    for title in ["Ebb", "Slack", "Flood"] { post_episode(editor, tides, title) }
+    give_passes(editor, "ann", 6)
+    racing = [1, 1, 2].map(first => confirmation(ann, tides, first, first + 1))
+    simulate(only: [], () => {
+      statuses = tasks.map_index(3, i => ann.post_call(racing[i]).status())
+      expect statuses.sorted() == [200, 400, 400]
+      open = if statuses[2] == 200 { "2 3" } else { "1 2" }
+      expect standing(ann, tides) == "open [{open}], free 1, gifts 4"
     })
   })
 }
