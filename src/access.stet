@@ -20,8 +20,7 @@ pub fn episode(db: State, serial_id: Str, number: Int) -> Episode {
 }
 
 pub fn may_read(db: State, user: User, serial_id: Str, number: Int) -> Bool {
-  // A preview and its claim both call this, so only this claim would notice if it locked a reader
-  // out of what they've paid for.
+  // A reader is never locked out of what they've paid for.
   claim if db.openings.has((user.id, serial_id, number)) { result }
 
   is_editor(user) or db.openings.has((user.id, serial_id, number))

@@ -79,6 +79,7 @@ fn locked_episodes(db: State, user: User, run: Run, now: Moment) -> List<LockedE
 
   var locked = List<LockedEpisode>()
   for number in run.first..=run.last {
+    // No locked episode has been passed over.
     invariant every earlier in run.first..number {
       access.may_read(db, user, run.serial_id, earlier) or locked.any(it => it.number == earlier)
     }

@@ -35,15 +35,7 @@ proof fn choice_makes_a_plan(
   claim pays_for(steps, db, user, now, run)
   claim takes_soonest(steps, db, user, now, run)
 
-  prove steps.map(step => step.number) == locked.map(it => it.number)
   prove steps.map(step => step.pass) == chosen
-  prove every pass: Pass {
-    steps.count(step => step.pass == pass) == chosen.count(it => it == pass)
-  }
-
-  prove every pass: Pass { chosen.count(it => it == pass) <= held.count_of(pass) }
-  prove ages.has(:older)
-    == any step in steps { accepts_free_pass(db, run.serial_id, step.number, now) }
   prove every spare: Pass {
     if chosen.count(it => it == spare) < held.count_of(spare)
         and (spare is :gift(_) or ages.has(:older)) {
@@ -73,6 +65,7 @@ spec fn usable_count(held: Wallet, locked: [LockedEpisode]) -> Int {
     + Int(held.free_pass_expiry is not none and locked.map(episode => episode.age).has(:older))
 }
 
+// Any way to pay has a step for each locked episode, and so needs that many usable passes.
 proof fn paying_takes_enough(
   steps: [Step],
   locked: [LockedEpisode],
@@ -93,14 +86,10 @@ proof fn paying_takes_enough(
   }
 
   gifts_taken_fit(steps, held.gifts)
-  prove steps.size
-    == steps.count(step => step.pass is :gift(_)) + steps.count(step => step.pass is :free(_))
+
+  // A wallet has only one free pass, so all the free steps name the same one.
   if steps.first_where(step => step.pass is :free(_)) is some(free) {
-    prove every step in steps { held.count_of(step.pass) > 0 }
     count_same(steps, step => step.pass is :free(_), step => step.pass == free.pass)
-    prove steps.map(step => step.number).has(free.number)
-    prove locked.map(it => it.number).has(free.number)
-    prove locked.map(episode => episode.age).has(:older)
   }
 }
 
@@ -115,6 +104,7 @@ proof fn sublist_is_no_longer(few: [Int], many: [Int]) {
   }
 }
 
+// If no gift pass is taken more often than it's held, no more are taken in all than are held.
 proof fn gifts_taken_fit(steps: [Step], gifts: [GiftPass]) {
   require every gift: GiftPass {
     steps.count(step => step.pass == :gift(gift)) <= gifts.count(it => it == gift)
@@ -140,21 +130,10 @@ proof fn paying_overspends_no_gift(steps: [Step], db: State, user: User, now: Mo
 
   prove every step in steps {
     holdings.passes_held(db, user.id, run.serial_id, now, step.pass) > 0
-  } by {
-    prove run_spec.left_over(step.pass, steps, db, user, now, run) >= 0
   }
 
   // The passes that a reader holds of one gift are all alike, so counting one counts them all.
   prove every id: Text {
     run_spec.taken_from(id, steps) <= run_spec.unspent(db, user.id, id)
-  } by {
-    if steps.first_where(step => step.pass is :gift(pass) and pass.gift_id == id) is some(first) {
-      count_same(
-        steps,
-        step => step.pass is :gift(pass) and pass.gift_id == id,
-        step => step.pass == first.pass,
-      )
-      prove run_spec.left_over(first.pass, steps, db, user, now, run) >= 0
-    }
   }
 }
