@@ -1,4 +1,6 @@
 // The passes that a reader holds.
+part proofs/wallet
+
 import fields
 import server/backend { Now, User }
 import ./access { HeldGift }
@@ -36,6 +38,14 @@ fn live_gifts(db: State, user: User, now: Moment) -> List<HeldGift> {
 }
 
 fn gifts_for(db: State, user: User, serial_id: Str, now: Moment) -> List<HeldGift> {
+  // No gift comes twice, and none that's good is left out.
+  claim every j in 0..result.size, i in 0..j { result[i].id != result[j].id }
+  claim every pass: GiftPass {
+    if holdings.gift_passes_held(db, user.id, serial_id, now, pass) > 0 {
+      result.any(it => it.id == pass.gift_id)
+    }
+  }
+
   live_gifts(db, user, now)
     .filter(held => held.gift.serial_id is none or held.gift.serial_id == serial_id)
 }
@@ -60,22 +70,8 @@ pub fn spendable(db: State, user: User, serial_id: Str, now: Now) -> Wallet {
   var wallet = Wallet { free_pass_expiry: none, gifts: [] }
   if free_pass(db, user, serial_id, now) is :ready(expiry) { wallet.free_pass_expiry = expiry }
   good_gifts = gifts_for(db, user, serial_id, now)
-  prove every j in 0..good_gifts.size, i in 0..j { good_gifts[i].id != good_gifts[j].id }
-  prove every pass: GiftPass {
-    if holdings.gift_passes_held(db, user.id, serial_id, now, pass) > 0 {
-      good_gifts.any(it => it.id == pass.gift_id)
-    }
-  }
-
   for done, held in good_gifts {
-    invariant every other: GiftPass {
-      wallet.gifts.count(it => it == other)
-        == if good_gifts[..done].any(it => it.id == other.gift_id) {
-          holdings.gift_passes_held(db, user.id, serial_id, now, other)
-        } else {
-          0
-        }
-    }
+    invariant lists_passes_of(good_gifts[..done], wallet.gifts, db, user, serial_id, now)
 
     pass = GiftPass {
       gift_id: held.id,
@@ -83,20 +79,8 @@ pub fn spendable(db: State, user: User, serial_id: Str, now: Now) -> Wallet {
       is_for_any_serial: held.gift.serial_id is none,
     }
 
-    prove not good_gifts[..done].any(it => it.id == held.id)
-    prove every other: GiftPass {
-      if other.gift_id == held.id {
-        holdings.gift_passes_held(db, user.id, serial_id, now, other)
-          == if other == pass { held.left } else { 0 }
-      }
-    }
-
-    spec earlier = wallet.gifts
+    proof listing_one_more(good_gifts[..done], wallet.gifts, held, pass, db, user, serial_id, now)
     wallet.gifts.append(List.filled(held.left, pass))
-    prove every other: GiftPass {
-      wallet.gifts.count(it => it == other)
-        == earlier.count(it => it == other) + if other == pass { held.left } else { 0 }
-    }
   }
 
   wallet
