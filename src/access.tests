@@ -42,7 +42,10 @@ test "nothing that a reader is sent depends on a locked episode's words, or on a
     _ = worlds.secretly_either(
       owner: editor,
       outsiders: [copy ann, anonymous()],
-      () => rewrite(editor, tides, draft, "The butler did it."),
+      () => {
+        _ = write_draft(editor, tides, "A sequel")
+        rewrite(editor, tides, draft, "The butler did it.")
+      },
       () => rewrite(editor, tides, draft, "It was the vicar all along."),
     )
 
