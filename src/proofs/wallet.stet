@@ -49,9 +49,4 @@ proof fn listing_one_more(
       holdings.gift_passes_held(db, user.id, serial_id, now, other) == 0
     }
   }
-
-  prove every other: GiftPass {
-    (listed + List.filled(next.left, pass)).count(it => it == other)
-      == listed.count(it => it == other) + if other == pass { next.left } else { 0 }
-  }
 }
