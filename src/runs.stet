@@ -33,6 +33,7 @@ export query preview(user: User, db: State, now: Now, run: Run) -> Preview {
     (result is :already_open) == every number: Int { not needs_pass(db, user, run, number) }
   }
 
+  // A plan pays for just the locked episodes, with the soonest passes that the reader holds.
   claim if succeeds and result is :ready(plan) {
     plan.run == run
       and not plan.steps.is_empty()
@@ -102,10 +103,12 @@ export mutation confirm(user: User, edit db: State, now: Now, seen: Seen<Plan>) 
   spec shown = seen.value
 
   // It accepts the plan that a preview would give now, and no other.
+  claim if preview(user, old db, now, shown.run) fails { fails }
   claim if preview(user, old db, now, shown.run) returns fresh {
     succeeds == (fresh == :ready(shown))
   }
 
+  // However old the preview is, its passes are ones that the reader still holds, and the soonest.
   claim if succeeds {
     pays_for(shown.steps, old db, user, now, shown.run)
       and takes_soonest(shown.steps, old db, user, now, shown.run)
@@ -131,8 +134,8 @@ export mutation confirm(user: User, edit db: State, now: Now, seen: Seen<Plan>) 
   }
 
   // A run opens whole, and can then never be confirmed again.
-  claim if succeeds { is_all_open(db, user.id, seen.value.run) }
-  claim if is_all_open(old db, user.id, seen.value.run) { fails }
+  claim if succeeds { is_all_open(db, user.id, shown.run) }
+  claim if is_all_open(old db, user.id, shown.run) { fails }
 
   plan = match preview(user, db, now, seen.value.run) {
     :ready(current) => current
