@@ -9,27 +9,44 @@ Sign in with those to create a serial, or to make others editors. Anyone can joi
 To check it, run `stet prove` and `stet test --scripts`. The tests and `stet run --watch` need Node 22.15 or later, and one script needs Python 3.
 
 ## What's proved, and what's only tested
-**Proved**
-- Given a reader's passes and which episodes are new, the choice for a run has the soonest-expiring passes that fit, puts no free pass on a new episode, and fails only if too few fit. Finding those passes, telling which episodes are new, and copying the choice into a preview are only tested.
-- A preview that can be confirmed lists all of the run's locked episodes, and none that's open.
-- A confirmation that succeeds leaves the whole run open, and a run that's all open can't be confirmed again. That a failed one saves nothing is the store's promise, which is tested with crashes and disk faults.
-- The function that fetches an episode's text gives it only to an editor, or to a reader who has opened it. No other code can read saved writing, apart from the editors' function for drafts.
-- No mutation locks an opened episode again, spends a pass without opening an episode, removes a posted episode or moves its free-pass date, changes a gift other than by taking it back, or moves someone else's bookmark.
-- Only an editor's calls can change a serial, or give or take back passes.
+**Proved of every change that the server can make,** and also checked before each is saved
+- No gift pass or free pass is spent twice, and each one that's spent opens exactly one episode.
+- A pass is only spent by its holder, on an episode that it's good for, and before it expires or is taken back.
+- A reader who spends a free pass waits until exactly the end of that waiting period.
+- An opened episode stays open. A serial or a posted episode is never removed, and the dates that free passes go by never move.
+- A posted episode has a text, and is new for as many days as its serial said then.
+- Only an editor changes a serial, gives or takes back passes, or sets someone else's name. A gift only changes by being taken back, and nobody moves someone else's bookmark.
 
-**Checked on every change,** which isn't saved if it fails
-- No pass is spent twice.
-- A pass is only spent by its holder, on an episode that it's good for, and a gift pass only before it expires or is taken back.
+**Proved of the calls themselves,** from the saved gifts, waits and dates
+- A reader has one free pass for a serial in each waiting period, which expires when that period does.
+- A preview gives each locked episode of the run one pass that the reader holds and the episode accepts, and charges for none that's open. It takes the soonest-expiring, and in a tie the free pass, and then gifts for this serial.
+- A run of posted episodes is never refused if there's any way for the reader's passes to cover it.
+- A confirmation is accepted just when its plan is the one that a preview would give now. It spends exactly those passes, opens the whole run, and changes nothing else. One that's refused changes nothing.
+- Editors, and readers who have opened an episode, get the text that's saved for that episode, and nobody else gets any. Posting saves the text that the editor saw, and correcting saves the text that it reports.
+- No reply or refusal about serials, episodes, passes, runs or bookmarks depends on a locked text or a draft, for a reader. They do see a posted episode's title and reading time.
+- A gift has the serial, count and expiry that the editor gave, and one for chosen readers goes to nobody else. Taking it back touches no other gift.
+
+**Where the proofs stop**
+- They're about calls that end, so they don't rule out a panic, which gets a 500 and saves nothing.
+- They take Stet's word for its store, for who is signed in and what time it is, and for sending the reply that a call returns.
+- The proof about hidden writing covers the calls that src/privacy.stet lists, so add each new one there. The compiler checks that only two functions, in src/access.stet, can look inside saved writing.
+- Rows that another release saved are only checked, at a start, and only against `State.invariants`.
 
 **Only tested**
-- Confirming spends exactly the previewed passes or none, through old and forged previews, races, lost replies and restarts.
-- When free passes arrive, and what date an episode gets when it's posted.
-- No other reply gives away a locked text, a draft or another reader's passes.
-- Everything that the page shows.
+- That a run opens whole or not at all through crashes, disk faults, races and lost replies.
+- Which older episode gets the free pass, and which of two gifts goes first if they tie in every way.
+- That a gift reaches everyone that it's meant for, and who counts as "every reader".
+- That an editor's valid calls are accepted, and that a reader is refused the editors' queries.
+- The lists of episodes, passes and gifts, the reading times, and a preview's titles and its reasons for being short.
+- That no reply gives away another reader's passes, or an email address. The leak tests try every route but the one that sets a password from a mailed link.
+- Accounts and roles, and everything that the page shows.
+
+src/sequences.tests also plays drawn sequences of 200 posts, gifts, take-backs, waits, changed terms, old previews and restarts, and compares the server with the plain model in src/model.tests after each step.
 
 ## Finding your way
 - src/passes.stet chooses the passes, and src/runs.stet previews and opens a run.
 - src/state.stet has the saved data and the rules for every change, and src/access.stet says who may see what.
+- src/holdings.stet and src/run_spec.stet define the words that the claims use, and src/proofs/ has their lemmas.
 - site/src/ is the page, which starts in app.stet. share/ has what both sides use.
 
 The page uses Stet's look, data_table, dialog, toasts, menus, combobox, relative_time, avatar and icons. The episode list and a preview's steps don't use data_table, since they have to stay in reading order and a run can have no gaps, which its sorting and free selection would break. The People screen keeps the starter's list.
