@@ -70,6 +70,12 @@ pub fn confirming_hides_writing(
 
   Asking { user, now, seen, .. } = asking
   other = with_writing_of(db, other)
+
+  // A confirmation's answer goes by the preview, which is the same in both.
+  preview = outcome(() => runs.preview(user, db, now, seen.value.run))
+  other_preview = outcome(() => runs.preview(user, other, now, seen.value.run))
+  prove identical(preview, other_preview)
+
   before = outcome(() => runs.confirm(user, edit db, now, seen))
   after = outcome(() => runs.confirm(user, edit other, now, seen))
   proof_only(identical(before, after))
