@@ -86,7 +86,8 @@ test "an editor writes, previews, edits, posts and corrects an episode" with tes
 
     tab.click("Correct episode 1")
     tab.type("Title", "Ebb Tide")
-    tab.type("Text", "word ".repeat(500))
+    tab.type("Text", "")
+    tab.paste("Text", "word ".repeat(500))
     tab.click("Save")
     expect tab.is_visible("Ebb Tide") and tab.is_visible("Mar 1, 2027 · 3 min read")
   })
