@@ -44,12 +44,12 @@ pub view Shell(children: view()) in Layout {
     <header>
       <Brand/>
       <nav>
-        <NavLink section="" icon={icons.library_big} label="Library"/>
+        <NavLink to="/" icon={icons.library_big} label="Library"/>
         if @is_editor {
-          <NavLink section="gifts" icon={icons.gift} label="Gifts"/>
-          <NavLink section="people" icon={icons.users} label="People"/>
+          <NavLink to="/gifts" icon={icons.gift} label="Gifts"/>
+          <NavLink to="/people" icon={icons.users} label="People"/>
         } else {
-          <NavLink section="passes" icon={icons.ticket} label="Passes"/>
+          <NavLink to="/passes" icon={icons.ticket} label="Passes"/>
         }
       </nav>
       <div class="row">
@@ -70,10 +70,10 @@ pub view Brand() {
   <a class="brand" href="/"><Icon name={icons.lamp}/>"Lamplight"</a>
 }
 
-view NavLink(section: Str, icon: icons.Drawing, label: Str) {
-  live is_current = router.segments().join("/") == section
+view NavLink(to: Href, icon: icons.Drawing, label: Str) {
+  live is_current = "/{router.segments().join("/")}" == to.text()
 
-  <a href="/{section}" aria-current={if @is_current { "page" }}>
+  <a href={to} aria-current={if @is_current { "page" }}>
     <Icon name={icon}/>{label}
   </a>
 }
