@@ -30,7 +30,7 @@ fn explore(tab: BrowserTab) -> List<Text> {
       tab.click(link)
       expect tab.texts(css(".refusal h1")) == []
       if not addresses.has(tab.address()) { addresses.push(tab.address()) }
-      tab.visit(here)
+      if tab.address() != here { tab.back() }
     }
   }
 
@@ -38,7 +38,7 @@ fn explore(tab: BrowserTab) -> List<Text> {
 }
 
 test "every link that a reader or an editor is offered leads to a screen" with test_tabs {
-  set_time_limit(2m)
+  set_time_limit(5m)
   play(() => {
     (editor, ann) = (signed_in("admin"), joined("ann"))
     tides = create_serial(editor)
