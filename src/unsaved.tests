@@ -1,9 +1,9 @@
 // What becomes of writing that an editor has typed and not saved.
 import calls { Seen }
 import test_tabs
-import server/scenarios { wait }
-import ./account { signed_in }
-import ./helpers { create_serial, write_draft }
+import server/scenarios { TestClient, wait }
+import ./account { sign_in_by_form, signed_in }
+import ./helpers { create_serial, post_episode, write_draft }
 import ./main { play }
 import ./writing
 
@@ -34,5 +34,75 @@ test "a rewrite can still be copied after another editor posts the draft" with t
     wait(5s)
     tab.reload()
     expect tab.is_visible("That draft has been posted or deleted.") and tab.screen().contains(words)
+  })
+}
+
+// ## Every form that takes prose
+
+type Form = new_serial | serial | new_draft | draft | correction
+
+// Returns the form's address, and the label of its long field.
+fn set_up(editor: TestClient, form: Form) -> (Text, Text) {
+  tides = create_serial(editor)
+  post_episode(editor, tides, "Ebb")
+  match form {
+    :new_serial => ("/new-serial", "Blurb")
+    :serial => ("/serials/{tides}/edit", "Blurb")
+    :new_draft => ("/serials/{tides}/write", "Text")
+    :draft => ("/serials/{tides}/drafts/{write_draft(editor, tides, "Flow").id}/edit", "Text")
+    :correction => ("/serials/{tides}/episodes/1/edit", "Text")
+  }
+}
+
+test "writing is back in its field, however the editor left" with test_tabs {
+  play(() => {
+    editor = signed_in("admin")
+    (address, field) = set_up(editor, each(Form.all))
+    tab = editor.open_tab(address)
+    tab.type(field, words)
+    if each(false, true) { tab.click("Library") }
+    tab.close()
+    wait(each(1m, 60h))
+    expect editor.open_tab(address).value(field) == words
+  })
+}
+
+test "Cancel only throws writing away once the editor has agreed" with test_tabs {
+  play(() => {
+    editor = signed_in("admin")
+    (address, field) = set_up(editor, each(Form.all))
+    tab = editor.open_tab(address)
+    saved = tab.value(field)
+    tab.type(field, words)
+    if each(false, true) { tab.reload() }
+    tab.click("Cancel")
+    expect tab.address() == address
+    tab.click("Keep writing")
+    expect tab.value(field) == words
+
+    tab.click("Cancel")
+    tab.click("Discard changes")
+    expect tab.address() != address
+    tab.visit(address)
+    expect tab.value(field) == saved
+
+    // With nothing to lose, there's no question.
+    tab.click("Cancel")
+    expect tab.address() != address
+  })
+}
+
+test "writing doesn't stay on a device after a sign-out, since a reader may be next"
+    with test_tabs {
+  play(() => {
+    editor = signed_in("admin")
+    (address, field) = set_up(editor, each(Form.all))
+    tab = editor.open_tab(address)
+    tab.type(field, words)
+    tab.click("Account menu")
+    tab.click("Sign out")
+    sign_in_by_form(tab, "admin", "a-password")
+    tab.visit(address)
+    expect tab.is_visible(field) and not tab.screen().contains(words)
   })
 }
