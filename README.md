@@ -49,7 +49,7 @@ src/sequences.tests also plays drawn sequences of 200 posts, gifts, take-backs, 
 - src/holdings.stet and src/run_spec.stet define the words that the claims use, and src/proofs/ has their lemmas.
 - site/src/ is the page, which starts in app.stet. share/ has what both sides use.
 
-The page uses Stet's look, data_table, dialog, toasts, menus, combobox, relative_time, avatar and icons. The episode list and a preview's steps don't use data_table, since they have to stay in reading order and a run can have no gaps, which its sorting and free selection would break. The People screen keeps the starter's list.
+The page uses Stet's look, data_table, dialog, toasts, menus, combobox, drafts, relative_time, avatar and icons. The episode list and a preview's steps don't use data_table, since they have to stay in reading order and a run can have no gaps, which its sorting and free selection would break. The People screen keeps the starter's list.
 
 ## Putting it online
 Stet's pages are experimental, and `stet doc KNOWN.pages` lists their known bugs.

@@ -37,6 +37,19 @@ test "a rewrite can still be copied after another editor posts the draft" with t
   })
 }
 
+test "a saved episode doesn't come back as the start of the next" with test_tabs {
+  play(() => {
+    editor = signed_in("admin")
+    address = "/serials/{create_serial(editor)}/write"
+    tab = editor.open_tab(address)
+    tab.type("Title", "Ebb")
+    tab.type("Text", words)
+    tab.click("Save and preview")
+    tab.visit(address)
+    expect tab.value("Text") == "" and not tab.screen().contains(words)
+  })
+}
+
 // ## Every form that takes prose
 
 type Form = new_serial | serial | new_draft | draft | correction

@@ -15,8 +15,8 @@ import ./serial_screen
 import ./welcome { Welcome }
 import ./writing_screens
 
-// The page's settings, which an ordinary app leaves as they are.
-const config = site.Config {}
+// Unsaved writing is kept on an editor's device, where a reader may be the next to sign in.
+const config = site.Config { erase_unsent_at_sign_out: true }
 
 // This takes a screen's place if there's no such address, or if a query that the screen awaits is
 // refused.

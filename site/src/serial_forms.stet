@@ -1,9 +1,11 @@
 // The screens where an editor creates a serial, and changes one.
+import drafts
 import editing { Draft }
 import router
 import ../../share/serial { Author, CoverColor, Genre, SerialDetails, Title }
 import ../../src/serials
 import ./cover { Cover }
+import ./form_buttons { SaveOrCancel }
 import ./layout { Field, Shell }
 import ../../src/account
 
@@ -19,6 +21,7 @@ view NewSerial() at "/new-serial" in Shell {
 
   <h1>"New serial"</h1>
   <form
+    id="serial"
     edits={edit @draft}
     key={1}
     on.submit={
@@ -27,10 +30,8 @@ view NewSerial() at "/new-serial" in Shell {
     }
   >
     <SerialFields draft={edit @draft}/>
-    <div class="row">
-      <button class="primary">"Create serial"</button>
-      <button type="button" on.click={router.push("/")}>"Cancel"</button>
-    </div>
+    <drafts.Autosave name="serial"/>
+    <SaveOrCancel form_id="serial" verb="Create serial" back="/"/>
   </form>
 }
 
@@ -41,6 +42,7 @@ view EditSerial(id: Text) at "/serials/{id}/edit" in Shell {
   <title>"Edit {@details.title}"</title>
   <h1>"Edit {@details.title}"</h1>
   <form
+    id="serial"
     edits={edit @draft}
     key={id}
     on.submit={
@@ -49,10 +51,8 @@ view EditSerial(id: Text) at "/serials/{id}/edit" in Shell {
     }
   >
     <SerialFields draft={edit @draft}/>
-    <div class="row">
-      <button class="primary">"Save"</button>
-      <button type="button" on.click={router.push("/serials/{id}")}>"Cancel"</button>
-    </div>
+    <drafts.Autosave name="serial"/>
+    <SaveOrCancel form_id="serial" verb="Save" back="/serials/{id}"/>
   </form>
 }
 

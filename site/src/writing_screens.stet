@@ -1,5 +1,6 @@
 // The screens where an editor writes a draft, proofreads and posts it, and corrects an episode.
 import calls
+import drafts
 import editing { Draft }
 import icons { Icon }
 import router
@@ -8,6 +9,7 @@ import widgets/toasts
 import ../../share/episode { Manuscript, minutes_to_read }
 import ../../src/serials
 import ../../src/writing
+import ./form_buttons { SaveOrCancel }
 import ./layout { BackLink, Field, Shell }
 import ./story_text { StoryText }
 
@@ -18,6 +20,7 @@ view NewDraft(serial_id: Text) at "/serials/{serial_id}/write" in Shell {
   <title>"New episode"</title>
   <h1>"New episode of {@details.title}"</h1>
   <form
+    id="manuscript"
     edits={edit @typed}
     key={serial_id}
     on.submit={
@@ -25,7 +28,9 @@ view NewDraft(serial_id: Text) at "/serials/{serial_id}/write" in Shell {
       router.push("/serials/{serial_id}/drafts/{id}")
     }
   >
-    <ManuscriptFields typed={edit @typed} verb="Save and preview" back="/serials/{serial_id}"/>
+    <ManuscriptFields typed={edit @typed}/>
+    <drafts.Autosave name="manuscript"/>
+    <SaveOrCancel form_id="manuscript" verb="Save and preview" back="/serials/{serial_id}"/>
   </form>
 }
 
@@ -36,6 +41,7 @@ view EditDraft(serial_id: Text, id: Text) at "/serials/{serial_id}/drafts/{id}/e
   <title>"Edit draft"</title>
   <h1>"Edit draft"</h1>
   <form
+    id="manuscript"
     edits={edit @typed}
     key={id}
     on.submit={
@@ -43,8 +49,10 @@ view EditDraft(serial_id: Text, id: Text) at "/serials/{serial_id}/drafts/{id}/e
       router.push("/serials/{serial_id}/drafts/{id}")
     }
   >
-    <ManuscriptFields
-      typed={edit @typed}
+    <ManuscriptFields typed={edit @typed}/>
+    <drafts.Autosave name="manuscript"/>
+    <SaveOrCancel
+      form_id="manuscript"
       verb="Save and preview"
       back="/serials/{serial_id}/drafts/{id}"
     />
@@ -100,6 +108,7 @@ view CorrectEpisode(
   <title>"Correct episode {number}"</title>
   <h1>"Correct episode {number}"</h1>
   <form
+    id="manuscript"
     edits={edit @typed}
     key="{serial_id}/{number}"
     on.submit={
@@ -107,21 +116,21 @@ view CorrectEpisode(
       router.push("/serials/{serial_id}")
     }
   >
-    <ManuscriptFields typed={edit @typed} verb="Save" back="/serials/{serial_id}"/>
+    <ManuscriptFields typed={edit @typed}/>
+    <drafts.Autosave name="manuscript"/>
+    <SaveOrCancel form_id="manuscript" verb="Save" back="/serials/{serial_id}"/>
   </form>
 }
 
-view ManuscriptFields(edit typed: Draft<Manuscript>, verb: Str, back: Href) {
+view ManuscriptFields(edit typed: Draft<Manuscript>) {
   <div class="stack">
     <Field label="Title" value={edit @typed.title} required/>
     <div>
       <label>"Text" <textarea value={edit @typed.body} required></textarea></label>
-      <small class="muted">"Each line is a paragraph. A line of * * * breaks the scene."</small>
-    </div>
-    <div class="row">
-      <button class="primary">{verb}</button>
-      <button type="button" on.click={router.push(back)}>"Cancel"</button>
-      <small class="muted end">"{minutes_to_read(@typed.body.text())} min read"</small>
+      <div class="row">
+        <small class="muted">"Each line is a paragraph. A line of * * * breaks the scene."</small>
+        <small class="muted end">"{minutes_to_read(@typed.body.text())} min read"</small>
+      </div>
     </div>
   </div>
 }
@@ -130,11 +139,11 @@ view ManuscriptFields(edit typed: Draft<Manuscript>, verb: Str, back: Href) {
 pub view DraftList(serial_id: Str) {
   live titles = Server.writing.draft_titles(serial_id)
 
-  if @titles is some(drafts) and not drafts.is_empty() {
+  if @titles is some(unposted) and not unposted.is_empty() {
     <section>
       <h2>"Drafts"</h2>
       <ul class="list drafts">
-        for draft in drafts {
+        for draft in unposted {
           <li>
             <Icon name={icons.file_pen_line}/>
             <a href="/serials/{serial_id}/drafts/{draft.id}">{draft.title}</a>
