@@ -110,3 +110,28 @@ test "an editor gives passes to every reader at once" with test_tabs {
     ]
   })
 }
+
+test "a reader who is typed in but not picked isn't silently left out" with test_tabs {
+  play(() => {
+    (editor, _, _) = (signed_in("admin"), joined("ann"), joined("bo"))
+    tab = editor.open_tab("/gifts")
+    tab.click("Give passes")
+    tab.type("Readers", "bo")
+    tab.click("bo (bo@example.com)")
+    if each(true, false) {
+      tab.type("Readers", "ann@example.com")
+      tab.press("tab")
+      tab.click("Give")
+    } else {
+      tab.type("Readers", "anne")
+      tab.press("enter")
+    }
+
+    expect editor.send(Server.gifts.given()).map(it => copy it.recipients) == []
+    expect tab.count(css(".field-error, .form-error")) == 1
+    tab.type("Readers", "ann")
+    tab.click("ann (ann@example.com)")
+    tab.click("Give")
+    expect editor.send(Server.gifts.given()).map(it => copy it.recipients) == ["ann, bo"]
+  })
+}
