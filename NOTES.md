@@ -35,6 +35,6 @@ Passes and episodes:
 - Changing the waiting period redraws the periods, so an unspent free pass's expiry may move. A reader who is waiting still gets their next pass when they were told. The new periods count from the expiry of the last free pass that the reader spent, or from the serial's creation if they've spent none.
 - Changing how long episodes are new only affects those that are posted afterwards.
 - An episode is written as a draft, of up to 100,000 characters, and gets the next number when it's posted. Its title and text can be corrected later.
-- What an editor has typed in an episode or a serial's details stays on their device until they save it, or press Cancel and agree to discard it. Signing out erases it, and so may a reload once their session has ended.
+- What an editor has typed in an episode or a serial's details stays on their device until they save or discard it, and Cancel asks first. Signing out erases it, and so may a reload once their session has ended.
 - A locked episode shows its title, its dates and its reading time, at 230 words a minute.
 - A reader's bookmark is the open episode that they last looked at.
