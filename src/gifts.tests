@@ -135,3 +135,24 @@ test "a reader who is typed in but not picked isn't silently left out" with test
     expect editor.send(Server.gifts.given()).map(it => copy it.recipients) == ["ann, bo"]
   })
 }
+
+test "a gift is given just when the Readers field has no name left in it" with test_tabs {
+  play(() => {
+    (editor, _, _) = (signed_in("admin"), joined("ann"), joined("bo"))
+    tab = editor.open_tab("/gifts")
+    tab.click("Give passes")
+    tab.type("Readers", "bo")
+    tab.press("enter")
+    tab.type("Readers", each(" ", "an", "nobody"))
+    tab.press("tab")
+    match each("leave it", "clear it", "switch away and back") {
+      "clear it" => tab.type("Readers", "")
+      "switch away and back" => for _ in 0..2 { tab.click("Every reader (2)") }
+      else => {}
+    }
+
+    expected: List<Text> = if tab.value("Readers").is_blank() { ["bo"] } else { [] }
+    tab.press_in("Note to readers", "enter")
+    expect editor.send(Server.gifts.given()).map(it => copy it.recipients) == expected
+  })
+}
