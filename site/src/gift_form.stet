@@ -18,7 +18,19 @@ pub view GiftDialog(readers: [Reader], serials: [ShelvedSerial], on.close) {
   var chosen = List<combobox.Option>()
   var in_a_week = locale.local_date(Clock.now() + 24h * 7)
 
-  fn give(serial_id: Text?, passes_each: PassCount, last_day: time.Date, note: GiftNote) {
+  fn give(
+    unpicked: Text?,
+    serial_id: Text?,
+    passes_each: PassCount,
+    last_day: time.Date,
+    note: GiftNote,
+  ) {
+    if unpicked is some(name) and not name.is_blank() {
+      fail calls.invalid(
+        "You typed “{name}” but picked nobody. Pick them from the list, or clear that."
+      )
+    }
+
     expires_at = locale.moment_at(last_day, end_of_day)
       else fail calls.invalid("This device's time zone isn't known.")
     to: Recipients = if @is_for_everyone {
@@ -84,4 +96,5 @@ view ReaderPicker(readers: [Reader], edit chosen: List<combobox.Option>) {
     on.search={@search = value}
     on.change={@chosen = value}
   />
+  <input type="hidden" name="unpicked" value={@search}/>
 }
