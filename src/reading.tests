@@ -1,7 +1,7 @@
 import test_tabs { css }
-import server/scenarios
+import server/scenarios { set_disk_fault, wait }
 import ./account { joined, signed_in }
-import ./helpers { open_run, publish_tides }
+import ./helpers { give_passes, open_run, publish_tides }
 import ./main { play }
 import ./people { invited }
 
@@ -66,5 +66,21 @@ test "an editor reads without passes, until they stop being one" {
     expect eve.send(Server.reading.text(tides, 5)) == "The text of Wrack."
     admin.send(Server.people.set_role(eve_id, :reader))
     expect eve.send(Server.reading.text(tides, 5)) is none
+  })
+}
+
+test "a reader can turn the page while the server's disk is full" with test_tabs {
+  play(() => {
+    (editor, ann) = (signed_in("admin"), joined("ann"))
+    tides = publish_tides(editor)
+    give_passes(editor, "ann", 2)
+    open_run(ann, tides, 1, 3)
+    tab = ann.open_tab("/serials/{tides}/episodes/1")
+    set_disk_fault(:full)
+    for title in ["Slack", "Flood"] {
+      tab.click("Next: {title}")
+      wait(1s)
+      expect tab.texts(css(".story p")) == ["The text of {title}."]
+    }
   })
 }
