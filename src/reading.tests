@@ -2,6 +2,7 @@ import test_tabs { css }
 import server/scenarios { set_disk_fault, wait }
 import ./account { joined, signed_in }
 import ./helpers { give_passes, open_run, publish_tides }
+import ./library
 import ./main { play }
 import ./people { invited }
 
@@ -82,5 +83,38 @@ test "a reader can turn the page while the server's disk is full" with test_tabs
       wait(1s)
       expect tab.texts(css(".story p")) == ["The text of {title}."]
     }
+
+    // They didn't ask for a save, so no error is left for them.
+    wait(2m)
+    expect not tab.is_visible("Dismiss")
+  })
+}
+
+test "whatever delays a bookmark, the story goes on, and the last episode is the one that's kept"
+    with test_tabs {
+  play(() => {
+    (editor, ann) = (signed_in("admin"), joined("ann"))
+    tides = publish_tides(editor)
+    give_passes(editor, "ann", 2)
+    open_run(ann, tides, 1, 3)
+    tab = ann.open_tab("/serials/{tides}/episodes/1")
+    if each(true, false) {
+      tab.set_network(
+        each(:lost_request(1), :lost_reply(3), :late_request(20s), :late_reply(20s)),
+        only: "/_calls/reading/set_bookmark",
+      )
+    } else {
+      set_disk_fault(each(:full, :slow(5s)))
+    }
+
+    for title in ["Slack", "Flood"] {
+      tab.click("Next: {title}")
+      wait(1s)
+      expect tab.texts(css(".story p")) == ["The text of {title}."]
+    }
+
+    set_disk_fault(:ok)
+    wait(1m)
+    expect ann.send(Server.library.serial_page(tides)).bookmark == 3
   })
 }
