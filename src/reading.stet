@@ -46,6 +46,8 @@ export query text(user: User, db: State, serial_id: Text, number: Int) -> Text? 
 }
 
 export mutation set_bookmark(user: User, edit db: State, serial_id: Text, number: Int) {
+  run in background  // so that the next episode doesn't wait for it
+
   claim succeeds
     == ((old db).episodes.row((serial_id, number)) is not none
       and is_readable(old db, user, serial_id, number))
