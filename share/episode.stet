@@ -20,3 +20,9 @@ pub fn minutes_to_read(body: Str) -> Int { body.words().list().size.ceil_div(wor
 
 expect paragraphs("One.\r\n\r\n  Two.\nThree.\n") == ["One.", "Two.", "Three."]
 expect minutes_to_read("word ".repeat(230)) == 1 and minutes_to_read("word\n".repeat(231)) == 2
+
+test "spaces that aren't ASCII count as spaces, as in text that's pasted" {
+  space = each("\u{a0}", "\u{2003}", "\u{3000}")
+  expect minutes_to_read("word{space}".repeat(231)) == 2
+  expect paragraphs("{space}One.\n{space}* * *{space}") == ["One.", "* * *"]
+}
