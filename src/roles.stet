@@ -11,6 +11,10 @@ pub table Role.rank(self) -> Int {
   :admin  => 5
 }
 
+// Whoever joins has rank 0. The other claims go by an editor's rank, and would all stay true if
+// that made everyone an editor.
+claim 0 == Role.reader.rank() and 0 < Role.editor.rank() < Role.admin.rank()
+
 pub fn with_rank(rank: Int) -> Role {
   Role.all.filter(role => role.rank() <= rank).max_by(role => role.rank()) else :reader
 }
