@@ -1,4 +1,5 @@
 // What an editor writes for an episode.
+import unicode
 import ./serial { Title }
 
 pub type Body = Text
@@ -9,14 +10,14 @@ pub data Manuscript { title: Title, body: Body }
 
 // Each line is a paragraph, so it makes no difference whether there are blank lines between them.
 pub fn paragraphs(body: Str) -> List<Text> {
-  body.lines().filter(line => not line.is_blank()).map(line => Text(line.trim()))
+  body.lines().filter(line => not line.is_blank()).map(line => Text(unicode.trim(line)))
 }
 
 pub fn is_scene_break(paragraph: Str) -> Bool { paragraph is "***" | "* * *" | "---" }
 
 const words_a_minute = 230
 
-pub fn minutes_to_read(body: Str) -> Int { body.words().list().size.ceil_div(words_a_minute) }
+pub fn minutes_to_read(body: Str) -> Int { unicode.words(body).size.ceil_div(words_a_minute) }
 
 expect paragraphs("One.\r\n\r\n  Two.\nThree.\n") == ["One.", "Two.", "Three."]
 expect minutes_to_read("word ".repeat(230)) == 1 and minutes_to_read("word\n".repeat(231)) == 2

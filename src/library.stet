@@ -3,6 +3,8 @@ import server/backend { Now, User }
 import ../share/serial { SerialDetails }
 import ./access
 import ./passes
+import ./roles { Role }
+import ./run_spec
 import ./state { State }
 import ./wallet { FreePass }
 
@@ -51,6 +53,31 @@ pub data ListedEpisode {
 pub data SerialPage { details: SerialDetails, episodes: List<ListedEpisode>, bookmark: Int? }
 
 export query serial_page(user: User, db: State, now: Now, id: Text) -> SerialPage {
+  claim succeeds == (db.serials.row(id) is not none)
+
+  // It lists just the posted episodes, in order.
+  claim if succeeds {
+    every number: Int {
+      result.episodes.any(it => it.number == number) == (db.episodes.row((id, number)) is not none)
+    }
+  }
+
+  claim if succeeds {
+    every j in 0..result.episodes.size, i in 0..j {
+      result.episodes[i].number < result.episodes[j].number
+    }
+  }
+
+  // What it says of each is what a preview goes by.
+  claim if succeeds {
+    every shown in result.episodes {
+      shown.is_open
+          == (user.role >= Role.editor.rank() or run_spec.is_open(db, user.id, id, shown.number))
+        and shown.is_new != run_spec.accepts_free_pass(db, id, shown.number, now)
+        and db.episodes.row((id, shown.number))?.free_from == shown.free_from
+    }
+  }
+
   episodes =
     db.episodes.all().under(id).keys().map(((_, number)) => listed(db, user, id, number, now))
   SerialPage {
