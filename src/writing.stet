@@ -29,6 +29,11 @@ export mutation add_draft(
   serial_id: Text,
   manuscript: Manuscript,
 ) -> Text {
+  claim if succeeds {
+    db.drafts.row((serial_id, result)) == sealed(Draft { manuscript })
+      and db.drafts.differs_only_at(old db.drafts, (serial_id, result))
+  }
+
   _ = access.serial(db, serial_id)
   id = tx.new_id()
   db.drafts.insert((serial_id, id), sealed(Draft { manuscript }))
@@ -42,6 +47,12 @@ export mutation change_draft(
   id: Text,
   change: Edit<Manuscript>,
 ) -> Manuscript {
+  claim if succeeds { is_as_typed(result, change) }
+  claim if succeeds {
+    db.drafts.row((serial_id, id)) == sealed(Draft { manuscript: result })
+      and db.drafts.differs_only_at(old db.drafts, (serial_id, id))
+  }
+
   manuscript = change.over(access.draft(db, staff, serial_id, id))
   db.drafts.put((serial_id, id), sealed(Draft { manuscript }))
   manuscript
@@ -76,6 +87,11 @@ export mutation post(
     db.episodes.row(key) is some(listed) and describes(listed, seen.value.manuscript)
   }
 
+  claim if succeeds {
+    db.drafts.row((serial_id, seen.value.id)) is none
+      and db.drafts.differs_only_at(old db.drafts, (serial_id, seen.value.id))
+  }
+
   current = draft(staff, db, serial_id, seen.value.id)
   seen.check_unchanged(current)
   ShownDraft { id, manuscript, number } = current
@@ -104,6 +120,7 @@ export mutation correct(
   number: Int,
   change: Edit<Manuscript>,
 ) -> Manuscript {
+  claim if succeeds { is_as_typed(result, change) }
   claim if succeeds {
     db.texts.row((serial_id, number)) == sealed(result.body)
       and db.texts.differs_only_at(old db.texts, (serial_id, number))
@@ -119,6 +136,11 @@ export mutation correct(
   db.episodes.put((serial_id, number), Episode { ..saved, title, minutes: minutes_to_read(body) })
   db.texts.put((serial_id, number), sealed(body))
   manuscript
+}
+
+// An Edit only gives what was typed to a caller that has the value that was edited.
+spec fn is_as_typed(manuscript: Manuscript, change: Edit<Manuscript>) -> Bool {
+  any edited: Manuscript { change.over(edited) returns typed and typed == manuscript }
 }
 
 // Every reader sees an Episode, so all that it takes from the text is the reading time.
