@@ -43,6 +43,20 @@ export mutation give(_: Staff, edit db: State, edit tx: Tx, to: Recipients, term
     }
   }
 
+  // Everyone who is chosen gets them.
+  claim if succeeds and to is :chosen(ids) {
+    every id in ids { has_new_share(id, old db, db) }
+  }
+
+  // So does each reader who can sign in, if they're for everyone.
+  claim if succeeds and to is :everyone {
+    every member in (old tx).members.list().items {
+      if member.role == 0 and not member.disabled and not member.invited {
+        has_new_share(member.id, old db, db)
+      }
+    }
+  }
+
   Terms { serial_id, passes_each, expires_at, note } = terms
   if serial_id is some(id) { _ = access.serial(db, id) }
   if expires_at <= tx.now {
@@ -55,8 +69,27 @@ export mutation give(_: Staff, edit db: State, edit tx: Tx, to: Recipients, term
 
   gift_id = tx.new_id()
   db.gifts.insert(gift_id, Gift { serial_id, passes_each, expires_at, note, given_at: tx.now })
-  for reader_id in reader_ids { db.shares.insert((reader_id, gift_id), Share {}) }
+  for done, reader_id in reader_ids {
+    invariant every key: (Text, Text) {
+      if db.shares.row(key) is none { (old db).shares.row(key) is none }
+    }
+
+    invariant every id in reader_ids[..done] {
+      (old db).shares.row((id, gift_id)) is none and db.shares.row((id, gift_id)) is not none
+    }
+
+    db.shares.insert((reader_id, gift_id), Share {})
+  }
+
+  prove every id in reader_ids { has_new_share(id, old db, db) }
   reader_ids.size
+}
+
+spec fn has_new_share(reader_id: Str, before: State, after: State) -> Bool {
+  any gift_id: Text {
+    before.shares.row((reader_id, gift_id)) is none
+      and after.shares.row((reader_id, gift_id)) is not none
+  }
 }
 
 spec fn has_terms(gift: Gift, terms: Terms) -> Bool {
@@ -68,14 +101,17 @@ spec fn has_terms(gift: Gift, terms: Terms) -> Bool {
 
 // Someone who is chosen twice is picked once.
 fn pick(eligible: [Text], to: Recipients) -> List<Text> {
+  claim if succeeds and to is :chosen(chosen) {
+    every id in chosen { result.has(id) }
+  }
+
   :chosen(ids) = to else return eligible
-  wanted = Set.of(ids)
-  found = eligible.filter(id => wanted.has(id))
-  if found.size < wanted.size {
+  (allowed, wanted) = (Set.of(eligible), Set.of(ids))
+  if not ids.all(id => allowed.has(id)) {
     fail calls.invalid("Someone you chose is no longer a reader, so nothing was given.")
   }
 
-  found
+  eligible.filter(id => wanted.has(id))
 }
 
 pub type Status = active | spent | expired | taken_back
