@@ -51,6 +51,7 @@ test "nothing that a reader is sent depends on a locked episode's words, or on a
 
     look_around(ann, tides)
     confirm_around(ann, tides)
+    set_a_password()
   })
 }
 
@@ -84,6 +85,9 @@ fn confirm_around(reader: TestClient, serial_id: Str) {
   expect reader.send(Server.reading.text(serial_id, 2)) == "The text of Slack."
 }
 
+// Accepting an invitation calls the route that needs a mailed link.
+fn set_a_password() { _ = invited("cy") }
+
 fn confirm(reader: TestClient, plan: runs.Plan) { reader.send(Server.runs.confirm(Seen.of(plan))) }
 
 test "a reader can't tell what another has been given, has opened or has read" with scenarios {
@@ -98,6 +102,7 @@ test "a reader can't tell what another has been given, has opened or has read" w
     })
 
     look_around(bo, tides)
+    set_a_password()
   })
 }
 
