@@ -20,25 +20,28 @@ To check it, run `stet prove` and `stet test --scripts`. The tests and `stet run
 **Proved of the calls themselves,** from the saved gifts, waits and dates
 - A reader has one free pass for a serial in each waiting period, which expires when that period does.
 - A preview gives each locked episode of the run one pass that the reader holds and the episode accepts, and charges for none that's open. It takes the soonest-expiring, and in a tie the free pass, and then gifts for this serial.
-- A run of posted episodes is never refused if there's any way for the reader's passes to cover it.
+- A run of posted episodes is never refused for want of passes if there's any way for the reader's to cover it.
+- A serial's list has just its posted episodes, in order, and says which are open and when each accepts a free pass.
 - A confirmation is accepted just when its plan is the one that a preview would give now. It spends exactly those passes, opens the whole run, and changes nothing else. One that's refused changes nothing.
-- Editors, and readers who have opened an episode, get the text that's saved for that episode, and nobody else gets any. Posting saves the text that the editor saw, and correcting saves the text that it reports.
+- Editors, and readers who have opened an episode, get the text that's saved for that episode, and nobody else gets any. A draft or a correction is saved as it was sent. Posting saves the text that the editor saw, and uses up that draft.
 - No reply or refusal about serials, episodes, passes, runs or bookmarks depends on a locked text or a draft, for a reader. They do see a posted episode's title and reading time.
-- A gift has the serial, count and expiry that the editor gave, and one for chosen readers goes to nobody else. Taking it back touches no other gift.
+- A gift has the serial, count and expiry that the editor gave, and one for chosen readers goes to all of them and nobody else. One for every reader goes to each who isn't disabled or only invited. Taking it back touches no other gift.
 
 **Where the proofs stop**
 - They're about calls that end, so they don't rule out a panic, which gets a 500 and saves nothing.
 - They take Stet's word for its store, for who is signed in and what time it is, and for sending the reply that a call returns.
-- The proof about hidden writing covers the calls that src/privacy.stet lists, so add each new one there. The compiler checks that only two functions, in src/access.stet, can look inside saved writing.
+- A request of over 2 MB is refused before any call. So a run of over some 8,000 episodes, or fewer if their titles are long and aren't ASCII, has to be opened in parts.
+- The proof about hidden writing covers the calls that src/privacy.stet lists, and a test fails if a new one is missing there. The compiler checks that only two functions, in src/access.stet, can look inside saved writing.
 - Rows that another release saved are only checked, at a start, and only against `State.invariants`.
 
 **Only tested**
 - That a run opens whole or not at all through crashes, disk faults, races and lost replies.
 - Which older episode gets the free pass, and which of two gifts goes first if they tie in every way.
-- That a gift reaches everyone that it's meant for, and who counts as "every reader".
+- That a gift for every reader leaves out editors, and those who are disabled or only invited.
+- That a serial's details are saved as the editor gave them, and that deleting a draft removes just that one.
 - That an editor's valid calls are accepted, and that a reader is refused the editors' queries.
-- The lists of episodes, passes and gifts, the reading times, and a preview's titles and its reasons for being short.
-- That no reply gives away another reader's passes, or an email address. The leak tests try every route but the one that sets a password from a mailed link.
+- The library, the lists of passes and gifts, the titles and reading times that are shown, and a preview's reasons for being short.
+- That no reply gives away another reader's passes, or an email address.
 - Accounts and roles, and everything that the page shows.
 
 src/sequences.tests also plays drawn sequences of 200 posts, gifts, take-backs, waits, changed terms, old previews and restarts, and compares the server with the plain model in src/model.tests after each step.

@@ -70,6 +70,7 @@ export mutation give(_: Staff, edit db: State, edit tx: Tx, to: Recipients, term
   gift_id = tx.new_id()
   db.gifts.insert(gift_id, Gift { serial_id, passes_each, expires_at, note, given_at: tx.now })
   for done, reader_id in reader_ids {
+    // No share has gone, so one that can be inserted is new.
     invariant every key: (Text, Text) {
       if db.shares.row(key) is none { (old db).shares.row(key) is none }
     }
