@@ -1,22 +1,14 @@
 # Notes
 
 ## Open questions
-The brief leaves these open. Each has the answer that the app gives today.
-
-- **Do free passes pile up?** No. Each expires when the next one arrives, so a reader holds at most one for each serial. That expiry is what it's compared with gift passes by.
-- **When does the wait begin?** The periods run back to back from when the serial was created, and spending a pass doesn't restart them. A newcomer has the current period's pass at once. So a reader can spend two free passes seconds apart, at the end of one period and the start of the next. The alternative is a full wait after each one that's spent.
-- **Should a shorter waiting period end the waits that have begun?** It doesn't. If an editor types 720 hours by mistake, whoever spends a free pass before that's corrected waits up to 30 days. The alternative is to cut their wait to the new period.
-- **May one person have many accounts?** Yes. Each address can join, even ann+2@ beside ann@, and has its own free passes at once. So enough accounts can read every older episode with no wait. The alternatives are a first wait for newcomers, or invitations only.
-- **Should an account have a quota?** Its only one is Stet's, of 100,000 saves a day, which can take about 50 MB of disk.
-- **Will serials be written without spaces, as in Chinese?** Reading times assume not, and count such a paragraph as one word.
-- **What makes an episode "older"?** Its age. The editor says for how many days a serial's episodes are new, and only a gift pass opens one until then.
-- **When on its expiry date does a gift pass end?** At the end of that day, in the time zone of the editor who gave it. Readers see that moment in their own.
+None. The owner has settled the eight that were here, and their answers are under "Settled by the owner".
 
 ## Rules that always hold
 Who may see and do what:
 - A visitor can only join, sign in or reset a password.
 - A reader sees every serial and its list of episodes, and only their own passes, open episodes and bookmarks.
 - Only an editor can create or change a serial, write or post an episode, or give or take back gift passes. Editors read everything without passes.
+- Only an editor can see or change a schedule or a queue.
 - An admin is an editor who also gives out roles.
 
 Passes and episodes:
@@ -31,7 +23,38 @@ Passes and episodes:
 - An episode that's been opened stays open for good.
 - A posted episode is never removed, and the date when it accepts a free pass never moves.
 
+Schedules and queues:
+- Each slot posts exactly the draft that was first in the queue at that moment, if any, as it was last saved. It's never early and never twice, through crashes and races.
+- Such an episode is dated at its slot, and is new from then for as many days as its serial said then, even if the server was down and posts it late.
+- What an editor does only affects slots that come afterwards. A slot with an empty queue is never made up.
+- Nothing is posted that an editor didn't post or queue.
+- Episode numbers have no gaps.
+- A queue has only its own serial's drafts, each once at most.
+- Until a queued draft is posted, a reader learns nothing of it but when the next episode comes and when that would accept a free pass.
+
 ## Other rules
+Settled by the owner:
+- Free passes don't pile up. Each expires when the next one arrives, and that expiry is what it's compared with gift passes by.
+- Waiting periods run back to back from when the serial was created. So a newcomer has a pass at once, and a reader can spend two of them seconds apart, at the end of one period and the start of the next.
+- A wait that has begun is kept when the period is shortened, since a gift can make up for it.
+- One person may have several accounts, each with its own free passes.
+- An account has no quota but Stet's, of 100,000 saves a day.
+- Reading times assume spaces between words.
+- An episode is "older" by its age. The editor says for how many days a serial's episodes are new, and only a gift pass opens one until then.
+- A gift pass ends at the end of its expiry date, in the time zone of the editor who gave it. Readers see that moment in their own.
+
+Schedules and queues:
+- A schedule is one or more weekdays, a time of day and a named time zone, which begins as that of the editor's device. Its "not before" date is in that zone, and can itself have a slot.
+- Slots keep their local time when the clocks change. A skipped time falls as the clocks jump, and a repeated one counts the first time only.
+- A draft is posted within five seconds of its slot, even if nobody is signed in, or its editor has been demoted or disabled.
+- A request that arrives at the very moment of a slot comes after it.
+- Moving a schedule's time to later on a day whose slot has passed gives that day a second slot.
+- A draft joins the end of the queue. Queuing it again, or taking out one that isn't queued, changes nothing. Without a schedule, the queue waits.
+- A queued draft can be edited, deleted or posted by hand, which gives it the next number at once and uses no slot.
+- Changing, moving, taking out or deleting a draft whose slot has come is refused, and what was typed stays on the screen. A move is also refused if the draft, or the one that it's put in front of, has left the queue.
+- While there's a schedule and a queued draft, the episode list, the library card and the end of the latest episode say when the next comes. Editors see slots in their own time zone, as readers do.
+
+The rest:
 - Among passes that expire at the same moment, the free pass goes first, then gifts for this serial, and then gifts for any serial. Gifts that still tie go in the order that they were given.
 - A free pass goes on the first older episode in the run that's locked.
 - A gift is 1 to 100 passes for each reader, for one serial or for any. A gift to every reader leaves out those who are disabled, are only invited or join later.
