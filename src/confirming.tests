@@ -190,7 +190,7 @@ test "if a gift changes a preview that's on the screen, the reader confirms afre
     tab = ann.open_tab("/serials/{tides}/episodes/1")
     give_passes(editor, "ann", 1, lasting: 1h)
     wait(5s)
-    expect tab.texts(css(".pass strong")) == ["Gift pass"]
+    expect tab.texts(css(".pass strong")) == ["Gift pass for any serial"]
     tab.click("Spend 1 pass")
     expect tab.screen().contains("has changed")
       and standing(ann, tides) == "open [], free 1, gifts 1"

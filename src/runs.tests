@@ -104,7 +104,7 @@ test "a reader ticks a run, sees its passes, and opens it" with test_tabs {
     (editor, ann) = (signed_in("admin"), joined("ann"))
     tides = publish_tides(editor)
     give_passes(editor, "ann", 5)
-    give_passes(editor, "ann", 2, lasting: 2h)
+    give_passes(editor, "ann", 2, lasting: 2h, serial_id: tides)
     open_run(ann, tides, 2, 2)
     tab = ann.open_tab("/serials/{tides}")
     tab.click("Pick episode 4")
@@ -116,8 +116,8 @@ test "a reader ticks a run, sees its passes, and opens it" with test_tabs {
     expect tab.texts(css(".steps .episode-title")) == ["1. Ebb", "3. Flood", "4. Surge"]
     expect tab.texts(css(".steps .pass")) == [
       "Free pass expires Mar 9, 2027, 9:00 AM",
-      "Gift pass expires Mar 8, 2027, 11:00 AM",
-      "Gift pass expires Mar 11, 2027, 9:00 AM",
+      "Gift pass for this serial expires Mar 8, 2027, 11:00 AM",
+      "Gift pass for any serial expires Mar 11, 2027, 9:00 AM",
     ]
     expect tab.is_visible("This skips 1 episode that you've already opened.")
 
