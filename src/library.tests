@@ -28,7 +28,7 @@ test "the list shows what's open, and when each new episode accepts a free pass"
     expect tab.texts(css(".episodes a")) == ["Ebb", "Slack", "Flood", "Surge", "Wrack", "Foam"]
     expect tab.texts(css(".availability")) == [
       "Free or gift pass",
-      "Open",
+      "Opened",
       "Free or gift pass",
       "Gift pass only Free pass from Mar 15, 2027, 9:00 AM",
       "Gift pass only Free pass from Mar 15, 2027, 9:00 AM",

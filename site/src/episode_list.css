@@ -27,7 +27,7 @@
   font-size: 0.875rem;
 }
 
-.availability.open { color: var(--primary-text); font-weight: 600 }
+.availability.open { color: var(--foreground) }
 .availability small { grid-column: 1 / -1; color: var(--muted-foreground) }
 
 @media (width < 40rem) {

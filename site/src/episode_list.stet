@@ -82,7 +82,7 @@ view Heading(serial_id: Str, episode: ListedEpisode) {
 
 view Availability(episode: ListedEpisode, shows_open: Bool) {
   if shows_open and episode.is_open {
-    <span class="availability open"><Icon name={icons.book_open}/>"Open"</span>
+    <span class="availability open"><Icon name={icons.check}/>"Opened"</span>
   } else if episode.is_new {
     <span class="availability gift">
       <Icon name={icons.gift}/>
