@@ -23,11 +23,23 @@
   justify-content: space-between;
   padding: 12cqw 4cqw 7cqw;
   border: 1px solid #f7e9c855;
-  overflow: hidden;
+  overflow-y: clip;
   overflow-wrap: anywhere;
   text-align: center;
 }
 
 .emblem { flex: none; width: 26cqw; height: 26cqw; stroke-width: 1.2 }
-strong { overflow: hidden; font: 600 12cqw / 1.15 var(--font-heading) }
-span { font-size: 6cqw; line-height: 1.2; letter-spacing: 0.08em; text-transform: uppercase }
+
+strong, span {
+  display: -webkit-box;
+  -webkit-box-orient: vertical;
+  flex: none;
+  box-sizing: content-box;
+  width: 100%;
+  padding-inline: 6cqw; /* A line is centered before its ellipsis is added, so that may stick out. */
+  overflow: hidden;
+}
+
+/* These are as many lines as fit together. */
+strong { -webkit-line-clamp: 5; font: 600 12cqw / 1.15 var(--font-heading) }
+span { -webkit-line-clamp: 2; font-size: 6cqw; line-height: 1.2; letter-spacing: 0.08em; text-transform: uppercase }
