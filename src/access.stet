@@ -5,7 +5,7 @@ import server/backend { Staff, User }
 import server/private_rows
 import ../share/episode { Body, Manuscript }
 import ./roles { Role }
-import ./state { Episode, Gift, Opening, Serial, State, Wait }
+import ./state { Episode, Gift, Opening, Queue, Serial, State, Wait }
 
 pub fn is_editor(user: User) -> Bool { user.role >= Role.editor.rank() }
 
@@ -42,6 +42,11 @@ pub fn draft(db: State, _: Staff, serial_id: Str, id: Str) -> Manuscript {
   stored = db.drafts.get((serial_id, id))
     else fail calls.not_found("That draft has been posted or deleted.")
   stored.read(private_rows.read_as(stored.owner))?.manuscript else never
+}
+
+// A serial begins with no schedule and an empty queue.
+pub fn queue(db: State, _: Staff, serial_id: Str) -> Queue {
+  db.queues.get(serial_id) else Queue { settled_at: serial(db, serial_id).created_at }
 }
 
 // A gift, and how many of its passes one reader hasn't spent.

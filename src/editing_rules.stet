@@ -4,6 +4,7 @@ import ./state { Gift, State }
 pub fn leaves_serials_alone(before: State, after: State) -> Bool {
   after.serials.all_changes(before.serials, (_, _, _) => false)
     and after.drafts.all_changes(before.drafts, (_, _, _) => false)
+    and after.queues.all_changes(before.queues, (_, _, _) => false)
     and after.episodes.all_changes(before.episodes, (_, _, _) => false)
     and after.texts.all_changes(before.texts, (_, _, _) => false)
 }

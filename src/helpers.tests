@@ -1,10 +1,13 @@
 // What the scenes share.
-import calls { Seen }
+import calls { Edit, Seen }
+import time
 import server/scenarios { TestClient, wait }
 import ../share/episode { Manuscript }
+import ../share/schedule { Schedule }
 import ../share/serial { SerialDetails, Title }
 import ./gifts { PassCount, Terms }
 import ./runs { Plan, Run }
+import ./schedules
 import ./serials
 import ./writing { ShownDraft }
 
@@ -57,3 +60,19 @@ pub fn plan_for(reader: TestClient, serial_id: Str, first: Int, last: Int) -> Pl
 pub fn open_run(reader: TestClient, serial_id: Str, first: Int, last: Int) {
   reader.send(Server.runs.confirm(Seen.of(plan_for(reader, serial_id, first, last))))
 }
+
+// ## Schedules and queues
+
+pub const twice_weekly = Schedule {
+  weekdays: [:monday, :thursday],
+  time_of_day: time.TimeOfDay { hour: 18, minute: 0, second: 0, ms: 0 },
+  zone: "America/New_York",
+}
+
+pub fn set_schedule(editor: TestClient, serial_id: Str, schedule: Schedule?) {
+  saved = editor.send(Server.schedules.of_serial(serial_id))
+  _ = editor.send(Server.schedules.set(serial_id, Edit.of(saved, schedule)))
+}
+
+// Reads a time of 2027 in UTC, such as "03-11 23:00:00".
+pub fn utc(text: Str) -> Moment { time.parse("2027-{text.replace(" ", "T")}Z") else never }

@@ -9,6 +9,7 @@ import ./people
 import ./reading
 import ./reset
 import ./runs
+import ./schedules
 import ./serials
 import ./state { database }
 import ./wallet
@@ -30,6 +31,7 @@ pub fn add(edit router: backend.Router) {
   reading.add_routes(edit router)
   reset.add_routes(edit router)
   runs.add_routes(edit router)
+  schedules.add_routes(edit router)
   serials.add_routes(edit router)
   wallet.add_routes(edit router)
   writing.add_routes(edit router)

@@ -5,6 +5,7 @@ import server/private_rows { Private }
 import server/saved_state
 import server/store
 import ../share/episode { Body, Manuscript }
+import ../share/schedule { Schedule }
 import ../share/serial { SerialDetails, Title }
 import ./editing_rules
 import ./roles { Role }
@@ -19,6 +20,13 @@ pub type GiftNote = Text where it.char_count() <= 140, "Keep the note to 140 cha
 
 pub data Serial { details: SerialDetails, created_at: Moment }
 pub data Draft { manuscript: Manuscript }
+
+// A serial's drafts that are waiting to be posted, in order.
+pub data Queue {
+  schedule: Schedule? = none,
+  draft_ids: List<Text> = [],
+  settled_at: Moment,  // Each slot up to this moment has posted its draft, or has passed for good.
+}
 
 // What every reader may know of an episode. It accepts a free pass from `free_from` on.
 pub data Episode { title: Title, minutes: Int, posted_at: Moment, free_from: Moment }
@@ -74,6 +82,9 @@ pub type State {
   // By the serial's id and the draft's.
   pub drafts: store.Table<(Text, Text), Private<Draft>> = store.Table(),
 
+  // By the serial's id. A serial has no row until it's given a schedule or a queued draft.
+  pub queues: store.Table<Text, Queue> = store.Table(),
+
   // By the serial's id and the episode's number, which counts from 1.
   pub episodes: store.Table<(Text, Int), Episode> = store.Table(),
   pub texts: store.Table<(Text, Int), Private<Body>> = store.Table(),
@@ -121,6 +132,7 @@ pub State is saved_state.Stored {
       names,
       serials: _,
       drafts: _,
+      queues: _,
       episodes: _,
       texts: _,
       gifts: _,
