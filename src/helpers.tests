@@ -1,11 +1,12 @@
 // What the scenes share.
 import calls { Edit, Seen }
 import time
-import server/scenarios { TestClient, wait }
+import server/scenarios { TestClient, move_clock, wait }
 import ../share/episode { Manuscript }
 import ../share/schedule { Schedule }
 import ../share/serial { SerialDetails, Title }
 import ./gifts { PassCount, Terms }
+import ./queues
 import ./runs { Plan, Run }
 import ./schedules
 import ./serials
@@ -76,3 +77,39 @@ pub fn set_schedule(editor: TestClient, serial_id: Str, schedule: Schedule?) {
 
 // Reads a time of 2027 in UTC, such as "03-11 23:00:00".
 pub fn utc(text: Str) -> Moment { time.parse("2027-{text.replace(" ", "T")}Z") else never }
+
+// The reverse, which leaves out the seconds if they're exactly 0.
+pub fn brief(moment: Moment) -> Text {
+  time.format(moment).replace("2027-", "").replace("T", " ").replace(":00.000Z", "")
+}
+
+pub fn skip_to(text: Str) { move_clock(utc(text) - Clock.now()) }
+
+pub fn queue_draft(editor: TestClient, serial_id: Str, title: Title) -> ShownDraft {
+  draft = write_draft(editor, serial_id, title)
+  editor.send(Server.queues.add(serial_id, draft.id))
+  draft
+}
+
+pub data QueuedTides { id: Text, anchor: ShownDraft, buoy: ShownDraft, cove: ShownDraft }
+
+// Returns on Tuesday, March 9, when Tides has five episodes, comes twice weekly, and has three
+// drafts queued.
+pub fn queue_tides(editor: TestClient) -> QueuedTides {
+  id = create_serial(editor)
+  for title in ["Ebb", "Slack", "Flood"] { post_episode(editor, id, title) }
+  skip_to("03-09 12:00:00")
+  for title in ["Surge", "Wrack"] { post_episode(editor, id, title) }
+  set_schedule(editor, id, twice_weekly)
+  QueuedTides {
+    id,
+    anchor: queue_draft(editor, id, "Anchor"),
+    buoy: queue_draft(editor, id, "Buoy"),
+    cove: queue_draft(editor, id, "Cove"),
+  }
+}
+
+pub fn queued(editor: TestClient, serial_id: Str) -> List<Text> {
+  drafts = editor.send(Server.queues.of_serial(serial_id)).drafts
+  drafts.map(it => "{it.number} {it.title} {it.slot.map(brief) else "waits"}")
+}

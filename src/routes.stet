@@ -6,6 +6,7 @@ import ./account_mail
 import ./gifts
 import ./library
 import ./people
+import ./queues
 import ./reading
 import ./reset
 import ./runs
@@ -28,6 +29,7 @@ pub fn add(edit router: backend.Router) {
   gifts.add_routes(edit router)
   library.add_routes(edit router)
   people.add_routes(edit router)
+  queues.add_routes(edit router)
   reading.add_routes(edit router)
   reset.add_routes(edit router)
   runs.add_routes(edit router)

@@ -4,6 +4,20 @@ import time
 import tzdata
 import zone { LocalTime, Zone }
 import ../share/schedule { Schedule }
+import ./state { Queue }
+
+// Returns the slot that each queued draft gets, in order, leaving out any that's after `through`.
+pub fn of_drafts(queue: Queue, through: Moment? = none) -> List<Moment> {
+  schedule = queue.schedule else return []
+  var found = List<Moment>()
+  while found.size < queue.draft_ids.size {
+    slot = next_slot(schedule, found.last() else queue.settled_at) else break
+    if through is some(last) and last < slot { break }
+    found.push(slot)
+  }
+
+  found
+}
 
 // Returns none if the zone isn't known, or if the calendar ends first, in the year 9999.
 pub fn next_slot(schedule: Schedule, after: Moment) -> Moment? {

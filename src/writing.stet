@@ -3,6 +3,7 @@ import calls { Edit, Seen }
 import server/backend { Staff, Tx, User }
 import ../share/episode { Manuscript, minutes_to_read }
 import ./access
+import ./posting
 import ./state { Draft, Episode, sealed, State }
 
 pub data DraftTitle { key id: Text, title: Text }
@@ -65,7 +66,7 @@ export mutation delete_draft(
   seen: Seen<ShownDraft>,
 ) {
   seen.check_unchanged(draft(staff, db, serial_id, seen.value.id))
-  db.drafts.remove((serial_id, seen.value.id))
+  posting.remove_draft(edit db, serial_id, seen.value.id)
 }
 
 // Posting uses the draft up, so two editors can't both post it.
@@ -104,7 +105,7 @@ export mutation post(
 
   db.episodes.insert((serial_id, number), episode)
   db.texts.insert((serial_id, number), sealed(manuscript.body))
-  db.drafts.remove((serial_id, id))
+  posting.remove_draft(edit db, serial_id, id)
 }
 
 export query posted(staff: Staff, db: State, serial_id: Text, number: Int) -> Manuscript {
