@@ -1,13 +1,6 @@
 // What `State.rules` asks of any change to a serial or a gift.
+import ./posting_rules
 import ./state { Gift, State }
-
-pub fn leaves_serials_alone(before: State, after: State) -> Bool {
-  after.serials.all_changes(before.serials, (_, _, _) => false)
-    and after.drafts.all_changes(before.drafts, (_, _, _) => false)
-    and after.queues.all_changes(before.queues, (_, _, _) => false)
-    and after.episodes.all_changes(before.episodes, (_, _, _) => false)
-    and after.texts.all_changes(before.texts, (_, _, _) => false)
-}
 
 // Its waiting periods are counted from when it was created.
 pub fn keeps_serials(before: State, after: State) -> Bool {
@@ -25,9 +18,10 @@ pub fn keeps_posted_episodes(before: State, after: State) -> Bool {
     })
 }
 
+// `posting_rules.posts_at_each_slot` has the dates of those that aren't posted by hand.
 pub fn dates_new_episodes(before: State, after: State, now: Moment) -> Bool {
   after.episodes.all_changes(before.episodes, (key, old_episode, new_episode) => {
-    if old_episode is not none { return true }
+    if old_episode is not none or posting_rules.is_for_a_slot(before, after, key) { return true }
     serial = after.serials.get(key.0) else return false
     new_episode?.posted_at == now and new_episode?.free_from == now + 24h * serial.details.new_days
   })

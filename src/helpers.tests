@@ -6,6 +6,7 @@ import ../share/episode { Manuscript }
 import ../share/schedule { Schedule }
 import ../share/serial { SerialDetails, Title }
 import ./gifts { PassCount, Terms }
+import ./library
 import ./queues
 import ./runs { Plan, Run }
 import ./schedules
@@ -112,4 +113,10 @@ pub fn queue_tides(editor: TestClient) -> QueuedTides {
 pub fn queued(editor: TestClient, serial_id: Str) -> List<Text> {
   drafts = editor.send(Server.queues.of_serial(serial_id)).drafts
   drafts.map(it => "{it.number} {it.title} {it.slot.map(brief) else "waits"}")
+}
+
+// Lists what has been posted since `queue_tides`, with when each accepts a free pass.
+pub fn arrivals(client: TestClient, serial_id: Str) -> List<Text> {
+  episodes = client.send(Server.library.serial_page(serial_id)).episodes
+  episodes[5..].map(it => "{it.number} {it.title} {brief(it.posted_at)}, free {brief(it.free_from)}")
 }

@@ -14,12 +14,13 @@ import server/private_rows
 import server/saved_state
 import ./access
 import ./people
+import ./posting
 import ./privacy
 import ./routes
 import ./state { database }
 
-// Only these can look inside a saved episode or draft.
-claim never uses private_rows.read_as except [access.text, access.draft]
+// Only these can look inside a saved episode or draft. The last returns nothing.
+claim never uses private_rows.read_as except [access.text, access.draft, posting.catch_up]
 
 fn main() {
   system.private_file_modes()  // so that this machine's other users can't read what it saves

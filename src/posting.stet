@@ -1,5 +1,53 @@
-// How a draft leaves its queue.
-import ./state { State }
+// How a draft becomes an episode, by hand or at its slot.
+import server/backend { Tx }
+import server/jobs
+import server/private_rows
+import ../share/episode { Manuscript, minutes_to_read }
+import ./slots
+import ./state { database, Episode, Queue, sealed, State }
+
+// Runs until the server stops. It acts for nobody, so no editor's account can stop it.
+pub fn post_on_schedule() {
+  jobs.when_due(database, db => db.queues.times(it => it.next_slot), post_next)
+}
+
+// Each slot has its own change, since all that a long outage missed might not fit in one.
+fn post_next(edit db: State, edit tx: Tx, serial_id: Str) {
+  queue = db.queues.get(serial_id) else panic("a row that's due is there")
+  slot = slots.of_first_draft(queue) else panic("a queue that's due has a slot")
+  catch_up(edit db, serial_id, min(slot, tx.now))
+}
+
+// Posts a draft for each slot up to `through`. The job above may run late, so a mutation calls this
+// before it changes anything that a slot goes by.
+pub fn catch_up(edit db: State, serial_id: Str, through: Moment) {
+  queue = db.queues.get(serial_id) else return
+  settled_at = max(queue.settled_at, through)
+  due = slots.of_drafts(queue, through: settled_at)
+  for done, slot in due {
+    key = (Text(serial_id), queue.draft_ids[done])
+    stored = db.drafts.get(key) else panic("a queued draft is there")
+    draft = stored.read(private_rows.read_as(stored.owner)) else never
+    add_episode(edit db, serial_id, draft.manuscript, slot)
+    db.drafts.remove(key)
+  }
+
+  db.queues.put(serial_id, Queue { ..queue, draft_ids: queue.draft_ids[due.size..], settled_at })
+}
+
+pub fn add_episode(edit db: State, serial_id: Str, manuscript: Manuscript, posted_at: Moment) {
+  serial = db.serials.get(serial_id) else panic("a draft's serial is never removed")
+  number = db.episodes.count_under(serial_id) + 1
+  episode = Episode {
+    title: manuscript.title,
+    minutes: minutes_to_read(manuscript.body),
+    posted_at,
+    free_from: posted_at + 24h * serial.details.new_days,
+  }
+
+  db.episodes.insert((serial_id, number), episode)
+  db.texts.insert((serial_id, number), sealed(manuscript.body))
+}
 
 pub fn remove_draft(edit db: State, serial_id: Str, id: Str) {
   db.drafts.remove((serial_id, id))

@@ -27,6 +27,7 @@ export query of_serial(staff: Staff, db: State, serial_id: Text) -> ShownQueue {
 }
 
 export mutation add(staff: Staff, edit db: State, now: Now, serial_id: Text, id: Text) {
+  posting.catch_up(edit db, serial_id, now)
   _ = access.draft(db, staff, serial_id, id)
   var queue = access.queue(db, staff, serial_id)
   if queue.draft_ids.has(id) { return }
@@ -37,7 +38,8 @@ export mutation add(staff: Staff, edit db: State, now: Now, serial_id: Text, id:
 
 // Puts a draft just ahead of another, or at the end. It goes by ids, since positions shift at each
 // slot.
-export mutation move(staff: Staff, edit db: State, serial_id: Text, id: Text, ahead_of: Text?) {
+export mutation move(staff: Staff, edit db: State, now: Now, serial_id: Text, id: Text, ahead_of: Text?) {
+  posting.catch_up(edit db, serial_id, now)
   _ = access.draft(db, staff, serial_id, id)
   var queue = access.queue(db, staff, serial_id)
   from = queue.draft_ids.find(id) else fail calls.invalid("That draft is no longer in the queue.")
@@ -53,7 +55,8 @@ export mutation move(staff: Staff, edit db: State, serial_id: Text, id: Text, ah
   db.queues.put(serial_id, queue)
 }
 
-export mutation take_out(staff: Staff, edit db: State, serial_id: Text, id: Text) {
+export mutation take_out(staff: Staff, edit db: State, now: Now, serial_id: Text, id: Text) {
+  posting.catch_up(edit db, serial_id, now)
   _ = access.draft(db, staff, serial_id, id)
   posting.unqueue(edit db, serial_id, id)
 }

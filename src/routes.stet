@@ -6,6 +6,7 @@ import ./account_mail
 import ./gifts
 import ./library
 import ./people
+import ./posting
 import ./queues
 import ./reading
 import ./reset
@@ -38,6 +39,7 @@ pub fn add(edit router: backend.Router) {
   wallet.add_routes(edit router)
   writing.add_routes(edit router)
   backend.add_sign_out(edit router, database)
+  router.background(() => posting.post_on_schedule())
   router.background(() => account_mail.send_codes(database))
   router.background(() => account_mail.send_links(database))
 }

@@ -4,6 +4,7 @@ import tzdata
 import server/backend { Now, Staff }
 import ../share/schedule { Schedule }
 import ./access
+import ./posting
 import ./slots
 import ./state { Queue, State }
 
@@ -26,6 +27,7 @@ export mutation set(
   serial_id: Text,
   change: Edit<Schedule?>,
 ) -> Schedule? {
+  posting.catch_up(edit db, serial_id, now)
   queue = access.queue(db, staff, serial_id)
   schedule = change.over(queue.schedule)
   if schedule is some(given) and tzdata.load(given.zone) is none {

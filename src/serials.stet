@@ -1,8 +1,9 @@
 // What editors do to serials.
 import calls { Edit }
-import server/backend { Staff, Tx }
+import server/backend { Now, Staff, Tx }
 import ../share/serial { SerialDetails }
 import ./access
+import ./posting
 import ./state { Serial, State }
 
 export mutation create(_: Staff, edit db: State, edit tx: Tx, details: SerialDetails) -> Text {
@@ -18,9 +19,11 @@ export query details_of(_: Staff, db: State, id: Text) -> SerialDetails {
 export mutation update(
   _: Staff,
   edit db: State,
+  now: Now,
   id: Text,
   change: Edit<SerialDetails>,
 ) -> SerialDetails {
+  posting.catch_up(edit db, id, now)
   saved = access.serial(db, id)
   details = change.over(saved.details)
   db.serials.put(id, Serial { ..saved, details })

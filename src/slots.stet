@@ -19,6 +19,10 @@ pub fn of_drafts(queue: Queue, through: Moment? = none) -> List<Moment> {
   found
 }
 
+pub fn of_first_draft(queue: Queue) -> Moment? {
+  if queue.draft_ids.is_empty() { none } else { next_slot(try queue.schedule, queue.settled_at) }
+}
+
 // Returns none if the zone isn't known, or if the calendar ends first, in the year 9999.
 pub fn next_slot(schedule: Schedule, after: Moment) -> Moment? {
   clocks = try tzdata.load(schedule.zone)

@@ -8,7 +8,9 @@ import ../share/episode { Body, Manuscript }
 import ../share/schedule { Schedule }
 import ../share/serial { SerialDetails, Title }
 import ./editing_rules
+import ./posting_rules
 import ./roles { Role }
+import ./slots
 import ./spending_rules
 
 // A form shows the message that follows each `where`.
@@ -26,6 +28,14 @@ pub data Queue {
   schedule: Schedule? = none,
   draft_ids: List<Text> = [],
   settled_at: Moment,  // Each slot up to this moment has posted its draft, or has passed for good.
+}
+
+pub data QueueIndexes { next_slot: store.Due }
+
+pub QueueIndexes is store.Indexes<Text, Queue> {
+  fn add_keys(edit self, _serial_id: Text, queue: Queue) {
+    @next_slot.add(slots.of_first_draft(queue))
+  }
 }
 
 // What every reader may know of an episode. It accepts a free pass from `free_from` on.
@@ -71,7 +81,7 @@ pub OpeningIndexes is store.Indexes<(Text, Text, Int), Opening> {
 // What a reader last spent a serial's free pass on, and when their next one was due.
 pub data Wait { after_episode: Int, until: Moment }
 
-// Only access.stet can look inside what this returns.
+// Only access.stet and `posting.catch_up` can look inside what this returns.
 pub fn sealed<T>(take writing: T) -> Private<T> { Private("editors", writing) }
 
 pub type State {
@@ -83,7 +93,7 @@ pub type State {
   pub drafts: store.Table<(Text, Text), Private<Draft>> = store.Table(),
 
   // By the serial's id. A serial has no row until it's given a schedule or a queued draft.
-  pub queues: store.Table<Text, Queue> = store.Table(),
+  pub queues: store.Table<Text, Queue, store.InMemory, QueueIndexes> = store.Table(),
 
   // By the serial's id and the episode's number, which counts from 1.
   pub episodes: store.Table<(Text, Int), Episode> = store.Table(),
@@ -127,7 +137,7 @@ pub State is saved_state.Stored {
   // nothing is saved. Those with `proved require` are also proved never to be.
   fn rules(before: State, after: State, edit tx: saved_state.Tx) {
     // A new table won't compile until it's listed here. Those with `_` are read by
-    // editing_rules.stet and spending_rules.stet.
+    // editing_rules.stet, posting_rules.stet and spending_rules.stet.
     State {
       names,
       serials: _,
@@ -153,7 +163,7 @@ pub State is saved_state.Stored {
     kept_bookmarks = tx.keeps_rule("nobody moves someone else's bookmark", only_own_place)
     proved require kept_bookmarks
 
-    may_edit = is_editor or editing_rules.leaves_serials_alone(before, after)
+    may_edit = is_editor or posting_rules.only_follows_schedules(before, after)
     kept_editors = tx.keeps_rule("only an editor can change a serial", may_edit)
     proved require kept_editors
 
@@ -168,6 +178,10 @@ pub State is saved_state.Stored {
     is_dated = editing_rules.dates_new_episodes(before, after, tx.now)
     kept_dates = tx.keeps_rule("an episode is new for as long as its serial says", is_dated)
     proved require kept_dates
+
+    uses_slots = posting_rules.posts_at_each_slot(before, after)
+    kept_slots = tx.keeps_rule("each slot posts the first queued draft", uses_slots)
+    proved require kept_slots
 
     may_give = is_editor or editing_rules.leaves_gifts_alone(before, after)
     kept_givers = tx.keeps_rule("only an editor can give or take back passes", may_give)

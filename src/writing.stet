@@ -1,6 +1,6 @@
 // An editor writes an episode as a draft, posts it, and can correct it afterwards.
 import calls { Edit, Seen }
-import server/backend { Staff, Tx, User }
+import server/backend { Now, Staff, Tx, User }
 import ../share/episode { Manuscript, minutes_to_read }
 import ./access
 import ./posting
@@ -44,6 +44,7 @@ export mutation add_draft(
 export mutation change_draft(
   staff: Staff,
   edit db: State,
+  now: Now,
   serial_id: Text,
   id: Text,
   change: Edit<Manuscript>,
@@ -54,6 +55,7 @@ export mutation change_draft(
       and db.drafts.differs_only_at(old db.drafts, (serial_id, id))
   }
 
+  posting.catch_up(edit db, serial_id, now)
   manuscript = change.over(access.draft(db, staff, serial_id, id))
   db.drafts.put((serial_id, id), sealed(Draft { manuscript }))
   manuscript
@@ -62,9 +64,11 @@ export mutation change_draft(
 export mutation delete_draft(
   staff: Staff,
   edit db: State,
+  now: Now,
   serial_id: Text,
   seen: Seen<ShownDraft>,
 ) {
+  posting.catch_up(edit db, serial_id, now)
   seen.check_unchanged(draft(staff, db, serial_id, seen.value.id))
   posting.remove_draft(edit db, serial_id, seen.value.id)
 }
@@ -93,19 +97,11 @@ export mutation post(
       and db.drafts.differs_only_at(old db.drafts, (serial_id, seen.value.id))
   }
 
+  posting.catch_up(edit db, serial_id, tx.now)
   current = draft(staff, db, serial_id, seen.value.id)
   seen.check_unchanged(current)
-  ShownDraft { id, manuscript, number } = current
-  episode = Episode {
-    title: manuscript.title,
-    minutes: minutes_to_read(manuscript.body),
-    posted_at: tx.now,
-    free_from: tx.now + 24h * access.serial(db, serial_id).details.new_days,
-  }
-
-  db.episodes.insert((serial_id, number), episode)
-  db.texts.insert((serial_id, number), sealed(manuscript.body))
-  posting.remove_draft(edit db, serial_id, id)
+  posting.add_episode(edit db, serial_id, current.manuscript, tx.now)
+  posting.remove_draft(edit db, serial_id, current.id)
 }
 
 export query posted(staff: Staff, db: State, serial_id: Text, number: Int) -> Manuscript {
