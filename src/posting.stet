@@ -19,7 +19,7 @@ fn post_next(edit db: State, edit tx: Tx, serial_id: Str) {
 }
 
 // Posts a draft for each slot up to `through`. The job above may run late, so a mutation calls this
-// before it changes anything that a slot goes by.
+// before it changes anything that a slot goes by. `State.rules` refuses one that doesn't.
 pub fn catch_up(edit db: State, serial_id: Str, through: Moment) {
   queue = db.queues.get(serial_id) else return
   settled_at = max(queue.settled_at, through)

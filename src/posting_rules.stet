@@ -1,4 +1,4 @@
-// What `State.rules` asks of any change in which a slot passes.
+// What `State.rules` asks of any change that posts an episode or touches a queue.
 import ./slots
 import ./state { State }
 
@@ -49,4 +49,47 @@ pub fn posts_at_each_slot(before: State, after: State) -> Bool {
         and not after.drafts.has((serial_id, queue.draft_ids[i]))
     }
   })
+}
+
+// A clock that's set back mustn't bring a slot round again.
+pub fn settles_slots_once(before: State, after: State, now: Moment) -> Bool {
+  after.queues.all_changes(before.queues, (_, old_queue, new_queue) => {
+    was = old_queue else return true
+    new_queue is some(queue) and was.settled_at <= queue.settled_at <= max(was.settled_at, now)
+  })
+}
+
+// Whether each serial that a change edits has had all its slots up to now. A new draft or a
+// correction makes no difference to a slot.
+pub fn catches_up_first(before: State, after: State, now: Moment) -> Bool {
+  after.serials.all_changes(before.serials, (id, _, _) => is_settled(after, id, now))
+    and after.queues.all_changes(before.queues, (id, _, _) => is_settled(after, id, now))
+    and after.drafts.all_changes(before.drafts, (key, old_draft, _) => {
+      old_draft is none or is_settled(after, key.0, now)
+    })
+    and after.episodes.all_changes(before.episodes, (key, old_episode, _) => {
+      old_episode is not none or is_settled(after, key.0, now)
+    })
+}
+
+fn is_settled(db: State, serial_id: Str, now: Moment) -> Bool {
+  queue = db.queues.get(serial_id) else return true
+  now <= queue.settled_at
+}
+
+// A serial's numbers all differ, so there's no gap if each is from 1 to how many there are.
+pub fn leaves_no_gaps(before: State, after: State) -> Bool {
+  after.episodes.all_changes(before.episodes, (key, old_episode, _) => {
+    old_episode is not none or 1 <= key.1 <= after.episodes.count_under(key.0)
+  })
+}
+
+pub fn queues_have_drafts(before: State, after: State) -> Bool {
+  after.queues.all_changes(before.queues, (serial_id, old_queue, new_queue) => {
+    queue = new_queue else return true
+    queue.draft_ids.all(id => after.drafts.has((serial_id, id)) or old_queue?.draft_ids.has(id) == true)
+  })
+    and after.drafts.all_changes(before.drafts, (key, _, draft) => {
+      draft is not none or after.queues.get(key.0)?.draft_ids.has(key.1) != true
+    })
 }

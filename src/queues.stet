@@ -38,7 +38,14 @@ export mutation add(staff: Staff, edit db: State, now: Now, serial_id: Text, id:
 
 // Puts a draft just ahead of another, or at the end. It goes by ids, since positions shift at each
 // slot.
-export mutation move(staff: Staff, edit db: State, now: Now, serial_id: Text, id: Text, ahead_of: Text?) {
+export mutation move(
+  staff: Staff,
+  edit db: State,
+  now: Now,
+  serial_id: Text,
+  id: Text,
+  ahead_of: Text?,
+) {
   posting.catch_up(edit db, serial_id, now)
   _ = access.draft(db, staff, serial_id, id)
   var queue = access.queue(db, staff, serial_id)

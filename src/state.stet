@@ -28,6 +28,12 @@ pub data Queue {
   schedule: Schedule? = none,
   draft_ids: List<Text> = [],
   settled_at: Moment,  // Each slot up to this moment has posted its draft, or has passed for good.
+} where has_no_repeats(draft_ids)
+
+pub fn has_no_repeats(ids: [Text]) -> Bool {
+  claim result == ids.all_distinct(id => id)
+
+  Set.of(ids).size == ids.size
 }
 
 pub data QueueIndexes { next_slot: store.Due }
@@ -183,6 +189,15 @@ pub State is saved_state.Stored {
     kept_slots = tx.keeps_rule("each slot posts the first queued draft", uses_slots)
     proved require kept_slots
 
+    is_on_time = posting_rules.settles_slots_once(before, after, tx.now)
+    kept_time = tx.keeps_rule("no slot comes early or twice", is_on_time)
+    proved require kept_time
+
+    is_afterwards = posting_rules.catches_up_first(before, after, tx.now)
+      or posting_rules.only_follows_schedules(before, after)
+    kept_order = tx.keeps_rule("an edit only affects the slots after it", is_afterwards)
+    proved require kept_order
+
     may_give = is_editor or editing_rules.leaves_gifts_alone(before, after)
     kept_givers = tx.keeps_rule("only an editor can give or take back passes", may_give)
     proved require kept_givers
@@ -243,5 +258,13 @@ pub State is saved_state.Stored {
     is_whole = editing_rules.episodes_are_whole(before, after)
     kept_whole = checks.keeps_rule("an episode has a serial and a text", is_whole)
     proved require kept_whole
+
+    has_no_gaps = posting_rules.leaves_no_gaps(before, after)
+    kept_numbers = checks.keeps_rule("episode numbers have no gaps", has_no_gaps)
+    proved require kept_numbers
+
+    has_drafts = posting_rules.queues_have_drafts(before, after)
+    kept_queues = checks.keeps_rule("a queue has only its own serial's drafts", has_drafts)
+    proved require kept_queues
   }
 }

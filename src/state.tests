@@ -1,5 +1,6 @@
 // These tests break each rule in `State.rules` on purpose. The mutations never do, so nothing else
 // would notice if a rule were weakened or removed.
+import ./helpers { twice_weekly }
 
 const now = Moment.from_seconds(1_000_000)
 const in_a_week = now + 24h * 7
@@ -50,15 +51,18 @@ fn give(edit db: State, reader_id: Str, gift_id: Str, gift: Gift) {
   db.shares.put((reader_id, gift_id), Share {})
 }
 
-fn post(edit db: State, number: Int, free_from: Moment) {
-  episode = Episode { title: "Ebb", minutes: 1, posted_at: now, free_from }
+fn post(edit db: State, number: Int, free_from: Moment, posted_at: Moment = now) {
+  episode = Episode { title: "Ebb", minutes: 1, posted_at, free_from }
   db.episodes.put(("tides", number), episode)
   db.texts.put(("tides", number), sealed("The text."))
 }
 
 // Returns the name of the rule that stops `user_id` from making this edit. Only Eve is an editor.
 fn refusal(user_id: Str, make_edit: fn(edit State)) -> Text? {
-  before = sample_state()
+  refusal_from(sample_state(), user_id, make_edit)
+}
+
+fn refusal_from(before: State, user_id: Str, make_edit: fn(edit State)) -> Text? {
   role = if user_id == "eve" { Role.editor } else { Role.reader }
   var after = copy before, tx = saved_state.fake_tx(user_id, now, role.rank())
   make_edit(edit after)
@@ -188,4 +192,105 @@ test "each gift pass that's spent opens one episode, and none is spent twice" {
   expect refusal("ann", db => open(edit db, "ann", 1, :gift("welcome"))) == rule
   expect refusal("ann", db => db.shares.put(("ann", "welcome"), Share { spent: 1 })) == rule
   expect refusal("ann", db => spend_gift(edit db, "welcome", 3)) == "no gift pass is spent twice"
+}
+
+// ## Schedules and queues
+
+// It's Monday afternoon, and the last slot was on Thursday.
+const last_slot = Moment.epoch() + 24h * 7 + 23h
+const coming_slot = last_slot + 24h * 4
+
+// Anchor and Buoy are queued, and Anchor is overdue. Dune is a plain draft.
+fn queued_state() -> State {
+  var sample = sample_state()
+  for id in ["anchor", "buoy", "dune"] { write(edit sample, id, "The text.") }
+  sample.queues.put("tides", Queue {
+    schedule: twice_weekly,
+    draft_ids: ["anchor", "buoy"],
+    settled_at: last_slot - 1h,
+  })
+
+  sample
+}
+
+fn write(edit db: State, id: Str, body: Body) {
+  db.drafts.put(("tides", id), sealed(Draft { manuscript: Manuscript { title: "Ebb", body } }))
+}
+
+fn settle(edit db: State, left: List<Text>, settled_at: Moment) {
+  db.queues.put("tides", Queue { schedule: twice_weekly, draft_ids: left, settled_at })
+}
+
+fn post_draft(edit db: State, id: Str, number: Int, slot: Moment) {
+  post(edit db, number, slot + 24h * 7, posted_at: slot)
+  db.drafts.remove(("tides", id))
+}
+
+// The same as `refusal`, for an edit that's made in the change that rightly posts Anchor.
+fn refusal_at_slot(user_id: Str, make_edit: fn(edit State)) -> Text? {
+  refusal_from(queued_state(), user_id, db => {
+    post_draft(edit db, "anchor", 4, last_slot)
+    settle(edit db, ["buoy"], now)
+    make_edit(edit db)
+  })
+}
+
+test "a job can post a draft at its slot, and do nothing else" {
+  rule = "only an editor can change a serial"
+  expect refusal_at_slot("", db => settle(edit db, ["buoy"], last_slot)) is none
+  expect refusal_at_slot("", db => settle(edit db, ["buoy", "dune"], now)) == rule
+  expect refusal_at_slot("", db => settle(edit db, [], now)) == rule
+  expect refusal_at_slot("", db => db.drafts.remove(("tides", "dune"))) == rule
+  expect refusal_at_slot("", db => post(edit db, 5, in_a_week)) == rule
+  expect refusal_at_slot("", db => {
+    _ = db.queues.update("tides", it => { it.schedule = none })
+  }) == rule
+
+  expect refusal("ann", db => settle(edit db, [], now)) == rule
+}
+
+test "each slot posts the first queued draft" {
+  rule = "each slot posts the first queued draft"
+  expect refusal_from(queued_state(), "eve", db => settle(edit db, ["buoy"], now)) == rule
+  expect refusal_at_slot("eve", db => write(edit db, "anchor", "The text.")) == rule
+  expect refusal_at_slot("eve", db => post(edit db, 4, last_slot + 24h * 7)) == rule
+  expect refusal_at_slot("eve", db => {
+    _ = db.serials.update("tides", it => { it.details.new_days = 1 })
+    post(edit db, 4, last_slot + 24h, posted_at: last_slot)
+  }) == rule
+}
+
+test "no slot comes early or twice" {
+  rule = "no slot comes early or twice"
+  expect refusal_at_slot("", db => {
+    post_draft(edit db, "buoy", 5, coming_slot)
+    settle(edit db, [], coming_slot)
+  }) == rule
+
+  expect refusal_from(queued_state(), "eve", db => settle(edit db, [], last_slot - 2h)) == rule
+  expect refusal_from(queued_state(), "eve", db => db.queues.remove("tides")) == rule
+}
+
+test "an edit only affects the slots after it" {
+  rule = "an edit only affects the slots after it"
+  expect refusal_at_slot("eve", db => write(edit db, "buoy", "Changed.")) is none
+  expect refusal_from(queued_state(), "eve", db => write(edit db, "anchor", "Changed.")) == rule
+  expect refusal_from(queued_state(), "eve", db => settle(edit db, ["buoy"], last_slot - 1h))
+    == rule
+  expect refusal_from(queued_state(), "eve", db => post(edit db, 4, in_a_week)) == rule
+  expect refusal_from(queued_state(), "eve", db => {
+    _ = db.serials.update("tides", it => { it.details.new_days = 1 })
+  }) == rule
+}
+
+test "episode numbers have no gaps" {
+  number = each(0, 5)
+  expect refusal("eve", db => post(edit db, number, in_a_week)) == "episode numbers have no gaps"
+}
+
+test "a queue has only its own serial's drafts" {
+  rule = "a queue has only its own serial's drafts"
+  expect refusal_at_slot("eve", db => settle(edit db, ["buoy", "dune"], now)) is none
+  expect refusal_at_slot("eve", db => settle(edit db, ["buoy", "stray"], now)) == rule
+  expect refusal_at_slot("eve", db => db.drafts.remove(("tides", "buoy"))) == rule
 }
