@@ -5,6 +5,7 @@ import server/backend { Staff, User }
 import server/private_rows
 import ../share/episode { Body, Manuscript }
 import ./roles { Role }
+import ./slots
 import ./state { Episode, Gift, Opening, Queue, Serial, State, Wait }
 
 pub fn is_editor(user: User) -> Bool { user.role >= Role.editor.rank() }
@@ -47,6 +48,11 @@ pub fn draft(db: State, _: Staff, serial_id: Str, id: Str) -> Manuscript {
 // A serial begins with no schedule and an empty queue.
 pub fn queue(db: State, _: Staff, serial_id: Str) -> Queue {
   db.queues.get(serial_id) else Queue { settled_at: serial(db, serial_id).created_at }
+}
+
+// This is all that a reader may learn from a queue.
+pub fn next_episode_at(db: State, serial_id: Str) -> Moment? {
+  slots.of_first_draft(try db.queues.get(serial_id))
 }
 
 // A gift, and how many of its passes one reader hasn't spent.

@@ -6,12 +6,13 @@ import ../share/episode { Manuscript }
 import ./account { joined, signed_in }
 import ./gifts { Terms }
 import ./helpers {
-  create_serial, give_passes, open_run, plan_for, post_episode, publish_tides, reader_id,
-  write_draft,
+  create_serial, give_passes, open_run, plan_for, post_episode, publish_tides, queue_draft,
+  queue_tides, reader_id, set_schedule, twice_weekly, write_draft,
 }
 import ./main { play }
 import ./people { invited }
 import ./writing
+import ./queues
 import ./reading
 import ./runs
 
@@ -90,6 +91,22 @@ fn set_a_password() { _ = invited("cy") }
 
 fn confirm(reader: TestClient, plan: runs.Plan) { reader.send(Server.runs.confirm(Seen.of(plan))) }
 
+test "a reader can't tell which drafts are queued, or how many" with scenarios {
+  set_time_limit(5m)
+  two_worlds.run(play, worlds => {
+    (editor, ann) = (signed_in("admin"), joined("ann"))
+    tides = queue_tides(editor)
+    _ = worlds.secretly(owner: editor, outsiders: [copy ann, anonymous()], () => {
+      editor.send(Server.queues.take_out(tides.id, tides.anchor.id))
+      editor.post_call(Server.queues.take_out(tides.id, tides.buoy.id))
+    })
+
+    look_around(ann, tides.id)
+    _ = ann.send(Server.reading.episode_page(tides.id, 5))
+    set_a_password()
+  })
+}
+
 test "a reader can't tell what another has been given, has opened or has read" with scenarios {
   set_time_limit(5m)
   two_worlds.run(play, worlds => {
@@ -136,7 +153,10 @@ fn set_up_users(name: Str) -> Customer {
   Customer {
     people: [user],
     staff: [copy admin, copy clerk],  // They may see every user's data.
-    staff_only: ["/_calls/gifts/* /_calls/people/* /_calls/serials/* /_calls/writing/*", "/_calls/queues/* /_calls/schedules/*"],
+    staff_only: [
+      "/_calls/gifts/* /_calls/people/* /_calls/serials/* /_calls/writing/*",
+      "/_calls/queues/* /_calls/schedules/*",
+    ],
     refused: [(signed_out, "/_calls/account/my_name"), (clerk, only_for_admins)],
     leavers: [(leaver, admin.new_call(Server.people.set_disabled(leaver_id, true)))],
   }
@@ -149,5 +169,9 @@ fn read_with_a_gift(editor: TestClient, reader: TestClient, name: Str) {
   _ = editor.send(Server.gifts.give(:chosen([reader_id(editor, name)]), terms))
   open_run(reader, serial_id, 1, 1)
   reader.send(Server.reading.set_bookmark(serial_id, 1))
+  set_schedule(editor, serial_id, twice_weekly)
+  (first, second) =
+    (queue_draft(editor, serial_id, "Anchor"), queue_draft(editor, serial_id, "Buoy"))
+  editor.send(Server.queues.move(serial_id, second.id, first.id))
   look_around(reader, serial_id)
 }

@@ -14,6 +14,7 @@ pub data ShelvedSerial {
   episode_count: Int,
   opened_count: Int,
   free_pass: FreePass?,  // none if no locked episode would accept one
+  next_episode_at: Moment?,
 }
 
 // Gives the newest serial first.
@@ -28,6 +29,7 @@ export query shelf(user: User, db: State, now: Now) -> List<ShelvedSerial> {
     } else {
       none
     },
+    next_episode_at: access.next_episode_at(db, id),
   })
 }
 
@@ -50,7 +52,14 @@ pub data ListedEpisode {
   is_open: Bool,
 }
 
-pub data SerialPage { details: SerialDetails, episodes: List<ListedEpisode>, bookmark: Int? }
+pub data ComingEpisode { at: Moment, free_from: Moment }
+
+pub data SerialPage {
+  details: SerialDetails,
+  episodes: List<ListedEpisode>,
+  coming: ComingEpisode?,
+  bookmark: Int?,
+}
 
 export query serial_page(user: User, db: State, now: Now, id: Text) -> SerialPage {
   claim succeeds == (db.serials.row(id) is not none)
@@ -80,11 +89,10 @@ export query serial_page(user: User, db: State, now: Now, id: Text) -> SerialPag
 
   episodes =
     db.episodes.all().under(id).keys().map(((_, number)) => listed(db, user, id, number, now))
-  SerialPage {
-    details: access.serial(db, id).details,
-    episodes,
-    bookmark: access.own_bookmark(db, user, id),
-  }
+  details = access.serial(db, id).details
+  coming = access.next_episode_at(db, id)
+    .map(at => ComingEpisode { at, free_from: at + 24h * details.new_days })
+  SerialPage { details, episodes, coming, bookmark: access.own_bookmark(db, user, id) }
 }
 
 pub fn listed(db: State, user: User, serial_id: Str, number: Int, now: Moment) -> ListedEpisode {

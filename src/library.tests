@@ -1,8 +1,14 @@
-import test_tabs { css, open_tab }
+import test_tabs { BrowserTab, css, open_tab }
+import time
 import server/scenarios { anonymous, wait }
+import ../share/schedule { Schedule }
 import ./account { join_by_form, joined, signed_in }
-import ./helpers { create_serial, give_passes, open_run, post_episode, publish_tides }
+import ./helpers {
+  create_serial, give_passes, open_run, plan_for, post_episode, publish_tides, queue_tides,
+  set_schedule, skip_to, twice_weekly,
+}
 import ./main { play }
+import ./queues
 
 with scenarios
 
@@ -69,5 +75,74 @@ test "the library puts a reader's own serials first, and says where a free pass 
     open_run(bo, tides, 1, 3)
     newcomer.reload()
     expect newcomer.texts(css(".standing small")) == ["3 of 5 open", "1 episode"]
+  })
+}
+
+// ## The next episode
+
+// What the library, the episode list and the end of the fifth episode say of it.
+fn announcements(tab: BrowserTab, serial_id: Str) -> List<Text> {
+  var said = List<Text>()
+  for address in [Text("/"), "/serials/{serial_id}", "/serials/{serial_id}/episodes/5"] {
+    tab.visit(address)
+    said.append(tab.texts(css(".coming, .neighbors p")))
+  }
+
+  said
+}
+
+test "a reader is told when the next episode comes, in their own time zone" with test_tabs {
+  play(() => {
+    (editor, ann) = (signed_in("admin"), joined("ann"))
+    tides = queue_tides(editor)
+    ann.open_tab("/").close()
+    tab = test_tabs.open_blank_tab(browser: "ann")
+    tab.set_time_zone("Asia/Tokyo")
+    for draft in [tides.anchor, tides.buoy, tides.cove] {
+      expect announcements(tab, tides.id) == [
+        "Next episode Mar 12, 2027, 8:00 AM",
+        "The next episode comes Mar 12, 2027, 8:00 AM Free pass from Mar 19, 2027, 8:00 AM",
+        "The next episode comes Mar 12, 2027, 8:00 AM.",
+      ]
+      editor.send(Server.queues.take_out(tides.id, draft.id))
+    }
+
+    expect announcements(tab, tides.id) == ["This is the latest episode."]
+    editor.send(Server.queues.add(tides.id, tides.cove.id))
+    set_schedule(editor, tides.id, none)
+    expect announcements(tab, tides.id) == ["This is the latest episode."]
+  })
+}
+
+test "a queued draft can't be in a run, and its arrival doesn't spoil a preview on the screen"
+    with test_tabs {
+  play(() => {
+    (editor, ann) = (signed_in("admin"), joined("ann"))
+    tides = queue_tides(editor)
+    give_passes(editor, "ann", 3)
+    expect plan_for(ann, tides.id, 5, 6) fails e and e.message == "There's no such episode."
+
+    skip_to("03-11 22:59:55")
+    tab = ann.open_tab("/serials/{tides.id}")
+    for control in ["Pick episode 4", "Pick episode 5", "Preview passes"] { tab.click(control) }
+    expect tab.is_visible("0 of 5 open")
+    wait(10s)
+    tab.click("Spend 2 passes")
+    expect tab.is_visible("2 of 6 open") and tab.is_visible("Anchor")
+    expect tab.texts(css(".coming strong")) == ["The next episode comes Mar 15, 2027, 10:00 PM"]
+  })
+}
+
+test "a break until the end of the calendar doesn't break a reader's screens" with test_tabs {
+  play(() => {
+    (editor, ann) = (signed_in("admin"), joined("ann"))
+    tides = queue_tides(editor)
+    set_schedule(editor, tides.id, Schedule {
+      ..twice_weekly,
+      not_before: time.Date.of(9999, 12, 30),
+    })
+
+    expect announcements(ann.open_tab("/"), tides.id)[1]
+      == "The next episode comes Dec 30, 9999, 11:00 PM Free pass from Jan 6, 10000, 11:00 PM"
   })
 }

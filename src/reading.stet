@@ -8,7 +8,12 @@ import ./library { ListedEpisode }
 import ./roles { Role }
 import ./state { State }
 
-pub data EpisodePage { serial_title: Text, episode: ListedEpisode, next: ListedEpisode? }
+pub data EpisodePage {
+  serial_title: Text,
+  episode: ListedEpisode,
+  next: ListedEpisode?,
+  next_comes_at: Moment?,  // only for the latest episode
+}
 
 export query episode_page(
   user: User,
@@ -23,6 +28,7 @@ export query episode_page(
     serial_title: access.serial(db, serial_id).details.title,
     episode,
     next: if has_next { library.listed(db, user, serial_id, number + 1, now) } else { none },
+    next_comes_at: if has_next { none } else { access.next_episode_at(db, serial_id) },
   }
 }
 

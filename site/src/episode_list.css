@@ -30,8 +30,12 @@
 .availability.open { color: var(--foreground) }
 .availability small { grid-column: 1 / -1; color: var(--muted-foreground) }
 
+.coming { display: grid; grid-template-columns: 2rem minmax(0, 1fr); place-items: center; gap: 0.75rem; padding-inline: 0.5rem }
+.coming > div { justify-self: start }
+
 @media (width < 40rem) {
   .episodes > li { grid-template-columns: 1.5rem minmax(0, 1fr) 2.5rem }
+  .coming { grid-template-columns: 1.5rem minmax(0, 1fr) }
   .ordinal, .control { grid-row: 1 / 3 }
   .control { grid-column: 3 }
   .availability { grid-area: 2 / 2; grid-template-columns: auto 1fr; justify-items: start }

@@ -1,11 +1,11 @@
 // A serial's episodes, from which a reader picks a run to open.
 import icons { Icon }
 import locale
-import ../../src/library { ListedEpisode }
+import ../../src/library { ComingEpisode, ListedEpisode }
 import ./picking { Span, toggled }
 import ./run_picker { RunBar, RunDialog }
 
-pub view EpisodeList(serial_id: Str, episodes: [ListedEpisode], is_editor: Bool) {
+pub view EpisodeList(serial_id: Str, episodes: [ListedEpisode], coming: ComingEpisode?, is_editor: Bool) {
   var ticked: Span? = none
   var previewed: Span? = none
   live locked = episodes.filter(episode => not episode.is_open).map(episode => episode.number)
@@ -50,6 +50,7 @@ pub view EpisodeList(serial_id: Str, episodes: [ListedEpisode], is_editor: Bool)
         </li>
       }
     </ol>
+    if coming is some(next) { <Coming episode={next}/> }
     if @picked is some(span) {
       <RunBar
         span={span}
@@ -92,6 +93,16 @@ view Availability(episode: ListedEpisode, shows_open: Bool) {
   } else {
     <span class="availability"><Icon name={icons.lock}/>"Free or gift pass"</span>
   }
+}
+
+view Coming(episode: ComingEpisode) {
+  <div class="coming">
+    <Icon name={icons.calendar_clock}/>
+    <div>
+      <strong>"The next episode comes {locale.date_time(episode.at)} "</strong>
+      <small class="aside">"Free pass from {locale.date_time(episode.free_from)}"</small>
+    </div>
+  </div>
 }
 
 view CorrectLink(serial_id: Str, number: Int) {

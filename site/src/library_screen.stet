@@ -1,5 +1,6 @@
 // The first screen, which has every serial.
 import icons { Icon }
+import locale
 import widgets/relative_time { RelativeTime }
 import ../../src/library { ShelvedSerial }
 import ./cover { Cover }
@@ -43,6 +44,9 @@ view SerialCard(serial: ShelvedSerial) {
       <h3><a href="/serials/{serial.id}">{@details.title}</a></h3>
       <small class="muted">"{@details.author} · {@details.genre.label}"</small>
       <p class="blurb">{@details.blurb}</p>
+      if serial.next_episode_at is some(at) {
+        <small class="coming"><Icon name={icons.calendar_clock}/>"Next episode {locale.date_time(at)}"</small>
+      }
       <Standing serial={serial}/>
     </div>
   </li>

@@ -56,7 +56,7 @@ view ReadingScreen(
     } else {
       <Locked serial_id={serial_id} episode={@page.episode}/>
     }
-    <Neighbors serial_id={serial_id} number={number} next={@page.next}/>
+    <Neighbors serial_id={serial_id} number={number} next={@page.next} next_comes_at={@page.next_comes_at}/>
   </article>
 }
 
@@ -95,7 +95,7 @@ view Locked(serial_id: Str, episode: ListedEpisode) {
   </div>
 }
 
-view Neighbors(serial_id: Str, number: Int, next: ListedEpisode?) {
+view Neighbors(serial_id: Str, number: Int, next: ListedEpisode?, next_comes_at: Moment?) {
   <nav class="row neighbors" aria-label="Episodes">
     if number > 1 {
       <a class="button ghost" href="/serials/{serial_id}/episodes/{number - 1}">
@@ -107,6 +107,8 @@ view Neighbors(serial_id: Str, number: Int, next: ListedEpisode?) {
         "Next: {episode.title}"
         <Icon name={if episode.is_open { icons.chevron_right } else { icons.lock }}/>
       </a>
+    } else if next_comes_at is some(at) {
+      <p class="muted end">"The next episode comes {locale.date_time(at)}."</p>
     } else {
       <p class="muted end">"This is the latest episode."</p>
     }

@@ -48,7 +48,7 @@ view SerialScreen(id: Text) at "/serials/{id}" in Shell {
     <PassPanel serial_id={id} details={@details} passes={@passes} is_editor={@is_editor}/>
     <div class="lists">
       if @is_editor { <DraftList serial_id={id}/> }
-      <EpisodeList serial_id={id} episodes={@serial.episodes} is_editor={@is_editor}/>
+      <EpisodeList serial_id={id} episodes={@serial.episodes} coming={@serial.coming} is_editor={@is_editor}/>
     </div>
   </div>
 }
