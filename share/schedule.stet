@@ -3,13 +3,13 @@ import time
 
 // They're numbered as `time.Date.weekday` numbers them.
 pub table Weekday | number: Int | label: Str {
-  monday | 1 | "Monday"
-  tuesday | 2 | "Tuesday"
-  wednesday | 3 | "Wednesday"
-  thursday | 4 | "Thursday"
-  friday | 5 | "Friday"
-  saturday | 6 | "Saturday"
-  sunday | 7 | "Sunday"
+  monday          | 1           | "Monday"
+  tuesday         | 2           | "Tuesday"
+  wednesday       | 3           | "Wednesday"
+  thursday        | 4           | "Thursday"
+  friday          | 5           | "Friday"
+  saturday        | 6           | "Saturday"
+  sunday          | 7           | "Sunday"
 }
 
 pub type Weekdays = List<Weekday> where not it.is_empty(), "Choose at least one day."

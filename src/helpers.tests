@@ -118,5 +118,7 @@ pub fn queued(editor: TestClient, serial_id: Str) -> List<Text> {
 // Lists what has been posted since `queue_tides`, with when each accepts a free pass.
 pub fn arrivals(client: TestClient, serial_id: Str) -> List<Text> {
   episodes = client.send(Server.library.serial_page(serial_id)).episodes
-  episodes[5..].map(it => "{it.number} {it.title} {brief(it.posted_at)}, free {brief(it.free_from)}")
+  episodes[5..].map(
+    it => "{it.number} {it.title} {brief(it.posted_at)}, free {brief(it.free_from)}"
+  )
 }

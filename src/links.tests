@@ -55,6 +55,7 @@ test "every link that a reader or an editor is offered leads to a screen" with t
       "New episode",
       "New serial",
       "People",
+      "Schedule of Tides",
       "Tides · Lamplight",
       "Your account",
     ]

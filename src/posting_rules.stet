@@ -87,7 +87,9 @@ pub fn leaves_no_gaps(before: State, after: State) -> Bool {
 pub fn queues_have_drafts(before: State, after: State) -> Bool {
   after.queues.all_changes(before.queues, (serial_id, old_queue, new_queue) => {
     queue = new_queue else return true
-    queue.draft_ids.all(id => after.drafts.has((serial_id, id)) or old_queue?.draft_ids.has(id) == true)
+    queue.draft_ids.all(
+      id => after.drafts.has((serial_id, id)) or old_queue?.draft_ids.has(id) == true
+    )
   })
     and after.drafts.all_changes(before.drafts, (key, _, draft) => {
       draft is not none or after.queues.get(key.0)?.draft_ids.has(key.1) != true

@@ -10,6 +10,7 @@ import ./passes_screen
 import ./people_screen
 import ./reading_screen
 import ./reset_screens
+import ./schedule_form
 import ./serial_forms
 import ./serial_screen
 import ./welcome { Welcome }

@@ -5,7 +5,12 @@ import ../../src/library { ComingEpisode, ListedEpisode }
 import ./picking { Span, toggled }
 import ./run_picker { RunBar, RunDialog }
 
-pub view EpisodeList(serial_id: Str, episodes: [ListedEpisode], coming: ComingEpisode?, is_editor: Bool) {
+pub view EpisodeList(
+  serial_id: Str,
+  episodes: [ListedEpisode],
+  coming: ComingEpisode?,
+  is_editor: Bool,
+) {
   var ticked: Span? = none
   var previewed: Span? = none
   live locked = episodes.filter(episode => not episode.is_open).map(episode => episode.number)

@@ -45,7 +45,9 @@ view SerialCard(serial: ShelvedSerial) {
       <small class="muted">"{@details.author} · {@details.genre.label}"</small>
       <p class="blurb">{@details.blurb}</p>
       if serial.next_episode_at is some(at) {
-        <small class="coming"><Icon name={icons.calendar_clock}/>"Next episode {locale.date_time(at)}"</small>
+        <small class="coming">
+          <Icon name={icons.calendar_clock}/>"Next episode {locale.date_time(at)}"
+        </small>
       }
       <Standing serial={serial}/>
     </div>

@@ -56,7 +56,12 @@ view ReadingScreen(
     } else {
       <Locked serial_id={serial_id} episode={@page.episode}/>
     }
-    <Neighbors serial_id={serial_id} number={number} next={@page.next} next_comes_at={@page.next_comes_at}/>
+    <Neighbors
+      serial_id={serial_id}
+      number={number}
+      next={@page.next}
+      next_comes_at={@page.next_comes_at}
+    />
   </article>
 }
 

@@ -52,7 +52,17 @@ view StepRow(step: Step) {
     <div class="episode-title">"{step.number}. {step.title}"</div>
     match step.pass {
       :free(expires_at) => <PassLabel class="free" name="Free pass" expires_at={expires_at}/>
-      :gift(gift) => <PassLabel class="gift" name={if gift.is_for_any_serial { "Gift pass for any serial" } else { "Gift pass for this serial" }} expires_at={gift.expires_at}/>
+      :gift(gift) => <PassLabel
+        class="gift"
+        name={
+          if gift.is_for_any_serial {
+            "Gift pass for any serial"
+          } else {
+            "Gift pass for this serial"
+          }
+        }
+        expires_at={gift.expires_at}
+      />
     }
   </li>
 }

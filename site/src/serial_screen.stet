@@ -31,6 +31,9 @@ view SerialScreen(id: Text) at "/serials/{id}" in Shell {
           <a class="button" href="/serials/{id}/edit">
             <Icon name={icons.settings_2}/>"Edit serial"
           </a>
+          <a class="button" href="/serials/{id}/schedule">
+            <Icon name={icons.calendar_clock}/>"Schedule"
+          </a>
         } else if not @serial.episodes.is_empty() {
           <a class="button primary" href="/serials/{id}/episodes/{@serial.bookmark else 1}">
             <Icon name={icons.book_open}/>
@@ -48,7 +51,12 @@ view SerialScreen(id: Text) at "/serials/{id}" in Shell {
     <PassPanel serial_id={id} details={@details} passes={@passes} is_editor={@is_editor}/>
     <div class="lists">
       if @is_editor { <DraftList serial_id={id}/> }
-      <EpisodeList serial_id={id} episodes={@serial.episodes} coming={@serial.coming} is_editor={@is_editor}/>
+      <EpisodeList
+        serial_id={id}
+        episodes={@serial.episodes}
+        coming={@serial.coming}
+        is_editor={@is_editor}
+      />
     </div>
   </div>
 }
