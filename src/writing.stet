@@ -11,10 +11,13 @@ pub data DraftTitle { key id: Text, title: Text }
 // A draft, and the number that it would be posted as.
 pub data ShownDraft { id: Text, manuscript: Manuscript, number: Int }
 
+// Leaves out those that are queued.
 export query draft_titles(staff: Staff, db: State, serial_id: Text) -> List<DraftTitle> {
+  queued = Set.of(access.queue(db, staff, serial_id).draft_ids)
   db.drafts.all()
     .under(serial_id)
     .keys()
+    .filter(((_, id)) => not queued.has(id))
     .map(((_, id)) => DraftTitle { id, title: access.draft(db, staff, serial_id, id).title })
 }
 

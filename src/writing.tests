@@ -102,6 +102,6 @@ test "an editor deletes one of two drafts" with test_tabs {
     tab.click("Ebb")
     tab.click("Delete draft")
     tab.click("Delete")
-    expect tab.texts(css(".drafts li")) == ["Flow"]
+    expect tab.texts(css(".drafts a")) == ["Flow"]
   })
 }

@@ -53,7 +53,7 @@ view EditSchedule(id: Text) at "/serials/{id}/schedule" in Shell {
   >
     <fieldset name="weekdays">
       <legend>"Days"</legend>
-      <div class="row">
+      <div class="weekdays">
         for day in Weekday.all {
           <label>
             <input type="checkbox" value={day.name} checked={edit @draft.weekdays}/>{day.label}

@@ -6,6 +6,7 @@ import ./cover { Cover }
 import ./episode_list { EpisodeList }
 import ./layout { Shell }
 import ./pass_panel { PassPanel }
+import ./queue_list { QueueList }
 import ./writing_screens { DraftList }
 import ../../src/account
 
@@ -50,7 +51,10 @@ view SerialScreen(id: Text) at "/serials/{id}" in Shell {
   <div class="contents">
     <PassPanel serial_id={id} details={@details} passes={@passes} is_editor={@is_editor}/>
     <div class="lists">
-      if @is_editor { <DraftList serial_id={id}/> }
+      if @is_editor {
+        <QueueList serial_id={id}/>
+        <DraftList serial_id={id}/>
+      }
       <EpisodeList
         serial_id={id}
         episodes={@serial.episodes}

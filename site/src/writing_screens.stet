@@ -7,10 +7,12 @@ import router
 import widgets/dialog
 import widgets/toasts
 import ../../share/episode { Manuscript, minutes_to_read }
+import ../../src/queues
 import ../../src/serials
 import ../../src/writing
 import ./form_buttons { SaveOrCancel }
 import ./layout { BackLink, Field, Shell }
+import ./queue_list { QueuedNotice }
 import ./story_text { StoryText }
 
 view NewDraft(serial_id: Text) at "/serials/{serial_id}/write" in Shell {
@@ -36,10 +38,12 @@ view NewDraft(serial_id: Text) at "/serials/{serial_id}/write" in Shell {
 
 view EditDraft(serial_id: Text, id: Text) at "/serials/{serial_id}/drafts/{id}/edit" in Shell {
   live draft = await Server.writing.draft(serial_id, id)
+  live queue = await Server.queues.of_serial(serial_id)
   var typed = Draft.of(@draft.manuscript)
 
   <title>"Edit draft"</title>
   <h1>"Edit draft"</h1>
+  if @queue.drafts.first_where(it => it.id == id) is some(place) { <QueuedNotice draft={place}/> }
   <form
     id="manuscript"
     edits={edit @typed}
@@ -61,6 +65,8 @@ view EditDraft(serial_id: Text, id: Text) at "/serials/{serial_id}/drafts/{id}/e
 
 view DraftPreview(serial_id: Text, id: Text) at "/serials/{serial_id}/drafts/{id}" in Shell {
   live draft = await Server.writing.draft(serial_id, id)
+  live queue = await Server.queues.of_serial(serial_id)
+  live queued = @queue.drafts.first_where(it => it.id == id)
   live decision = calls.deciding_on(@draft)
 
   fn post() {
@@ -71,6 +77,11 @@ view DraftPreview(serial_id: Text, id: Text) at "/serials/{serial_id}/drafts/{id
       toasts.show("Episode {number} is posted.", kind: :success)
       router.replace("/serials/{serial_id}")
     }
+  }
+
+  fn add_to_queue() {
+    await Server.queues.add(serial_id, id)
+    router.push("/serials/{serial_id}")
   }
 
   fn delete() {
@@ -85,10 +96,14 @@ view DraftPreview(serial_id: Text, id: Text) at "/serials/{serial_id}/drafts/{id
     <BackLink to="/serials/{serial_id}" label="All episodes"/>
     <button class="ghost end" on.click={await delete()}>"Delete draft"</button>
     <a class="button" href="/serials/{serial_id}/drafts/{id}/edit">"Edit draft"</a>
+    if @queued is none {
+      <button on.click={await add_to_queue()}>"Add to queue"</button>
+    }
     <button class="primary" on.click={await post()}>
       <Icon name={icons.send}/>"Post as episode {@draft.number}"
     </button>
   </div>
+  if @queued is some(place) { <QueuedNotice draft={place}/> }
   <article class="episode">
     <header>
       <p class="eyebrow">"Draft · only editors can see it"</p>
@@ -135,7 +150,7 @@ view ManuscriptFields(edit typed: Draft<Manuscript>) {
   </div>
 }
 
-// Draws nothing if the serial has no drafts.
+// Lists the drafts that aren't queued, and draws nothing if there are none.
 pub view DraftList(serial_id: Str) {
   live titles = Server.writing.draft_titles(serial_id)
 
@@ -147,6 +162,13 @@ pub view DraftList(serial_id: Str) {
           <li>
             <Icon name={icons.file_pen_line}/>
             <a href="/serials/{serial_id}/drafts/{draft.id}">{draft.title}</a>
+            <button
+              class="small end"
+              aria-label="Add to queue: {draft.title}"
+              on.click={await Server.queues.add(serial_id, draft.id)}
+            >
+              "Add to queue"
+            </button>
           </li>
         }
       </ul>
