@@ -3,7 +3,17 @@
 // list, and times are whole hours. It keeps no counts or waits, but works them out from its
 // history.
 
-pub data Serial { wait_hours: Int, new_days: Int, free_from: List<Int> = [] }  // one per episode
+pub data Serial {
+  wait_hours: Int,
+  new_days: Int,
+  free_from: List<Int> = [],  // one per episode
+  titles: List<Text> = [],  // likewise
+  schedule: Schedule? = none,
+  queue: List<Text> = [],  // the drafts' titles
+}
+
+// It goes by Tokyo's clocks, which never change. Day 0 is a Monday, and hour 0 is 18:00 on it.
+pub data Schedule { weekdays: List<Int>, hour: Int, first_day: Int }
 
 pub data Gift {
   readers: List<Int>,
@@ -29,9 +39,37 @@ pub type Model {
 
 pub fn Model.new(take serials: List<Serial>) -> Model { Model { serials } }
 
-pub fn Model.post(edit self, serial: Int) {
+pub fn Model.post(edit self, serial: Int, title: Text) {
   free_from = @now + 24 * @serials[serial].new_days
   @serials[serial].free_from.push(free_from)
+  @serials[serial].titles.push(title)
+  @serials[serial].queue.retain(it => it != title)
+}
+
+fn Model.is_slot(self, serial: Int, hour: Int) -> Bool {
+  schedule = @serials[serial].schedule else return false
+  (day, clock) = ((hour + 18) / 24, (hour + 18) % 24)
+  schedule.first_day <= day and schedule.weekdays.has(day % 7) and clock == schedule.hour
+}
+
+pub fn Model.pass_an_hour(edit self) {
+  @now += 1
+  for serial in 0..@serials.size {
+    if @is_slot(serial, @now) and not @serials[serial].queue.is_empty() {
+      @post(serial, copy @serials[serial].queue[0])
+    }
+  }
+}
+
+// Gives the hour at which each queued draft would be posted.
+pub fn Model.coming_slots(self, serial: Int) -> List<Int> {
+  var slots = List<Int>(), hour = @now
+  while @serials[serial].schedule is not none and slots.size < @serials[serial].queue.size {
+    hour += 1
+    if @is_slot(serial, hour) { slots.push(hour) }
+  }
+
+  slots
 }
 
 pub fn Model.is_open(self, reader: Int, serial: Int, number: Int) -> Bool {

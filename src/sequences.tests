@@ -2,18 +2,22 @@
 // reply, and all that each reader can then see.
 import calls { Edit, Seen }
 import random
+import time
 import server/scenarios { TestClient, kill, move_clock, start }
-import ../share/serial { SerialDetails }
+import ../share/schedule { Schedule, Weekday }
+import ../share/serial { SerialDetails, Title }
 import ./account { joined, signed_in }
 import ./gifts { Terms }
-import ./helpers { create_serial, post_episode, reader_id }
+import ./helpers { create_serial, post_episode, queue_draft, reader_id, set_schedule }
 import ./library
 import ./main { play }
 import ./model { Model }
+import ./queues
 import ./reading
 import ./runs { Plan }
 import ./serials
 import ./wallet
+import ./writing
 
 table Action       | weight: Int {
   post             | 5
@@ -25,9 +29,12 @@ table Action       | weight: Int {
   open             | 8
   confirm_old_plan | 5
   restart          | 1
+  reschedule       | 2
+  queue            | 5
+  rearrange        | 3
 }
 
-const action_count = 200
+const action_count = 260
 const reader_names: [Str] = ["ann", "bo"]
 
 test "the server agrees with a plain model through a long drawn sequence" (seed: u64)
@@ -57,6 +64,7 @@ type Game {
   model: Model,
   gift_ids: List<Text> = [],
   shown: List<ShownPlan> = [],
+  written_count: Int = 0,
 }
 
 fn Game.new(seed: u64) -> Game {
@@ -78,8 +86,9 @@ fn Game.act(edit self, action: Action) {
   serial = @dice.below(@serial_ids.size)
   match action {
     :post => {
-      @model.post(serial)
-      post_episode(@editor, @serial_ids[serial], "{serial}/{@model.serials[serial].free_from.size}")
+      title = @new_title()
+      @model.post(serial, title)
+      post_episode(@editor, @serial_ids[serial], title)
     }
     :give => @give(@one_of([some(serial), none]))
     :take_back => if not @gift_ids.is_empty() {
@@ -95,6 +104,57 @@ fn Game.act(edit self, action: Action) {
     :restart => {
       kill()
       start([])
+    }
+    :reschedule => @reschedule(serial)
+    :queue => {
+      title = @new_title()
+      @model.serials[serial].queue.push(title)
+      _ = queue_draft(@editor, @serial_ids[serial], title)
+    }
+    :rearrange => if not @model.serials[serial].queue.is_empty() { @rearrange(serial) }
+  }
+}
+
+fn Game.new_title(edit self) -> Title {
+  @written_count += 1
+  "Part {@written_count}"
+}
+
+fn Game.reschedule(edit self, serial: Int) {
+  if @dice.below(5) == 0 {
+    @model.serials[serial].schedule = none
+    return set_schedule(@editor, @serial_ids[serial], none)
+  }
+
+  weekdays = List.filled_by(1 + @dice.below(12), _ => @dice.below(7))
+  (hour, first_day) = (@one_of([0, 6, 18, 23]), @model.now / 24 + @one_of([0, 0, 3]))
+  @model.serials[serial].schedule = model.Schedule { weekdays, hour, first_day }
+  set_schedule(@editor, @serial_ids[serial], Schedule {
+    weekdays: weekdays.map(day => Weekday.all[day]),
+    time_of_day: time.TimeOfDay.of(hour, 0, 0) else never,
+    zone: "Asia/Tokyo",
+    not_before: time.date(@hour_zero).plus_days(first_day),
+  })
+}
+
+// Takes out, deletes, posts or moves a queued draft.
+fn Game.rearrange(edit self, serial: Int) {
+  serial_id = copy @serial_ids[serial]
+  var ids = @editor.send(Server.queues.of_serial(serial_id)).drafts.map(it => it.id)
+  from = @dice.below(ids.size)
+  (id, title) = (ids.remove(from), @model.serials[serial].queue.remove(from))
+  seen = Seen.of(@editor.send(Server.writing.draft(serial_id, id)))
+  match @dice.below(6) {
+    0 => @editor.send(Server.queues.take_out(serial_id, id))
+    1 => @editor.send(Server.writing.delete_draft(serial_id, seen))
+    2 => {
+      @model.post(serial, title)
+      @editor.send(Server.writing.post(serial_id, seen))
+    }
+    else => {
+      to = @dice.below(ids.size + 1)
+      @model.serials[serial].queue.insert(to, title)
+      @editor.send(Server.queues.move(serial_id, id, ids.get(to)))
     }
   }
 }
@@ -120,8 +180,12 @@ fn Game.give(edit self, serial: Int?) {
 }
 
 fn Game.wait(edit self, hours: Int) {
-  @model.now += hours
+  for _ in 0..hours { @model.pass_an_hour() }
+  is_down = @dice.below(4) == 0
+  if is_down { kill() }
   move_clock(1h * hours)
+  if is_down { start([]) }
+  scenarios.wait(5s)
 
   // A session ends after 30 days, so everyone signs in again each week.
   if @model.now % (24 * 7) < hours {
@@ -192,8 +256,19 @@ fn Game.compare_screens(self) {
     }
   }
 
+  for serial in 0..@serial_ids.size { @compare_queue(serial) }
+
   expect @editor.send(Server.gifts.given()).reversed().map(gift => gift.spent)
     == List.filled_by(@gift_ids.size, gift => @model.spent_of(gift))
+}
+
+fn Game.compare_queue(self, serial: Int) {
+  drafts = @editor.send(Server.queues.of_serial(@serial_ids[serial])).drafts
+  expect drafts.map(it => it.title) == @model.serials[serial].queue
+  expect drafts.filter_map(it => @hour(try it.slot)) == @model.coming_slots(serial)
+  for i, draft in drafts {
+    expect draft.number == @model.serials[serial].titles.size + 1 + i
+  }
 }
 
 fn Game.compare_passes(self, reader: Int, serial: Int) {
@@ -214,7 +289,13 @@ fn Game.compare_passes(self, reader: Int, serial: Int) {
 }
 
 fn Game.compare_episodes(self, reader: Int, serial: Int) {
-  episodes = @readers[reader].send(Server.library.serial_page(@serial_ids[serial])).episodes
+  library.SerialPage { episodes, coming, .. } =
+    @readers[reader].send(Server.library.serial_page(@serial_ids[serial]))
+  expect coming.map(it => (@hour(it.at), @hour(it.free_from)))
+    == @model.coming_slots(serial)
+      .first()
+      .map(hour => (hour, hour + 24 * @model.serials[serial].new_days))
+
   free_from = @model.serials[serial].free_from
   expect episodes.map(episode => @hour(episode.free_from)) == free_from
   expect episodes.map(episode => episode.is_new) == free_from.map(hour => @model.now < hour)
@@ -227,7 +308,8 @@ fn Game.compare_texts(self) {
     for serial, serial_id in @serial_ids {
       for number in 1..=@model.serials[serial].free_from.size {
         is_open = @model.is_open(reader, serial, number)
-        expected: Text? = if is_open { "The text of {serial}/{number}." } else { none }
+        title = @model.serials[serial].titles[number - 1]
+        expected: Text? = if is_open { "The text of {title}." } else { none }
         expect client.send(Server.reading.text(serial_id, number)) == expected
       }
     }
