@@ -1,7 +1,8 @@
 #!/usr/bin/env python3
 """Runs the built server on a serial of 1,000 episodes, of which the last is as long as can be.
 
-A reader opens them all in one run, and still has them after the server is killed.
+A reader opens them all in one run, and still has them after the server is killed. Then as many
+drafts are queued, and the longest is posted at a slot by the real clock.
 """
 import contextlib
 import json
@@ -11,6 +12,7 @@ import subprocess
 import time
 import urllib.request
 import uuid
+from datetime import datetime, timedelta, timezone
 from pathlib import Path
 
 URL = os.environ["URL"]
@@ -73,6 +75,22 @@ def publish(editor):
     return serial_id
 
 
+def fill_queue(editor, serial_id):
+    ids = []
+    for body in ["Short."] * (EPISODES - 1) + [LONGEST_TEXT]:
+        manuscript = {"title": "Queued", "body": body}
+        ids.append(editor.call("writing/add_draft", serial_id=serial_id, manuscript=manuscript))
+        editor.call("queues/add", serial_id=serial_id, id=ids[-1])
+    editor.call("queues/move", serial_id=serial_id, id=ids[-1], ahead_of=ids[0])
+
+
+def schedule_soon(editor, serial_id):
+    slot = datetime.now(timezone.utc).replace(microsecond=0) + timedelta(seconds=10)
+    schedule = {"weekdays": [f"{slot:%A}".lower()], "time_of_day": f"{slot:%T}", "zone": "UTC"}
+    editor.call("schedules/set", serial_id=serial_id, change={"was": None, "now": schedule})
+    return slot
+
+
 editor, reader = Client(), Client()
 with server():
     editor.call("account/sign_in", email="eve@example.com", password=PASSWORD)
@@ -92,3 +110,11 @@ with server():
 
     # The free pass paid for one episode, so one gift pass is left.
     assert [gift["count"] for gift in reader.call("wallet/all_passes")["gifts"]] == [1]
+
+    fill_queue(editor, tides)
+    slot = schedule_soon(editor, tides)
+    [posted] = wait_for(lambda: reader.call("library/serial_page", id=tides)["episodes"][EPISODES:])
+    assert slot <= datetime.now(timezone.utc) <= slot + timedelta(seconds=5)
+    assert posted["posted_at"].startswith(f"{slot:%FT%T}")
+    assert editor.call("reading/text", serial_id=tides, number=EPISODES + 1) == LONGEST_TEXT
+    assert len(editor.call("queues/of_serial", serial_id=tides)["drafts"]) == EPISODES - 1
