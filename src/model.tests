@@ -7,7 +7,7 @@ pub data Serial {
   wait_hours: Int,
   new_days: Int,
   free_from: List<Int> = [],  // one per episode
-  titles: List<Text> = [],  // likewise
+  titles: List<Text> = [],    // likewise
   schedule: Schedule? = none,
   queue: List<Text> = [],  // the drafts' titles
 }

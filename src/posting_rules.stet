@@ -62,7 +62,9 @@ pub fn settles_slots_once(before: State, after: State, now: Moment) -> Bool {
 // Whether each serial that a change edits has had all its slots up to now. A new draft or a
 // correction makes no difference to a slot.
 pub fn catches_up_first(before: State, after: State, now: Moment) -> Bool {
-  after.serials.all_changes(before.serials, (id, _, _) => is_settled(after, id, now))
+  after.serials.all_changes(before.serials, (id, old_serial, _) => {
+    old_serial is none or is_settled(after, id, now)
+  })
     and after.queues.all_changes(before.queues, (id, _, _) => is_settled(after, id, now))
     and after.drafts.all_changes(before.drafts, (key, old_draft, _) => {
       old_draft is none or is_settled(after, key.0, now)

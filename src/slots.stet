@@ -8,6 +8,19 @@ import ./state { Queue }
 
 // Returns the slot that each queued draft gets, in order, leaving out any that's after `through`.
 pub fn of_drafts(queue: Queue, through: Moment? = none) -> List<Moment> {
+  claim result.size <= queue.draft_ids.size
+  claim every slot in result { queue.settled_at < slot and is_by(slot, through) }
+
+  // They're the schedule's slots, with none left out.
+  claim every i in 0..result.size { slot_after(queue, result, i) == result[i] }
+  claim if result.size < queue.draft_ids.size
+      and slot_after(queue, result, result.size) is some(slot) {
+    not is_by(slot, through)
+  }
+
+  // No two drafts share a slot.
+  claim every j in 0..result.size, i in 0..j { result[i] < result[j] }
+
   schedule = queue.schedule else return []
   var found = List<Moment>()
   while found.size < queue.draft_ids.size {
@@ -19,12 +32,23 @@ pub fn of_drafts(queue: Queue, through: Moment? = none) -> List<Moment> {
   found
 }
 
+spec fn is_by(slot: Moment, through: Moment?) -> Bool {
+  if through is some(last) { slot <= last } else { true }
+}
+
+// The schedule's next slot, once the first `count` of `taken` have passed.
+spec fn slot_after(queue: Queue, taken: [Moment], count: Int) -> Moment? {
+  next_slot(try queue.schedule, if count > 0 { taken[count - 1] } else { queue.settled_at })
+}
+
 pub fn of_first_draft(queue: Queue) -> Moment? {
   if queue.draft_ids.is_empty() { none } else { next_slot(try queue.schedule, queue.settled_at) }
 }
 
 // Returns none if the zone isn't known, or if the calendar ends first, in the year 9999.
 pub fn next_slot(schedule: Schedule, after: Moment) -> Moment? {
+  claim if result is some(slot) { after < slot }
+
   clocks = try tzdata.load(schedule.zone)
   var day = clocks.to_local(after).date
   if schedule.not_before is some(first_day) and day < first_day { day = first_day }

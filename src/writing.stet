@@ -4,6 +4,7 @@ import server/backend { Now, Staff, Tx, User }
 import ../share/episode { Manuscript, minutes_to_read }
 import ./access
 import ./posting
+import ./posting_spec { due_slots, is_due, leaves_other_drafts }
 import ./state { Draft, Episode, sealed, State }
 
 pub data DraftTitle { key id: Text, title: Text }
@@ -55,8 +56,10 @@ export mutation change_draft(
   claim if succeeds { is_as_typed(result, change) }
   claim if succeeds {
     db.drafts.row((serial_id, id)) == sealed(Draft { manuscript: result })
-      and db.drafts.differs_only_at(old db.drafts, (serial_id, id))
+      and leaves_other_drafts(id, old db, db, serial_id, now)
   }
+
+  claim if is_due(old db, serial_id, id, now) { fails }
 
   posting.catch_up(edit db, serial_id, now)
   manuscript = change.over(access.draft(db, staff, serial_id, id))
@@ -71,6 +74,8 @@ export mutation delete_draft(
   serial_id: Text,
   seen: Seen<ShownDraft>,
 ) {
+  claim if is_due(old db, serial_id, seen.value.id, now) { fails }
+
   posting.catch_up(edit db, serial_id, now)
   seen.check_unchanged(draft(staff, db, serial_id, seen.value.id))
   posting.remove_draft(edit db, serial_id, seen.value.id)
@@ -84,11 +89,19 @@ export mutation post(
   serial_id: Text,
   seen: Seen<ShownDraft>,
 ) {
-  // The episode gets the text that the editor saw, and no other episode's changes.
+  // The episode gets the text that the editor saw, and the only others are from slots that had
+  // come.
+  spec count = (old db).episodes.count_in(:under(serial_id))
   spec key = (serial_id, seen.value.number)
   claim if succeeds {
     db.texts.row(key) == sealed(seen.value.manuscript.body)
-      and db.texts.differs_only_at(old db.texts, key)
+      and key.1 == count + due_slots(old db, serial_id, tx.now).size + 1
+      and every other: (Text, Int) {
+        db.texts.row(other) == (old db).texts.row(other)
+          or ((old db).texts.row(other) is none
+            and other.0 == serial_id
+            and count < other.1 <= key.1)
+      }
   }
 
   claim if succeeds {
@@ -97,7 +110,7 @@ export mutation post(
 
   claim if succeeds {
     db.drafts.row((serial_id, seen.value.id)) is none
-      and db.drafts.differs_only_at(old db.drafts, (serial_id, seen.value.id))
+      and leaves_other_drafts(seen.value.id, old db, db, serial_id, tx.now)
   }
 
   posting.catch_up(edit db, serial_id, tx.now)
