@@ -16,6 +16,13 @@ pub fn post_on_schedule() {
 
 // Each slot has its own change, since all that a long outage missed might not fit in one.
 fn post_next(edit db: State, edit tx: Tx, serial_id: Str) {
+  // It posts one episode if a slot has come, and none otherwise.
+  claim if (old db).queues.row(serial_id) is some(was)
+      and slots.of_first_draft(was) is some(first) {
+    db.episodes.count_in(:under(serial_id))
+      == (old db).episodes.count_in(:under(serial_id)) + Int(first <= tx.now)
+  }
+
   queue = db.queues.get(serial_id) else panic("a row that's due is there")
   slot = slots.of_first_draft(queue) else panic("a queue that's due has a slot")
   catch_up(edit db, serial_id, min(slot, tx.now))

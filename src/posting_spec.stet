@@ -80,3 +80,8 @@ pub spec fn leaves_other_drafts(
     }
   }
 }
+
+// The queue as it stands once the slots that have come by `now` are posted.
+pub spec fn still_queued(db: State, serial_id: Str, now: Moment) -> [Text] {
+  queued_ids(db, serial_id)[due_slots(db, serial_id, now).size..]
+}

@@ -4,6 +4,7 @@ import server/backend { Now, Staff }
 import ../share/schedule { Schedule }
 import ./access
 import ./posting
+import ./posting_spec { is_due, queued_ids, still_queued }
 import ./slots
 import ./state { State }
 
@@ -27,6 +28,17 @@ export query of_serial(staff: Staff, db: State, serial_id: Text) -> ShownQueue {
 }
 
 export mutation add(staff: Staff, edit db: State, now: Now, serial_id: Text, id: Text) {
+  spec waiting = still_queued(old db, serial_id, now)
+  claim if (old db).serials.row(serial_id) is not none {
+    succeeds
+      == ((old db).drafts.row((serial_id, id)) is not none
+        and not is_due(old db, serial_id, id, now))
+  }
+
+  claim if succeeds {
+    queued_ids(db, serial_id) == if waiting.has(id) { waiting } else { waiting + [id] }
+  }
+
   posting.catch_up(edit db, serial_id, now)
   _ = access.draft(db, staff, serial_id, id)
   var queue = access.queue(db, staff, serial_id)
@@ -46,6 +58,12 @@ export mutation move(
   id: Text,
   ahead_of: Text?,
 ) {
+  spec waiting = still_queued(old db, serial_id, now)
+  claim if is_due(old db, serial_id, id, now) { fails }
+
+  // No draft is lost from the queue, or slipped into it.
+  claim if succeeds { is_permutation(queued_ids(db, serial_id), waiting) }
+
   posting.catch_up(edit db, serial_id, now)
   _ = access.draft(db, staff, serial_id, id)
   var queue = access.queue(db, staff, serial_id)
@@ -63,6 +81,17 @@ export mutation move(
 }
 
 export mutation take_out(staff: Staff, edit db: State, now: Now, serial_id: Text, id: Text) {
+  spec waiting = still_queued(old db, serial_id, now)
+  claim if (old db).serials.row(serial_id) is not none {
+    succeeds
+      == ((old db).drafts.row((serial_id, id)) is not none
+        and not is_due(old db, serial_id, id, now))
+  }
+
+  claim if succeeds {
+    queued_ids(db, serial_id) == waiting.filter(other => other != id)
+  }
+
   posting.catch_up(edit db, serial_id, now)
   _ = access.draft(db, staff, serial_id, id)
   posting.unqueue(edit db, serial_id, id)

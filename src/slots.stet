@@ -18,6 +18,13 @@ pub fn of_drafts(queue: Queue, through: Moment? = none) -> List<Moment> {
     not is_by(slot, through)
   }
 
+  // The first is the one that the job waits for, and that readers are told of.
+  claim if of_first_draft(queue) is some(first) and is_by(first, through) {
+    result.size > 0 and result[0] == first
+  } else {
+    result.size == 0
+  }
+
   // No two drafts share a slot.
   claim every j in 0..result.size, i in 0..j { result[i] < result[j] }
 
