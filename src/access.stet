@@ -4,6 +4,7 @@ import calls
 import server/backend { Staff, User }
 import server/private_rows
 import ../share/episode { Body, Manuscript }
+import ./posting_spec
 import ./roles { Role }
 import ./slots
 import ./state { Episode, Gift, Opening, Queue, Serial, State, Wait }
@@ -52,6 +53,8 @@ pub fn queue(db: State, _: Staff, serial_id: Str) -> Queue {
 
 // This is all that a reader may learn from a queue.
 pub fn next_episode_at(db: State, serial_id: Str) -> Moment? {
+  claim result == posting_spec.first_slot(db, serial_id)
+
   slots.of_first_draft(try db.queues.get(serial_id))
 }
 

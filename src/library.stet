@@ -5,6 +5,7 @@ import ./access
 import ./passes
 import ./roles { Role }
 import ./run_spec
+import ./slots
 import ./state { State }
 import ./wallet { FreePass }
 
@@ -87,12 +88,26 @@ export query serial_page(user: User, db: State, now: Now, id: Text) -> SerialPag
     }
   }
 
-  episodes =
-    db.episodes.all().under(id).keys().map(((_, number)) => listed(db, user, id, number, now))
+  // It tells of a coming episode just when a queued draft has a slot, with the dates that it'd get.
+  claim if succeeds {
+    if db.queues.row(id) is some(queue) and slots.of_first_draft(queue) is some(slot) {
+      db.serials.row(id) is some(serial)
+        and result.coming
+          == ComingEpisode { at: slot, free_from: slot + 24h * serial.details.new_days }
+    } else {
+      result.coming is none
+    }
+  }
+
+  episodes = all_listed(db, user, id, now)
   details = access.serial(db, id).details
   coming = access.next_episode_at(db, id)
     .map(at => ComingEpisode { at, free_from: at + 24h * details.new_days })
   SerialPage { details, episodes, coming, bookmark: access.own_bookmark(db, user, id) }
+}
+
+fn all_listed(db: State, user: User, id: Str, now: Moment) -> List<ListedEpisode> {
+  db.episodes.all().under(id).keys().map(((_, number)) => listed(db, user, id, number, now))
 }
 
 pub fn listed(db: State, user: User, serial_id: Str, number: Int, now: Moment) -> ListedEpisode {

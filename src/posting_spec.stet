@@ -7,6 +7,11 @@ pub spec fn queued_ids(db: State, serial_id: Str) -> [Text] {
   if db.queues.row(serial_id) is some(queue) { queue.draft_ids } else { [] }
 }
 
+// When the first queued draft is to be posted.
+pub spec fn first_slot(db: State, serial_id: Str) -> Moment? {
+  slots.of_first_draft(try db.queues.row(serial_id))
+}
+
 // The slots that have come by `now` and are still to be posted, one for each of the first drafts.
 pub spec fn due_slots(db: State, serial_id: Str, now: Moment) -> [Moment] {
   queue = db.queues.row(serial_id) else return []
