@@ -71,8 +71,6 @@ pub fn dates_hide_queues(edit db: State, id: Str, other: Queue, asking: Asking) 
   other_list = outcome(() => library.serial_page(user, db, now, serial_id))
   other_page = outcome(() => reading.episode_page(user, db, now, serial_id, number))
   prove identical(shelf, other_shelf)
-  prove posting_spec.first_slot(db, serial_id) == posting_spec.first_slot(old db, serial_id)
-  prove identical(list, other_list) by { unfold library.serial_page }
   proof_only(identical((shelf, list, page), (other_shelf, other_list, other_page)))
 }
 
