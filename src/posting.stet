@@ -68,6 +68,7 @@ pub fn catch_up(edit db: State, serial_id: Str, through: Moment) {
     key = (Text(serial_id), queue.draft_ids[done])
     stored = db.drafts.get(key) else panic("a queued draft is there")
     draft = stored.read(private_rows.read_as(stored.owner)) else never
+    prove (old db).drafts.row(key) == stored
     add_episode(edit db, serial_id, draft.manuscript, slot)
     db.drafts.remove(key)
   }
