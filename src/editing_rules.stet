@@ -21,7 +21,18 @@ pub fn keeps_posted_episodes(before: State, after: State) -> Bool {
 // `posting_rules.posts_at_each_slot` has the dates of those that aren't posted by hand.
 pub fn dates_new_episodes(before: State, after: State, now: Moment) -> Bool {
   after.episodes.all_changes(before.episodes, (key, old_episode, new_episode) => {
-    if old_episode is not none or posting_rules.is_for_a_slot(before, after, key) { return true }
+    if old_episode is not none { return true }
+
+    // If the next episode is dated in the past, it has to be for a slot, and then so is this one.
+    // So the slots are only worked out for the last, however many are being made up.
+    next = (copy key.0, key.1 + 1)
+    if not before.episodes.has(next)
+        and after.episodes.get(next) is some(it)
+        and it.posted_at < now {
+      return true
+    }
+
+    if posting_rules.is_for_a_slot(before, after, key) { return true }
     serial = after.serials.get(key.0) else return false
     new_episode?.posted_at == now and new_episode?.free_from == now + 24h * serial.details.new_days
   })

@@ -1,6 +1,7 @@
 // These tests break each rule in `State.rules` on purpose. The mutations never do, so nothing else
 // would notice if a rule were weakened or removed.
 import ./helpers { twice_weekly }
+import ./posting
 
 const now = Moment.from_seconds(1_000_000)
 const in_a_week = now + 24h * 7
@@ -281,6 +282,26 @@ test "an edit only affects the slots after it" {
   expect refusal_from(queued_state(), "eve", db => {
     _ = db.serials.update("tides", it => { it.details.new_days = 1 })
   }) == rule
+}
+
+test "only a slot's episode can be dated in the past" {
+  last = each(5, 6)
+  expect refusal_at_slot("eve", db => {
+    for number in 5..=last {
+      post(edit db, number, last_slot + 24h * 7, posted_at: last_slot)
+    }
+  }) == "an episode is new for as long as its serial says"
+}
+
+test "the rules are quick to pass an edit that first makes up a thousand slots" {
+  var before = sample_state()
+  ids = List.filled_by(1000, i => "draft {i}")
+  for id in ids { write(edit before, id, "The text.") }
+  settle(edit before, ids, now - 24h * 4000)
+  expect refusal_from(before, "eve", db => {
+    posting.catch_up(edit db, "tides", now)
+    expect db.episodes.size() == 1003
+  }) is none
 }
 
 test "episode numbers have no gaps" {
