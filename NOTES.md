@@ -51,7 +51,7 @@ Schedules and queues:
 - Moving a schedule's time to later on a day whose slot has passed gives that day a second slot.
 - A draft joins the end of the queue. Queuing it again, or taking out one that isn't queued, changes nothing. Without a schedule, the queue waits.
 - A queued draft can be edited, deleted or posted by hand, which gives it the next number at once and uses no slot.
-- Changing, moving, taking out or deleting a draft whose slot has come is refused, and what was typed stays on the screen. A move is also refused if the draft, or the one that it's put in front of, has left the queue.
+- Changing, moving, taking out or deleting a draft whose slot has come is refused, and what was typed stays on the screen to copy. A move is also refused if the draft, or the one that it's put in front of, has left the queue.
 - While there's a schedule and a queued draft, the episode list, the library card and the end of the latest episode say when the next comes. Editors see slots in their own time zone, as readers do.
 
 The rest:

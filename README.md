@@ -1,12 +1,12 @@
 # Lamplight
 
-A serial fiction site. Editors write and post episodes, and give readers gift passes that expire. Readers also get a free pass after each waiting period, good for older episodes. A reader ticks a run of episodes, previews the passes that it would take, and confirms to open it for good. NOTES.md has the rules, and the questions that the brief left open.
+A serial fiction site. Editors write episodes, post them by hand or queue them for a weekly schedule, and give readers gift passes that expire. Readers also get a free pass after each waiting period, good for older episodes. A reader ticks a run of episodes, previews the passes that it would take, and confirms to open it for good. They're also told when the next episode comes. NOTES.md has the rules.
 
     ADMIN_EMAIL=you@example.com ADMIN_PASSWORD=… stet run --watch   # then open http://127.0.0.1:8081
 
 Sign in with those to create a serial, or to make others editors. Anyone can join as a reader, with a code that's mailed to them, which `stet run` prints. Editors can invite and disable readers, and admins can demote or disable each other.
 
-To check it, run `stet prove` and `stet test --scripts`. The tests and `stet run --watch` need Node 22.15 or later, and one script needs Python 3.
+To check it, run `stet prove` and `stet test --scripts`. The tests and `stet run --watch` need Node 22.15 or later, a few page tests need Chromium, and one script needs Python 3.
 
 ## What's proved, and what's only tested
 **Proved of every change that the server can make,** and also checked before each is saved
@@ -14,28 +14,37 @@ To check it, run `stet prove` and `stet test --scripts`. The tests and `stet run
 - A pass is only spent by its holder, on an episode that it's good for, and before it expires or is taken back.
 - A reader who spends a free pass waits until exactly the end of that waiting period.
 - An opened episode stays open. A serial or a posted episode is never removed, and the dates that free passes go by never move.
-- A posted episode has a text, and is new for as many days as its serial said then.
-- Only an editor changes a serial, gives or takes back passes, or sets someone else's name. A gift only changes by being taken back, and nobody moves someone else's bookmark.
+- A posted episode has a text, and is new for as many days as its serial said then. Episode numbers have no gaps.
+- A slot that passes with a draft queued uses up the first one, and adds the next episode, dated at the slot. No slot passes early or twice.
+- A serial's details, schedule, queue and existing drafts can't be edited, nor an episode posted by hand, until the slots that have come are posted.
+- A queue has only its own serial's drafts, each once at most.
+- Only an editor changes a serial, its schedule or its queue, apart from a slot's posting a queued draft. Only an editor gives or takes back passes, or sets someone else's name. A gift only changes by being taken back, and nobody moves someone else's bookmark.
 
 **Proved of the calls themselves,** from the saved gifts, waits and dates
 - A reader has one free pass for a serial in each waiting period, which expires when that period does.
 - A preview gives each locked episode of the run one pass that the reader holds and the episode accepts, and charges for none that's open. It takes the soonest-expiring, and in a tie the free pass, and then gifts for this serial.
 - A run of posted episodes is never refused for want of passes if there's any way for the reader's to cover it.
-- A serial's list has just its posted episodes, in order, and says which are open and when each accepts a free pass.
+- A serial's list has just its posted episodes, in order, and says which are open and when each accepts a free pass. It tells of a next episode just when a queued draft has a slot, with the dates that it would get.
+- A slot's episode has the title and text that were saved in the first queued draft. Each time the job runs on a queue whose slot has come, it posts one episode.
+- Queuing puts a draft at the end, unless it's already queued, taking one out leaves the rest in order, and a move loses or adds none. Changing, moving, taking out or deleting a draft whose slot has come is refused.
 - A confirmation is accepted just when its plan is the one that a preview would give now. It spends exactly those passes, opens the whole run, and changes nothing else. One that's refused changes nothing.
 - Editors, and readers who have opened an episode, get the text that's saved for that episode, and nobody else gets any. A draft or a correction is saved as it was sent. Posting saves the text that the editor saw, and uses up that draft.
-- No reply or refusal about serials, episodes, passes, runs or bookmarks depends on a locked text or a draft, for a reader. They do see a posted episode's title and reading time.
+- No reply or refusal about serials, episodes, passes, runs or bookmarks depends on a locked text or a draft, for a reader. They do see a posted episode's title and reading time. Nor does any depend on a queue, beyond when its first draft comes, which doesn't go by which drafts are queued or how many, so long as there's one.
 - A gift has the serial, count and expiry that the editor gave, and one for chosen readers goes to all of them and nobody else. One for every reader goes to each who isn't disabled or only invited. Taking it back touches no other gift.
 
 **Where the proofs stop**
 - They're about calls that end, so they don't rule out a panic, which gets a 500 and saves nothing.
 - They take Stet's word for its store, for who is signed in and what time it is, and for sending the reply that a call returns.
+- They take a schedule's slots to be whatever `slots.next_slot` gives, and only know that each is later than the last.
 - A request of over 2 MB is refused before any call. So a run of over some 8,000 episodes, or fewer if their titles are long and aren't ASCII, has to be opened in parts.
-- The proof about hidden writing covers the calls that src/privacy.stet lists, and a test fails if a new one is missing there. The compiler checks that only two functions, in src/access.stet, can look inside saved writing.
+- The proof about hidden writing covers the calls that src/privacy.stet lists, and a test fails if a new one is missing there. The compiler checks that only three functions can look inside saved writing: two in src/access.stet, and `posting.catch_up`, which returns nothing.
 - Rows that another release saved are only checked, at a start, and only against `State.invariants`.
 
 **Only tested**
 - That a run opens whole or not at all through crashes, disk faults, races and lost replies.
+- That slots fall on the schedule's days and time, from its "not before" date. They're compared with cron's around the clock changes of every time zone.
+- That the job runs within five seconds of a slot, and after a restart, a crash or a disk fault.
+- That a schedule is saved as it was given or refused at its field, where a moved draft lands, the numbers and slots that editors are shown, and the date on the library card and at the end of the latest episode.
 - Which older episode gets the free pass, and which of two gifts goes first if they tie in every way.
 - That a gift for every reader leaves out editors, and those who are disabled or only invited.
 - That a serial's details are saved as the editor gave them, and that deleting a draft removes just that one.
@@ -44,18 +53,21 @@ To check it, run `stet prove` and `stet test --scripts`. The tests and `stet run
 - That no reply gives away another reader's passes, or an email address.
 - Accounts and roles, and everything that the page shows.
 
-src/sequences.tests also plays drawn sequences of 200 posts, gifts, take-backs, waits, changed terms, old previews and restarts, and compares the server with the plain model in src/model.tests after each step.
+src/sequences.tests also plays drawn sequences of 260 posts, gifts, take-backs, waits, changed terms, old previews, changes to schedules and queues, outages and restarts, and compares the server with the plain model in src/model.tests after each step.
 
 ## Finding your way
 - src/passes.stet chooses the passes, and src/runs.stet previews and opens a run.
+- src/slots.stet works out a schedule's slots, and src/posting.stet posts at them. src/schedules.stet and src/queues.stet have the editors' calls.
 - src/state.stet has the saved data and the rules for every change, and src/access.stet says who may see what.
-- src/holdings.stet and src/run_spec.stet define the words that the claims use, and src/proofs/ has their lemmas.
+- src/holdings.stet, src/run_spec.stet and src/posting_spec.stet define the words that the claims use, and src/proofs/ has their lemmas.
 - site/src/ is the page, which starts in app.stet. share/ has what both sides use.
 
-The page uses Stet's look, data_table, dialog, toasts, menus, combobox, drafts, relative_time, avatar and icons. The episode list and a preview's steps don't use data_table, since they have to stay in reading order and a run can have no gaps, which its sorting and free selection would break. The People screen keeps the starter's list.
+The page uses Stet's look, data_table, sortable, dialog, toasts, menus, combobox, drafts, relative_time, avatar and icons. The episode list and a preview's steps don't use data_table, since they have to stay in reading order and a run can have no gaps, which its sorting and free selection would break. The People screen keeps the starter's list.
 
 ## Putting it online
 Stet's pages are experimental, and `stet doc KNOWN.pages` lists their known bugs.
+
+The time zones' rules are built into the server, so if a country changes its clocks, deploy a build with the new rules before they take effect. If you're too late, remove the schedules in that zone first and set them again afterwards, or a slot that has passed could move and come again.
 
 For a hosting service, run `stet release --verify --target x86_64-linux-gnu` and then `stet deploy docker`, which adds a Dockerfile and out/backup. Ship everything in out/, and give it these settings. `stet doc DEPLOY BACKUPS` has the rest.
 - HOST=0.0.0.0 serves other machines, and PORT is 8080 by default. HOSTS lists the names that people call it by, separated by commas, such as notes.example.com or a router's nas.lan or nas.fritz.box. The server refuses any other, apart from an address or a local name such as localhost.
