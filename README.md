@@ -17,7 +17,7 @@ To check it, run `stet prove` and `stet test --scripts`. The tests and `stet run
 - A posted episode has a text, and is new for as many days as its serial said then. Episode numbers have no gaps.
 - A slot that passes with a draft queued uses up the first one, and adds the next episode, dated at the slot. No slot passes early or twice.
 - A serial's details, schedule, queue and existing drafts can't be edited, nor an episode posted by hand, until the slots that have come are posted.
-- A queue has only its own serial's drafts, each once at most.
+- A queue has only its own serial's drafts. That none is in it twice is checked on every change, and isn't proved.
 - Only an editor changes a serial, its schedule or its queue, apart from a slot's posting a queued draft. Only an editor gives or takes back passes, or sets someone else's name. A gift only changes by being taken back, and nobody moves someone else's bookmark.
 
 **Proved of the calls themselves,** from the saved gifts, waits and dates
