@@ -1,7 +1,7 @@
 // The words that the claims about slots use.
-import ../share/episode { Manuscript, minutes_to_read }
+import ../share/episode { Manuscript }
 import ./slots
-import ./state { Draft, Queue, sealed, State }
+import ./state { Draft, sealed, State }
 
 pub spec fn queued_ids(db: State, serial_id: Str) -> [Text] {
   if db.queues.row(serial_id) is some(queue) { queue.draft_ids } else { [] }

@@ -2,7 +2,7 @@
 // The job takes a moment to notice `skip_to`, so a call straight after one gets there first.
 import calls { Edit, ExportCall, Seen }
 import tasks
-import server/scenarios { Call, TestClient, kill, set_disk_fault, start, wait }
+import server/scenarios { kill, set_disk_fault, start, wait }
 import ../share/episode { Manuscript }
 import ../share/schedule { Schedule }
 import ../share/serial { SerialDetails }
