@@ -1,7 +1,7 @@
 # Notes
 
 ## Open questions
-None. The owner has settled the eight that were here, and their answers are under "Settled by the owner".
+- Should lowering a sample lock an episode again for a reader who has already been to it? A change to a sample "takes effect at once", but going to a sample episode opens it, and an opened episode stays open for good. So for now that reader keeps it, and it locks at once for everyone else.
 
 ## Rules that always hold
 Who may see and do what:
@@ -9,6 +9,8 @@ Who may see and do what:
 - A reader sees every serial and its list of episodes, and only their own passes, open episodes and bookmarks.
 - Only an editor can create or change a serial, write or post an episode, or give or take back gift passes. Editors read everything without passes.
 - Only an editor can see or change a schedule or a queue.
+- Only an editor changes a sample.
+- A sample gives away nothing of a draft, and nothing to a visitor.
 - An admin is an editor who also gives out roles.
 
 Passes and episodes:
@@ -16,11 +18,12 @@ Passes and episodes:
 - A run opens whole or not at all, and episodes that are already open cost nothing.
 - A run takes the soonest-expiring passes that can cover it, and is never refused if the reader's passes can cover it.
 - Confirming spends exactly the passes that the preview showed, or nothing.
+- No pass is ever spent on an episode while it's in the sample.
 - No pass is spent twice, and each one that's spent opens exactly one episode.
 - Nobody spends a pass that's someone else's, has expired, was taken back or is for another serial.
 - A reader gets one free pass for a serial in each waiting period, and it never opens a new episode.
 - A serial is never removed, and the date that its periods count from never moves.
-- An episode that's been opened stays open for good.
+- An episode that's been opened, with a pass or as a sample, stays open for good.
 - A posted episode is never removed, and the date when it accepts a free pass never moves.
 
 Schedules and queues:
@@ -30,7 +33,7 @@ Schedules and queues:
 - Nothing is posted that an editor didn't post or queue.
 - Episode numbers have no gaps.
 - A queue has only its own serial's drafts, each once at most.
-- Until a queued draft is posted, a reader learns nothing of it but when the next episode comes and when that would accept a free pass.
+- Until a queued draft is posted, a reader learns nothing of it but when the next episode comes, when that would accept a free pass, and whether it would be in the sample.
 
 ## Other rules
 Settled by the owner:
@@ -42,17 +45,29 @@ Settled by the owner:
 - Reading times assume spaces between words.
 - An episode is "older" by its age. The editor says for how many days a serial's episodes are new, and only a gift pass opens one until then.
 - A gift pass ends at the end of its expiry date, in the time zone of the editor who gave it. Readers see that moment in their own.
+- A request that arrives at the very moment of a slot comes after it.
+- Moving a schedule's time to later on a day whose slot has passed gives that day a second slot.
+- Editors see slots in their own time zone, as readers do.
+- Changing, moving, taking out or deleting a draft whose slot has come is refused, and what was typed stays on the screen to copy.
+- A change to a time zone's rules needs a new build in time, as README.md says.
+
+Samples:
+- A serial's sample is how many of its first episodes need no pass, even while they're new. It's from 0 to 10, begins at 0, and may be more than has been posted. A change to it takes effect at once, and gives back no pass.
+- A reader opens a sample episode by going to it. That's saved with their bookmark, so if it can't be saved they read on, but only keep the episode if they go to it again while it's in the sample. An editor's visit opens nothing.
+- Sampling starts no wait, and isn't among a reader's spent passes or the editors' counts of passes.
+- The episode list marks each episode in the sample "Sample", for editors too, and even if a pass was once spent on it. If the next scheduled episode would be in the sample, the list says so in place of its free-pass date.
+- A run skips sample episodes without opening them, and its preview says how many.
+- The library card says how many posted episodes can be sampled. A serial is under "You're reading", and has its free pass on the Passes screen, once the reader has opened an episode, with a pass or as a sample.
+- A count such as "2 of 5 open" includes the whole posted sample, in the list and on the card.
 
 Schedules and queues:
 - A schedule is one or more weekdays, a time of day and a named time zone, which begins as that of the editor's device. Its "not before" date is in that zone, and can itself have a slot.
 - Slots keep their local time when the clocks change. A skipped time falls as the clocks jump, and a repeated one counts the first time only.
 - A draft is posted within five seconds of its slot, even if nobody is signed in, or its editor has been demoted or disabled.
-- A request that arrives at the very moment of a slot comes after it.
-- Moving a schedule's time to later on a day whose slot has passed gives that day a second slot.
 - A draft joins the end of the queue. Queuing it again, or taking out one that isn't queued, changes nothing. Without a schedule, the queue waits.
 - A queued draft can be edited, deleted or posted by hand, which gives it the next number at once and uses no slot.
-- Changing, moving, taking out or deleting a draft whose slot has come is refused, and what was typed stays on the screen to copy. A move is also refused if the draft, or the one that it's put in front of, has left the queue.
-- While there's a schedule and a queued draft, the episode list, the library card and the end of the latest episode say when the next comes. Editors see slots in their own time zone, as readers do.
+- A move is refused if the draft, or the one that it's put in front of, has left the queue.
+- While there's a schedule and a queued draft, the episode list, the library card and the end of the latest episode say when the next comes. A serial with no episodes calls it the first, and never shows a count of those that are open.
 
 The rest:
 - Among passes that expire at the same moment, the free pass goes first, then gifts for this serial, and then gifts for any serial. Gifts that still tie go in the order that they were given.
