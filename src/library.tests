@@ -4,8 +4,8 @@ import server/scenarios { anonymous, wait }
 import ../share/schedule { Schedule }
 import ./account { join_by_form, joined, signed_in }
 import ./helpers {
-  create_serial, give_passes, open_run, plan_for, post_episode, publish_tides, queue_tides,
-  set_schedule, skip_to, twice_weekly,
+  create_serial, give_passes, open_run, plan_for, post_episode, publish_tides, queue_draft,
+  queue_tides, set_schedule, skip_to, twice_weekly,
 }
 import ./main { play }
 import ./queues
@@ -111,6 +111,26 @@ test "a reader is told when the next episode comes, in their own time zone" with
     editor.send(Server.queues.add(tides.id, tides.cove.id))
     set_schedule(editor, tides.id, none)
     expect announcements(tab, tides.id) == ["This is the latest episode."]
+  })
+}
+
+test "a serial with no episodes has no count, and tells of its first" with test_tabs {
+  play(() => {
+    (editor, ann) = (signed_in("admin"), joined("ann"))
+    launch = create_serial(editor, "Launch")
+    set_schedule(editor, launch, twice_weekly)
+    for title in ["Pilot", "Sequel"] { _ = queue_draft(editor, launch, title) }
+    (card, list) = (ann.open_tab("/"), ann.open_tab("/serials/{launch}"))
+    expect card.texts(css(".coming")) == ["First episode Mar 1, 2027, 11:00 PM"]
+    expect list.texts(css(".coming"))
+      == ["The first episode comes Mar 1, 2027, 11:00 PM Free pass from Mar 8, 2027, 11:00 PM"]
+    expect not list.screen().contains("0 of 0")
+
+    skip_to("03-01 23:00:00")
+    wait(5s)
+    expect card.texts(css(".coming")) == ["Next episode Mar 4, 2027, 11:00 PM"]
+    expect list.texts(css(".coming strong")) == ["The next episode comes Mar 4, 2027, 11:00 PM"]
+    expect list.is_visible("0 of 1 open")
   })
 }
 

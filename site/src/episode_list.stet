@@ -19,7 +19,7 @@ pub view EpisodeList(
   <section class="stack">
     <div class="row">
       <h2>"Episodes"</h2>
-      if not is_editor {
+      if not is_editor and not episodes.is_empty() {
         <span class="muted">"{episodes.size - @locked.size} of {episodes.size} open"</span>
       }
       if @locked.size > 1 {
@@ -55,7 +55,7 @@ pub view EpisodeList(
         </li>
       }
     </ol>
-    if coming is some(next) { <Coming episode={next}/> }
+    if coming is some(next) { <Coming episode={next} is_first={episodes.is_empty()}/> }
     if @picked is some(span) {
       <RunBar
         span={span}
@@ -100,11 +100,13 @@ view Availability(episode: ListedEpisode, shows_open: Bool) {
   }
 }
 
-view Coming(episode: ComingEpisode) {
+view Coming(episode: ComingEpisode, is_first: Bool) {
+  live which = if is_first { "first" } else { "next" }
+
   <div class="coming">
     <Icon name={icons.calendar_clock}/>
     <div>
-      <strong>"The next episode comes {locale.date_time(episode.at)} "</strong>
+      <strong>"The {@which} episode comes {locale.date_time(episode.at)} "</strong>
       <small class="aside">"Free pass from {locale.date_time(episode.free_from)}"</small>
     </div>
   </div>

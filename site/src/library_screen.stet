@@ -45,8 +45,9 @@ view SerialCard(serial: ShelvedSerial) {
       <small class="muted">"{@details.author} · {@details.genre.label}"</small>
       <p class="blurb">{@details.blurb}</p>
       if serial.next_episode_at is some(at) {
+        which = if serial.episode_count == 0 { "First" } else { "Next" }
         <small class="coming">
-          <Icon name={icons.calendar_clock}/>"Next episode {locale.date_time(at)}"
+          <Icon name={icons.calendar_clock}/>"{which} episode {locale.date_time(at)}"
         </small>
       }
       <Standing serial={serial}/>
