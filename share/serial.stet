@@ -11,6 +11,10 @@ pub type Blurb = Text where it.char_count() <= 600, "Keep the blurb to 600 chara
 pub type WaitHours = Int where 1 <= it <= 720, "Choose from 1 to 720 hours."
 pub type NewDays = Int where 0 <= it <= 365, "Choose from 0 to 365 days."
 
+pub const max_sample = 10
+
+pub type SampleSize = Int where 0 <= it <= max_sample, "Choose from 0 to 10 episodes."
+
 pub table Genre   | label: Str {
   adventure       | "Adventure"
   fantasy         | "Fantasy"
@@ -39,4 +43,5 @@ pub data SerialDetails {
   color: CoverColor = :wine,
   wait_hours: WaitHours = 24,  // from one free pass to the next
   new_days: NewDays = 7,       // from when an episode is posted until it accepts a free pass
+  sample: SampleSize = 0,      // how many of its first episodes need no pass
 }

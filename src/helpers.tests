@@ -1,10 +1,10 @@
 // What the scenes share.
-import calls { Edit, Seen }
+import calls { Edit, ExportCall, Seen }
 import time
 import server/scenarios { TestClient, move_clock, wait }
 import ../share/episode { Manuscript }
 import ../share/schedule { Schedule }
-import ../share/serial { SerialDetails, Title }
+import ../share/serial { SampleSize, SerialDetails, Title }
 import ./gifts { PassCount, Terms }
 import ./library
 import ./queues
@@ -61,6 +61,17 @@ pub fn plan_for(reader: TestClient, serial_id: Str, first: Int, last: Int) -> Pl
 
 pub fn open_run(reader: TestClient, serial_id: Str, first: Int, last: Int) {
   reader.send(Server.runs.confirm(Seen.of(plan_for(reader, serial_id, first, last))))
+}
+
+// ## Samples
+
+pub fn sample_change(editor: TestClient, serial_id: Str, sample: SampleSize) -> ExportCall<SerialDetails> {
+  saved = editor.send(Server.serials.details_of(serial_id))
+  Server.serials.update(serial_id, Edit.of(saved, SerialDetails { ..saved, sample }))
+}
+
+pub fn set_sample(editor: TestClient, serial_id: Str, sample: SampleSize) {
+  _ = editor.send(sample_change(editor, serial_id, sample))
 }
 
 // ## Schedules and queues

@@ -1,7 +1,9 @@
+import bytes
 import test_tabs { css }
 import server/scenarios
+import ../share/serial { CoverColor, Genre }
 import ./account { joined, signed_in }
-import ./helpers { create_serial, give_passes, open_run, publish_tides }
+import ./helpers { create_serial, give_passes, open_run, publish_tides, sample_change, set_sample }
 import ./main { play }
 import ./library
 
@@ -82,4 +84,84 @@ test "an editor sees how many readers have opened each episode, and how" with te
       == true
     expect tab.attribute(css(".readership li:nth-child(2) .gift"), "style")?.contains("50%") == true
   })
+}
+
+// ## Samples
+
+test "a sample begins at 0, and can be more than has been posted" with test_tabs {
+  play(() => {
+    tab = signed_in("admin").open_tab("/new-serial")
+    tab.type("Title", "Tides")
+    tab.type("Author", "Ines")
+    tab.click("Create serial")
+    for (saved, typed) in [("0", "10"), ("10", "0"), ("0", "3")] {
+      tab.click("Edit serial")
+      expect tab.value("Sample episodes") == saved
+      tab.type("Sample episodes", typed)
+      tab.click("Save")
+    }
+  })
+}
+
+test "a sample that isn't a whole number from 0 to 10 is refused at its field" with test_tabs {
+  play(() => {
+    editor = signed_in("admin")
+    tides = create_serial(editor)
+    set_sample(editor, tides, 2)
+    typed = each("-1", "11", "1.5")
+    tab = editor.open_tab("/serials/{tides}/edit")
+    tab.type("Sample episodes", typed)
+    tab.click("Save")
+    expect tab.attribute("Sample episodes", "aria-invalid") == "true"
+    expect tab.is_visible(
+      if typed == "1.5" { "Enter a whole number." } else { "Choose from 0 to 10 episodes." }
+    )
+
+    // The server doesn't rely on the form.
+    fields = `"title": "Tides", "author": "Ines", "blurb": "", "sample"`
+    change = "\{\"was\": \{{fields}: 2}, \"now\": \{{fields}: {typed}}}"
+    reply = editor.post("/_calls/serials/update", "\{\"id\": \"{tides}\", \"change\": {change}}")
+    expect reply.status() == 400 and reply.body.contains("sample")
+    expect editor.send(Server.serials.details_of(tides)).sample == 2
+  })
+}
+
+test "a reader can't change a sample" {
+  play(() => {
+    (editor, ann) = (signed_in("admin"), joined("ann"))
+    tides = create_serial(editor)
+    set_sample(editor, tides, 2)
+    expect ann.send(sample_change(editor, tides, 5)) fails e and e.kind is :forbidden
+    expect editor.send(Server.serials.details_of(tides)).sample == 2
+  })
+}
+
+// A serial's row, as it was saved before there were samples.
+data OldDetails {
+  title: Text,
+  author: Text,
+  blurb: Text,
+  genre: Genre,
+  color: CoverColor,
+  wait_hours: Int,
+  new_days: Int,
+}
+
+data OldSerial { details: OldDetails, created_at: Moment }
+
+test "a serial that was saved before there were samples has a sample of 0" {
+  details = OldDetails {
+    title: "Tides",
+    author: "Ines",
+    blurb: "",
+    genre: :mystery,
+    color: :sea,
+    wait_hours: 12,
+    new_days: 3,
+  }
+
+  var saved = List<u8>()
+  bytes.write_row(OldSerial { details, created_at: Moment.epoch() }, edit saved)
+  expect bytes.read_row<Serial>(saved)?.details
+    is some(SerialDetails { wait_hours: 12, new_days: 3, sample: 0, .. })
 }

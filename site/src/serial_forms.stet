@@ -106,6 +106,12 @@ view SerialFields(edit draft: Draft<SerialDetails>) {
           </small>
         </div>
       </div>
+      <div>
+        <Field label="Sample episodes" type="number" value={edit @draft.sample} required/>
+        <small class="muted">
+          "This many of the first episodes need no pass. A reader keeps those that they've been to, even if you lower it."
+        </small>
+      </div>
     </div>
     <div class="wide-only"><Cover details={@so_far}/></div>
   </div>
