@@ -4,8 +4,10 @@ import calls
 import server/backend { Staff, User }
 import server/private_rows
 import ../share/episode { Body, Manuscript }
+import ../share/serial { max_sample }
 import ./posting_spec
 import ./roles { Role }
+import ./run_spec
 import ./slots
 import ./state { Episode, Gift, Opening, Queue, Serial, State, Wait }
 
@@ -21,17 +23,31 @@ pub fn episode(db: State, serial_id: Str, number: Int) -> Episode {
   db.episodes.get((serial_id, number)) else fail calls.not_found("There's no such episode.")
 }
 
+// The episode needn't have been posted yet.
+pub fn is_sample(db: State, serial_id: Str, number: Int) -> Bool {
+  claim result == run_spec.is_sample(db, serial_id, number)
+
+  // The first test saves copying the serial's row for each episode of a long list.
+  1 <= number <= max_sample
+    and db.serials.get(serial_id) is some(it)
+    and number <= it.details.sample
+}
+
 pub fn may_read(db: State, user: User, serial_id: Str, number: Int) -> Bool {
   // A reader is never locked out of what they've paid for.
   claim if db.openings.has((user.id, serial_id, number)) { result }
 
-  is_editor(user) or db.openings.has((user.id, serial_id, number))
+  is_editor(user)
+    or db.openings.has((user.id, serial_id, number))
+    or is_sample(db, serial_id, number)
 }
 
 // Returns none if the episode is locked for this user. There's no other way to an episode's text.
 pub fn text(db: State, user: User, serial_id: Str, number: Int) -> Body? {
   claim if result is not none {
-    user.role >= Role.editor.rank() or db.openings.has((user.id, serial_id, number))
+    user.role >= Role.editor.rank()
+      or db.openings.has((user.id, serial_id, number))
+      or run_spec.is_sample(db, serial_id, number)
   }
 
   if not may_read(db, user, serial_id, number) { return none }

@@ -14,12 +14,12 @@ import ./wallet
 
 with scenarios
 
-fn confirmation(reader: TestClient, serial_id: Str, first: Int, last: Int) -> ExportCall<()> {
+pub fn confirmation(reader: TestClient, serial_id: Str, first: Int, last: Int) -> ExportCall<()> {
   Server.runs.confirm(Seen.of(plan_for(reader, serial_id, first, last)))
 }
 
 // Says which episodes are open, and which passes are left.
-fn standing(reader: TestClient, serial_id: Str) -> Text {
+pub fn standing(reader: TestClient, serial_id: Str) -> Text {
   episodes = reader.send(Server.library.serial_page(serial_id)).episodes
   open = episodes.filter(it => it.is_open).map(it => "{it.number}").join(" ")
   passes = reader.send(Server.wallet.for_serial(serial_id))

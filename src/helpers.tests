@@ -65,13 +65,25 @@ pub fn open_run(reader: TestClient, serial_id: Str, first: Int, last: Int) {
 
 // ## Samples
 
-pub fn sample_change(editor: TestClient, serial_id: Str, sample: SampleSize) -> ExportCall<SerialDetails> {
+pub fn sample_change(
+  editor: TestClient,
+  serial_id: Str,
+  sample: SampleSize,
+) -> ExportCall<SerialDetails> {
   saved = editor.send(Server.serials.details_of(serial_id))
   Server.serials.update(serial_id, Edit.of(saved, SerialDetails { ..saved, sample }))
 }
 
 pub fn set_sample(editor: TestClient, serial_id: Str, sample: SampleSize) {
   _ = editor.send(sample_change(editor, serial_id, sample))
+}
+
+// As `publish_tides`, with a sample of 2. Ann, who has to have joined, gets one gift pass.
+pub fn sample_tides(editor: TestClient) -> Text {
+  tides = publish_tides(editor)
+  set_sample(editor, tides, 2)
+  give_passes(editor, "ann", 1)
+  tides
 }
 
 // ## Schedules and queues

@@ -82,7 +82,9 @@ export query serial_page(user: User, db: State, now: Now, id: Text) -> SerialPag
   claim if succeeds {
     every shown in result.episodes {
       shown.is_open
-          == (user.role >= Role.editor.rank() or run_spec.is_open(db, user.id, id, shown.number))
+          == (user.role >= Role.editor.rank()
+            or run_spec.is_open(db, user.id, id, shown.number)
+            or run_spec.is_sample(db, id, shown.number))
         and shown.is_new != run_spec.accepts_free_pass(db, id, shown.number, now)
         and db.episodes.row((id, shown.number))?.free_from == shown.free_from
     }

@@ -102,7 +102,9 @@ pub fn text_hides_locked_writing(db: State, other: State, asking: Asking) -> Pro
   claim result
 
   Asking { user, serial_id, number, .. } = asking
-  may_read = user.role >= Role.editor.rank() or db.openings.has((user.id, serial_id, number))
+  may_read = user.role >= Role.editor.rank()
+    or db.openings.has((user.id, serial_id, number))
+    or access.is_sample(db, serial_id, number)
   if may_read and db.texts.get((serial_id, number)) != other.texts.get((serial_id, number)) {
     return proof_only(true)
   }

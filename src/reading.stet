@@ -6,6 +6,7 @@ import ../share/episode { Body }
 import ./access
 import ./library { ListedEpisode }
 import ./roles { Role }
+import ./run_spec
 import ./state { State }
 
 pub data EpisodePage {
@@ -71,5 +72,7 @@ export mutation set_bookmark(user: User, edit db: State, serial_id: Text, number
 
 // This doesn't call `access.may_read`, or a mistake there would change the claims too.
 spec fn is_readable(db: State, user: User, serial_id: Str, number: Int) -> Bool {
-  user.role >= Role.editor.rank() or db.openings.row((user.id, serial_id, number)) is not none
+  user.role >= Role.editor.rank()
+    or db.openings.row((user.id, serial_id, number)) is not none
+    or run_spec.is_sample(db, serial_id, number)
 }

@@ -17,8 +17,15 @@ pub spec fn is_open(db: State, reader_id: Str, serial_id: Str, number: Int) -> B
   db.openings.row((reader_id, serial_id, number)) is not none
 }
 
+pub spec fn is_sample(db: State, serial_id: Str, number: Int) -> Bool {
+  db.serials.row(serial_id) is some(serial) and 1 <= number <= serial.details.sample
+}
+
+// Whether the reader has opened all of the run, apart from any of it that's in the sample.
 pub spec fn is_all_open(db: State, reader_id: Str, run: Run) -> Bool {
-  every number in run.first..=run.last { is_open(db, reader_id, run.serial_id, number) }
+  every number in run.first..=run.last {
+    is_open(db, reader_id, run.serial_id, number) or is_sample(db, run.serial_id, number)
+  }
 }
 
 // Whether the episode is in the run, and takes a pass. None does for an editor.
@@ -26,6 +33,7 @@ pub spec fn needs_pass(db: State, user: User, run: Run, number: Int) -> Bool {
   run.first <= number <= run.last
     and user.role < Role.editor.rank()
     and not is_open(db, user.id, run.serial_id, number)
+    and not is_sample(db, run.serial_id, number)
 }
 
 pub spec fn accepts_free_pass(db: State, serial_id: Str, number: Int, now: Moment) -> Bool {

@@ -11,7 +11,7 @@ import ./serials
 with scenarios
 
 // Describes a preview, with each pass's kind and the hours until it expires, rounded up.
-fn previewed(reader: TestClient, serial_id: Str, first: Int, last: Int) -> Text {
+pub fn previewed(reader: TestClient, serial_id: Str, first: Int, last: Int) -> Text {
   match reader.send(Server.runs.preview(Run { serial_id, first, last })) {
     :already_open => "open"
     :short(shortfall) => "short: {shortfall.locked} locked, {shortfall.gift_passes} gifts"

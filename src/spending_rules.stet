@@ -23,6 +23,17 @@ fn is_good_gift(db: State, gift_id: Str, serial_id: Str, now: Moment) -> Bool {
     and (gift.serial_id is none or gift.serial_id == serial_id)
 }
 
+pub fn spends_none_on_samples(before: State, after: State) -> Bool {
+  after.openings.all_changes(before.openings, (key, _, opening) => {
+    opening is none or not is_in_sample(before, key.1, key.2)
+  })
+}
+
+fn is_in_sample(db: State, serial_id: Str, number: Int) -> Bool {
+  serial = db.serials.get(serial_id) else return false
+  1 <= number <= serial.details.sample
+}
+
 // A wait names the one episode that began it, so two can't share a free pass.
 pub fn waits_between_free_passes(before: State, after: State, now: Moment) -> Bool {
   after.openings.all_changes(before.openings, (key, _, opening) => {

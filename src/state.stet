@@ -224,6 +224,12 @@ pub State is saved_state.Stored {
     )
     proved require kept_good_passes
 
+    kept_samples = tx.keeps_rule(
+      "no pass is spent on a sample episode",
+      spending_rules.spends_none_on_samples(before, after),
+    )
+    proved require kept_samples
+
     kept_free_once = tx.keeps_rule(
       "no free pass is spent twice",
       spending_rules.waits_between_free_passes(before, after, tx.now),

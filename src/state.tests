@@ -1,5 +1,6 @@
 // These tests break each rule in `State.rules` on purpose. The mutations never do, so nothing else
 // would notice if a rule were weakened or removed.
+import ../share/serial { SampleSize }
 import ./helpers { twice_weekly }
 import ./posting
 
@@ -193,6 +194,31 @@ test "each gift pass that's spent opens one episode, and none is spent twice" {
   expect refusal("ann", db => open(edit db, "ann", 1, :gift("welcome"))) == rule
   expect refusal("ann", db => db.shares.put(("ann", "welcome"), Share { spent: 1 })) == rule
   expect refusal("ann", db => spend_gift(edit db, "welcome", 3)) == "no gift pass is spent twice"
+}
+
+// ## Samples
+
+fn set_sample(edit db: State, sample: SampleSize) {
+  _ = db.serials.update("tides", it => { it.details.sample = sample })
+}
+
+// The same as `refusal`, while the first episode is in the sample.
+fn refusal_with_sample(user_id: Str, make_edit: fn(edit State)) -> Text? {
+  var before = sample_state()
+  set_sample(edit before, 1)
+  refusal_from(before, user_id, make_edit)
+}
+
+test "only an editor changes a sample" {
+  expect refusal("eve", db => set_sample(edit db, 1)) is none
+  expect refusal("ann", db => set_sample(edit db, 1)) == "only an editor can change a serial"
+}
+
+test "no pass is spent on a sample episode" {
+  rule = "no pass is spent on a sample episode"
+  expect refusal_with_sample("ann", db => spend_free(edit db, "ann", 2)) is none
+  expect refusal_with_sample("ann", db => spend_free(edit db, "ann", 1)) == rule
+  expect refusal_with_sample("ann", db => spend_gift(edit db, "welcome", 1)) == rule
 }
 
 // ## Schedules and queues

@@ -1,0 +1,110 @@
+// A serial's first episodes, which need no pass while they're in its sample.
+import test_tabs { css }
+import server/scenarios { anonymous, kill, start, wait }
+import ./account { joined, signed_in }
+import ./confirming { confirmation, standing }
+import ./helpers { brief, open_run, publish_tides, sample_tides, set_sample }
+import ./main { play }
+import ./reading
+import ./runs { previewed }
+import ./serials
+import ./wallet
+
+with scenarios
+
+test "a newcomer reads the sample with no pass and no other click" with test_tabs {
+  play(() => {
+    (editor, ann) = (signed_in("admin"), joined("ann"))
+    tides = sample_tides(editor)
+    tab = ann.open_tab("/serials/{tides}")
+    tab.click("Start reading")
+    expect tab.texts(css(".story p")) == ["The text of Ebb."]
+    tab.click("Next: Slack")
+    expect tab.texts(css(".story p")) == ["The text of Slack."]
+    tab.click("Next: Flood")
+    expect tab.is_visible("This episode is locked")
+    expect not tab.received_text().contains("The text of Flood")
+    tab.visit("/serials/{tides}")
+    expect tab.is_visible("Continue from episode 2")
+
+    expect standing(ann, tides) == "open [1 2], free 1, gifts 1"
+    expect ann.send(Server.wallet.history()) == []
+    expect editor.send(Server.serials.readership(tides)).map(it => (it.by_free_pass, it.by_gift))
+      == List.filled(5, (0, 0))
+  })
+}
+
+test "a run skips the sample" {
+  play(() => {
+    (editor, ann) = (signed_in("admin"), joined("ann"))
+    tides = sample_tides(editor)
+    expect previewed(ann, tides, 1, 2) == "open"
+    expect previewed(ann, tides, 1, 5) == "short: 3 locked, 1 gifts"
+    expect previewed(ann, tides, 1, 4) == "3 free 24h, 4 gift 72h"
+    open_run(ann, tides, 1, 4)
+    expect standing(ann, tides) == "open [1 2 3 4], free 0, gifts 0"
+    expect ann.send(Server.wallet.history()).map(it => "{it.number} {it.kind}")
+      == ["4 Gift", "3 Free"]
+  })
+}
+
+test "raising a sample opens a new episode at once, and gives back no pass" with test_tabs {
+  play(() => {
+    (editor, ann) = (signed_in("admin"), joined("ann"))
+    tides = sample_tides(editor)
+    open_run(ann, tides, 3, 3)
+    tab = ann.open_tab("/serials/{tides}/episodes/4")
+    expect tab.is_visible("Spend 1 pass")
+    set_sample(editor, tides, 4)
+    wait(1s)
+    expect tab.texts(css(".story p")) == ["The text of Surge."]
+    expect standing(ann, tides) == "open [1 2 3 4], free 0, gifts 1"
+    expect ann.send(Server.wallet.for_serial(tides)).free is :waiting(until)
+      and brief(until).starts_with("03-09 09:00")
+    expect ann.send(Server.wallet.history()).map(it => "{it.number} {it.kind}") == ["3 Free"]
+    expect previewed(ann, tides, 5, 5) == "5 gift 72h"
+  })
+}
+
+test "a preview from before the sample changed spends nothing" {
+  play(() => {
+    (editor, ann) = (signed_in("admin"), joined("ann"))
+    tides = sample_tides(editor)
+    confirming = confirmation(ann, tides, 1, 4)
+    for (sample, reason) in [
+      (3, "This preview has changed"),
+      (4, "That's already open"),
+      (1, "Your passes no longer cover"),
+    ] {
+      set_sample(editor, tides, sample)
+      expect ann.send(confirming) fails e and e.message.starts_with(reason)
+    }
+
+    expect standing(ann, tides) == "open [1], free 1, gifts 1"
+  })
+}
+
+test "a lowered sample holds for a newcomer, after a restart" {
+  play(() => {
+    (editor, _) = (signed_in("admin"), joined("ann"))
+    tides = sample_tides(editor)
+    set_sample(editor, tides, 1)
+    kill()
+    start([])
+    bo = joined("bo")
+    expect bo.send(Server.reading.text(tides, 1)) == "The text of Ebb."
+    expect bo.send(Server.reading.text(tides, 2)) is none
+    expect previewed(bo, tides, 1, 2) == "2 free 24h"
+  })
+}
+
+test "a sample is only of its own serial, and gives a visitor nothing" with test_tabs {
+  play(() => {
+    (editor, ann) = (signed_in("admin"), joined("ann"))
+    (tides, other) = (sample_tides(editor), publish_tides(editor))
+    expect ann.send(Server.reading.text(other, 1)) is none
+    expect anonymous().send(Server.reading.text(tides, 1)) fails e and e.kind is :signed_out
+    tab = anonymous().open_tab("/serials/{tides}/episodes/1")
+    expect tab.is_visible("Sign in") and not tab.received_text().contains("Ebb")
+  })
+}
