@@ -42,6 +42,11 @@ pub fn may_read(db: State, user: User, serial_id: Str, number: Int) -> Bool {
     or is_sample(db, serial_id, number)
 }
 
+// Whether going to the episode now opens it for good. An editor reads without opening anything.
+pub fn opens_by_visit(db: State, user: User, serial_id: Str, number: Int) -> Bool {
+  is_sample(db, serial_id, number) and not is_editor(user) and not db.openings.has((user.id, serial_id, number))
+}
+
 // Returns none if the episode is locked for this user. There's no other way to an episode's text.
 pub fn text(db: State, user: User, serial_id: Str, number: Int) -> Body? {
   claim if result is not none {

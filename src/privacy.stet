@@ -142,9 +142,9 @@ pub fn bookmarking_hides_writing(
 ) -> ProofOnly<Bool> fails nothing {
   claim result
 
-  Asking { user, serial_id, number, .. } = asking
+  Asking { user, now, serial_id, number, .. } = asking
   other = with_secrets_of(db, other)
-  before = outcome(() => reading.set_bookmark(user, edit db, serial_id, number))
-  after = outcome(() => reading.set_bookmark(user, edit other, serial_id, number))
+  before = outcome(() => reading.set_bookmark(user, edit db, now, serial_id, number))
+  after = outcome(() => reading.set_bookmark(user, edit other, now, serial_id, number))
   proof_only(identical(before, after))
 }

@@ -7,7 +7,7 @@ import ./access
 import ./library { ListedEpisode }
 import ./roles { Role }
 import ./run_spec
-import ./state { State }
+import ./state { Opening, State }
 
 pub data EpisodePage {
   serial_title: Text,
@@ -52,7 +52,8 @@ export query text(user: User, db: State, serial_id: Text, number: Int) -> Text? 
   access.text(db, user, serial_id, number)
 }
 
-export mutation set_bookmark(user: User, edit db: State, serial_id: Text, number: Int) {
+// The page calls this whenever it shows a text, so it's also what opens a sample episode for good.
+export mutation set_bookmark(user: User, edit db: State, now: Now, serial_id: Text, number: Int) {
   run in background  // so that the next episode doesn't wait for it
 
   claim succeeds
@@ -60,11 +61,29 @@ export mutation set_bookmark(user: User, edit db: State, serial_id: Text, number
       and is_readable(old db, user, serial_id, number))
   claim if succeeds { db.bookmarks.row((user.id, serial_id)) == number }
   claim db.bookmarks.differs_only_at(old db.bookmarks, (user.id, serial_id))
-    and identical(db, State { ..old db, bookmarks: db.bookmarks })
+    and identical(db, State { ..old db, bookmarks: db.bookmarks, openings: db.openings })
+
+  // A reader keeps what they've been to, whatever becomes of the sample.
+  spec key = (user.id, serial_id, number)
+  spec is_reader = user.role < Role.editor.rank()
+  claim if succeeds and is_reader { db.openings.row(key) is not none }
+
+  // It opens nothing else, and doesn't count as a pass.
+  claim db.openings.differs_only_at(old db.openings, key)
+  claim if succeeds and is_reader and (old db).openings.row(key) is none {
+    db.openings.row(key) == Opening { reader_id: user.id, paid_with: :sample, opened_at: now }
+  } else {
+    db.openings.row(key) == (old db).openings.row(key)
+  }
 
   _ = access.episode(db, serial_id, number)
   if not access.may_read(db, user, serial_id, number) {
     fail calls.forbidden("You haven't opened that episode.")
+  }
+
+  if access.opens_by_visit(db, user, serial_id, number) {
+    opening = Opening { reader_id: user.id, paid_with: :sample, opened_at: now }
+    db.openings.insert((user.id, serial_id, number), opening)
   }
 
   db.bookmarks.put((user.id, serial_id), number)

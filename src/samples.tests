@@ -1,10 +1,12 @@
 // A serial's first episodes, which need no pass while they're in its sample.
+import tasks
 import test_tabs { css }
 import server/scenarios { anonymous, kill, start, wait }
 import ./account { joined, signed_in }
 import ./confirming { confirmation, standing }
-import ./helpers { brief, open_run, publish_tides, sample_tides, set_sample }
+import ./helpers { brief, open_run, publish_tides, sample_change, sample_tides, set_sample }
 import ./main { play }
+import ./people { invited }
 import ./reading
 import ./runs { previewed }
 import ./serials
@@ -106,5 +108,74 @@ test "a sample is only of its own serial, and gives a visitor nothing" with test
     expect anonymous().send(Server.reading.text(tides, 1)) fails e and e.kind is :signed_out
     tab = anonymous().open_tab("/serials/{tides}/episodes/1")
     expect tab.is_visible("Sign in") and not tab.received_text().contains("Ebb")
+  })
+}
+
+// ## What a reader keeps
+
+test "lowering a sample locks only what the reader hasn't been to" with test_tabs {
+  play(() => {
+    (editor, ann, bo) = (signed_in("admin"), joined("ann"), joined("bo"))
+    tides = sample_tides(editor)
+    open_run(bo, tides, 1, 3)
+    tab = ann.open_tab("/serials/{tides}/episodes/2")
+    set_sample(editor, tides, 0)
+    wait(5s)
+    expect tab.texts(css(".story p")) == ["The text of Slack."]
+
+    kill()
+    start([])
+    expect ann.send(Server.reading.text(tides, 2)) == "The text of Slack."
+    expect standing(ann, tides) == "open [2], free 1, gifts 1"
+    expect previewed(ann, tides, 1, 2) == "1 free 24h"
+    expect ann.send(Server.wallet.history()) == []
+    expect standing(bo, tides) == "open [3], free 0, gifts 0"
+  })
+}
+
+test "going to a sample episode that was paid for leaves its pass on record" {
+  play(() => {
+    (editor, ann) = (signed_in("admin"), joined("ann"))
+    tides = sample_tides(editor)
+    open_run(ann, tides, 3, 3)
+    set_sample(editor, tides, 3)
+    for number in [3, 1, 1] { ann.send(Server.reading.set_bookmark(tides, number)) }
+    expect ann.send(Server.wallet.history()).map(it => "{it.number} {it.kind}") == ["3 Free"]
+    expect editor.send(Server.serials.readership(tides)).map(it => it.by_free_pass + it.by_gift)
+      == [0, 0, 1, 0, 0]
+  })
+}
+
+test "an editor's visit opens nothing" {
+  play(() => {
+    (admin, _, (eve, eve_id)) = (signed_in("admin"), joined("ann"), invited("eve", :editor))
+    tides = sample_tides(admin)
+    eve.send(Server.reading.set_bookmark(tides, 1))
+    set_sample(admin, tides, 0)
+    admin.send(Server.people.set_role(eve_id, :reader))
+    expect eve.send(Server.reading.text(tides, 1)) is none
+  })
+}
+
+test "a confirmation and a visit race with the raising of a sample" {
+  play(() => {
+    (editor, ann) = (signed_in("admin"), joined("ann"))
+    tides = sample_tides(editor)
+    (confirming, raising) = (confirmation(ann, tides, 3, 4), sample_change(editor, tides, 3))
+    simulate(only: [], () => {
+      statuses = tasks.map_index(3, i => match i {
+        0 => ann.post_call(confirming).status()
+        1 => ann.post_call(Server.reading.set_bookmark(tides, 3)).status()
+        else => editor.post_call(raising).status()
+      })
+
+      set_sample(editor, tides, 0)
+      expect standing(ann, tides) == match statuses {
+        [200, 200 | 403, 200] => "open [3 4], free 0, gifts 0"
+        [400, 200, 200] => "open [3], free 1, gifts 1"
+        [400, 403, 200] => "open [], free 1, gifts 1"
+        else => panic("no order of the calls gives {statuses}")
+      }
+    })
   })
 }

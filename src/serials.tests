@@ -72,7 +72,7 @@ test "an editor sees how many readers have opened each episode, and how" with te
     (tides, other) = (publish_tides(editor), publish_tides(editor))
     open_run(bo, other, 3, 3)
     tab = editor.open_tab("/serials/{tides}")
-    expect tab.is_visible("Nobody has opened an episode yet.")
+    expect tab.is_visible("Nobody has opened an episode with a pass yet.")
 
     give_passes(editor, "ann", 3)
     open_run(ann, tides, 1, 4)

@@ -10,6 +10,7 @@ pub fn spends_only_good_passes(before: State, after: State, user_id: Str, now: M
     is_good = match opening.paid_with {
       :free => episode.free_from <= now
       :gift(id) => is_good_gift(before, id, serial_id, now)
+      :sample => true  // `gives_only_samples` judges these.
     }
 
     is_good and reader_id == user_id and opening.reader_id == user_id
@@ -25,7 +26,13 @@ fn is_good_gift(db: State, gift_id: Str, serial_id: Str, now: Moment) -> Bool {
 
 pub fn spends_none_on_samples(before: State, after: State) -> Bool {
   after.openings.all_changes(before.openings, (key, _, opening) => {
-    opening is none or not is_in_sample(before, key.1, key.2)
+    opening is none or opening?.paid_with == :sample or not is_in_sample(before, key.1, key.2)
+  })
+}
+
+pub fn gives_only_samples(before: State, after: State) -> Bool {
+  after.openings.all_changes(before.openings, (key, _, opening) => {
+    opening?.paid_with != :sample or is_in_sample(before, key.1, key.2)
   })
 }
 

@@ -66,7 +66,7 @@ pub ShareIndexes is store.Indexes<(Text, Text), Share> {
   fn add_keys(edit self, key: (Text, Text), share: Share) { @gift.add_amount(key.1, share.spent) }
 }
 
-pub type Payment = free | gift(id: Text)
+pub type Payment = free | gift(id: Text) | sample  // The last takes no pass.
 
 // An episode that a reader has opened.
 pub data Opening { reader_id: Text, paid_with: Payment, opened_at: Moment }
@@ -80,7 +80,11 @@ pub data OpeningIndexes {
 pub OpeningIndexes is store.Indexes<(Text, Text, Int), Opening> {
   fn add_keys(edit self, key: (Text, Text, Int), opening: Opening) {
     episode = (key.1, key.2)
-    if opening.paid_with is :free { @by_free_pass.add(episode) } else { @by_gift.add(episode) }
+    match opening.paid_with {
+      :free => @by_free_pass.add(episode)
+      :gift(_) => @by_gift.add(episode)
+      :sample => {}
+    }
   }
 }
 
@@ -229,6 +233,12 @@ pub State is saved_state.Stored {
       spending_rules.spends_none_on_samples(before, after),
     )
     proved require kept_samples
+
+    kept_locks = tx.keeps_rule(
+      "only a sample episode opens without a pass",
+      spending_rules.gives_only_samples(before, after),
+    )
+    proved require kept_locks
 
     kept_free_once = tx.keeps_rule(
       "no free pass is spent twice",

@@ -221,6 +221,14 @@ test "no pass is spent on a sample episode" {
   expect refusal_with_sample("ann", db => spend_gift(edit db, "welcome", 1)) == rule
 }
 
+test "only a sample episode opens without a pass, and only for the reader who asks" {
+  expect refusal_with_sample("ann", db => open(edit db, "ann", 1, :sample)) is none
+  expect refusal_with_sample("ann", db => open(edit db, "ann", 2, :sample))
+    == "only a sample episode opens without a pass"
+  expect refusal_with_sample("bo", db => open(edit db, "ann", 1, :sample))
+    == "a reader opens an episode with their own pass that's good for it"
+}
+
 // ## Schedules and queues
 
 // It's Monday afternoon, and the last slot was on Thursday.

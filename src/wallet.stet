@@ -136,7 +136,8 @@ pub SpentPass is fields.Fields
 
 // Gives the latest first.
 export query history(user: User, db: State) -> List<SpentPass> {
-  spent = access.own_openings(db, user).map(((serial_id, number, opening)) => SpentPass {
+  paid = access.own_openings(db, user).filter(((_, _, opening)) => opening.paid_with != :sample)
+  spent = paid.map(((serial_id, number, opening)) => SpentPass {
     serial_id,
     serial: access.serial(db, serial_id).details.title,
     number,

@@ -8,7 +8,7 @@ pub view Readership(serial_id: Str) {
   most = episodes.map(it => it.by_free_pass + it.by_gift).max() else 0
 
   if most == 0 {
-    <p class="muted">"Nobody has opened an episode yet."</p>
+    <p class="muted">"Nobody has opened an episode with a pass yet."</p>
     return
   }
 
