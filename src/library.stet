@@ -51,9 +51,10 @@ pub data ListedEpisode {
   free_from: Moment,
   is_new: Bool,
   is_open: Bool,
+  is_sample: Bool,
 }
 
-pub data ComingEpisode { at: Moment, free_from: Moment }
+pub data ComingEpisode { at: Moment, free_from: Moment, is_sample: Bool }
 
 pub data SerialPage {
   details: SerialDetails,
@@ -85,6 +86,7 @@ export query serial_page(user: User, db: State, now: Now, id: Text) -> SerialPag
           == (user.role >= Role.editor.rank()
             or run_spec.is_open(db, user.id, id, shown.number)
             or run_spec.is_sample(db, id, shown.number))
+        and shown.is_sample == run_spec.is_sample(db, id, shown.number)
         and shown.is_new != run_spec.accepts_free_pass(db, id, shown.number, now)
         and db.episodes.row((id, shown.number))?.free_from == shown.free_from
     }
@@ -94,8 +96,11 @@ export query serial_page(user: User, db: State, now: Now, id: Text) -> SerialPag
   claim if succeeds {
     if db.queues.row(id) is some(queue) and slots.of_first_draft(queue) is some(slot) {
       db.serials.row(id) is some(serial)
-        and result.coming
-          == ComingEpisode { at: slot, free_from: slot + 24h * serial.details.new_days }
+        and result.coming == ComingEpisode {
+          at: slot,
+          free_from: slot + 24h * serial.details.new_days,
+          is_sample: db.episodes.count_in(:under(id)) < serial.details.sample,
+        }
     } else {
       result.coming is none
     }
@@ -103,8 +108,9 @@ export query serial_page(user: User, db: State, now: Now, id: Text) -> SerialPag
 
   episodes = all_listed(db, user, id, now)
   details = access.serial(db, id).details
+  is_sample = access.is_sample(db, id, db.episodes.count_under(id) + 1)
   coming = access.next_episode_at(db, id)
-    .map(at => ComingEpisode { at, free_from: at + 24h * details.new_days })
+    .map(at => ComingEpisode { at, free_from: at + 24h * details.new_days, is_sample })
   SerialPage { details, episodes, coming, bookmark: access.own_bookmark(db, user, id) }
 }
 
@@ -116,5 +122,6 @@ pub fn listed(db: State, user: User, serial_id: Str, number: Int, now: Moment) -
   state.Episode { title, minutes, posted_at, free_from } = access.episode(db, serial_id, number)
   is_new = passes.age(free_from, now) is :new
   is_open = access.may_read(db, user, serial_id, number)
-  ListedEpisode { number, title, minutes, posted_at, free_from, is_new, is_open }
+  is_sample = access.is_sample(db, serial_id, number)
+  ListedEpisode { number, title, minutes, posted_at, free_from, is_new, is_open, is_sample }
 }

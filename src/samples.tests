@@ -4,7 +4,10 @@ import test_tabs { css }
 import server/scenarios { anonymous, kill, start, wait }
 import ./account { joined, signed_in }
 import ./confirming { confirmation, standing }
-import ./helpers { brief, open_run, publish_tides, sample_change, sample_tides, set_sample }
+import ./helpers {
+  brief, create_serial, give_passes, open_run, publish_tides, queue_draft, sample_change,
+  sample_tides, set_sample, set_schedule, skip_to, twice_weekly,
+}
 import ./main { play }
 import ./people { invited }
 import ./reading
@@ -177,5 +180,94 @@ test "a confirmation and a visit race with the raising of a sample" {
         else => panic("no order of the calls gives {statuses}")
       }
     })
+  })
+}
+
+// ## What the screens say
+
+test "the list marks the sample for readers and editors, with no tick box" with test_tabs {
+  play(() => {
+    (editor, ann) = (signed_in("admin"), joined("ann"))
+    tides = sample_tides(editor)
+    new = "Gift pass only Free pass from Mar 15, 2027, 9:00 AM"
+    (tab, desk) = (ann.open_tab("/serials/{tides}"), editor.open_tab("/serials/{tides}"))
+    expect tab.texts(css(".availability")) == ["Sample", "Sample", "Free or gift pass", new, new]
+    expect desk.texts(css(".availability")) == tab.texts(css(".availability"))
+    expect [1, 2, 3, 4, 5].filter(it => tab.is_visible("Pick episode {it}")) == [3, 4, 5]
+    expect tab.is_visible("2 of 5 open") and tab.screen().contains("Sample episodes need no pass.")
+
+    open_run(ann, tides, 3, 3)
+    set_sample(editor, tides, 4)
+    wait(1s)
+    expect tab.texts(css(".availability")) == ["Sample", "Sample", "Sample", "Sample", new]
+    ann.send(Server.reading.set_bookmark(tides, 4))
+    set_sample(editor, tides, 1)
+    wait(1s)
+    expect tab.texts(css(".availability"))
+      == ["Sample", "Free or gift pass", "Opened", "Opened", new]
+  })
+}
+
+test "a preview says how many sample episodes it skips" with test_tabs {
+  play(() => {
+    (editor, ann) = (signed_in("admin"), joined("ann"))
+    tides = sample_tides(editor)
+    tab = ann.open_tab("/serials/{tides}")
+    for control in ["Pick all locked", "Preview passes"] { tab.click(control) }
+    notes = css("dialog .alert, dialog small.muted")
+    tab.type("From", "1. Ebb")
+    expect tab.texts(notes)
+      == ["This takes 3 passes, and you have only 2.", "This skips 2 sample episodes."]
+    tab.type("Through", "2. Slack")
+    expect tab.texts(notes) == ["This run takes no pass.", "This skips 2 sample episodes."]
+    expect tab.count(css("dialog .primary")) == 0
+    tab.type("Through", "4. Surge")
+    expect tab.texts(css(".episode-title, .pass strong"))
+      == ["3. Flood", "Free pass", "4. Surge", "Gift pass for any serial"]
+    expect tab.texts(notes) == ["This skips 2 sample episodes."]
+    tab.click("Spend 2 passes")
+    expect standing(ann, tides) == "open [1 2 3 4], free 0, gifts 0"
+
+    give_passes(editor, "ann", 1)
+    wait(2s)
+    for control in ["Pick episode 5", "Preview passes"] { tab.click(control) }
+    tab.type("From", "2. Slack")
+    expect tab.texts(notes)
+      == ["This skips 1 sample episode.", "This skips 2 episodes that you've already opened."]
+  })
+}
+
+test "a launch's first episode is announced as a sample, and is hidden until its slot"
+    with test_tabs {
+  play(() => {
+    (editor, ann) = (signed_in("admin"), joined("ann"))
+    launch = create_serial(editor, "Launch")
+    set_sample(editor, launch, 3)
+    set_schedule(editor, launch, twice_weekly)
+    _ = queue_draft(editor, launch, "Pilot")
+    tab = ann.open_tab("/serials/{launch}")
+    expect tab.texts(css(".coming"))
+      == ["The first episode comes Mar 1, 2027, 11:00 PM It'll be in the sample, and need no pass."]
+    expect not tab.screen().contains("0 of 0")
+    tab.visit("/serials/{launch}/episodes/1")
+    expect tab.is_visible("There's no such episode.") and not tab.received_text().contains("Pilot")
+    expect ann.send(Server.reading.text(launch, 1)) is none
+    expect ann.send(Server.reading.set_bookmark(launch, 1)) fails e and e.kind is :not_found
+
+    skip_to("03-01 23:00:00")
+    wait(5s)
+    tab.reload()
+    expect tab.texts(css(".story p")) == ["The text of Pilot."]
+
+    // The second episode is the last of a sample of 2, and just outside one of 1.
+    _ = queue_draft(editor, launch, "Sequel")
+    for (sample, said) in [
+      (2, "It'll be in the sample, and need no pass."),
+      (1, "Free pass from Mar 11, 2027, 11:00 PM"),
+    ] {
+      set_sample(editor, launch, sample)
+      tab.visit("/serials/{launch}")
+      expect tab.texts(css(".coming small")) == [said]
+    }
   })
 }

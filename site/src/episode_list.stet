@@ -87,7 +87,9 @@ view Heading(serial_id: Str, episode: ListedEpisode) {
 }
 
 view Availability(episode: ListedEpisode, shows_open: Bool) {
-  if shows_open and episode.is_open {
+  if episode.is_sample {
+    <span class="availability open"><Icon name={icons.book_open}/>"Sample"</span>
+  } else if shows_open and episode.is_open {
     <span class="availability open"><Icon name={icons.check}/>"Opened"</span>
   } else if episode.is_new {
     <span class="availability gift">
@@ -107,7 +109,13 @@ view Coming(episode: ComingEpisode, is_first: Bool) {
     <Icon name={icons.calendar_clock}/>
     <div>
       <strong>"The {@which} episode comes {locale.date_time(episode.at)} "</strong>
-      <small class="aside">"Free pass from {locale.date_time(episode.free_from)}"</small>
+      <small class="aside">
+        if episode.is_sample {
+          "It'll be in the sample, and need no pass."
+        } else {
+          "Free pass from {locale.date_time(episode.free_from)}"
+        }
+      </small>
     </div>
   </div>
 }

@@ -22,6 +22,7 @@ pub view PassPanel(serial_id: Str, details: SerialDetails, passes: SerialPasses,
       if details.new_days > 0 {
         "An episode is new for {details.new_days.with_noun("day", "days")}, and needs a gift pass until then. "
       }
+      if details.sample > 0 { "Sample episodes need no pass. " }
       "The passes that expire soonest are spent first."
     </small>
   </aside>

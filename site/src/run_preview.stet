@@ -5,7 +5,8 @@ import locale
 import widgets/toasts
 import ../../src/runs { Plan, Run, Shortfall, Step }
 
-pub view RunPreview(run: Run, on.opened) {
+// `sample_count` is how many of the run's episodes are in the sample.
+pub view RunPreview(run: Run, sample_count: Int = 0, on.opened) {
   live preview = Server.runs.preview(run)
 
   <div class="stack" aria-live="polite">
@@ -13,19 +14,27 @@ pub view RunPreview(run: Run, on.opened) {
       some(:ready(plan)) => <Confirmation
         key="{run.first}-{run.last}"
         plan={plan}
+        sample_count={sample_count}
         on.opened={on.opened()}
       />
-      some(:short(shortfall)) => <p class="alert warning">{explain(shortfall)}</p>
+      some(:short(shortfall)) => {
+        <p class="alert warning">{explain(shortfall)}</p>
+        <SkippedSamples count={sample_count}/>
+      }
+      some(:already_open) if sample_count > 0 => {
+        <p class="alert">"This run takes no pass."</p>
+        <SkippedSamples count={sample_count}/>
+      }
       some(:already_open) => <p class="alert">"You've already opened all of this run."</p>
       none => <p class="muted">{@preview.failure?.message else "Counting your passes…"}</p>
     }
   </div>
 }
 
-view Confirmation(plan: Plan, on.opened) {
+view Confirmation(plan: Plan, sample_count: Int, on.opened) {
   live decision = calls.deciding_on(plan)
   live count = plan.steps.size
-  live skipped = plan.run.last - plan.run.first + 1 - @count
+  live skipped = plan.run.last - plan.run.first + 1 - @count - sample_count
 
   fn confirm() {
     episodes = @count.with_noun("episode", "episodes")
@@ -37,6 +46,7 @@ view Confirmation(plan: Plan, on.opened) {
   <ol class="list steps">
     for step in plan.steps { <StepRow step={step}/> }
   </ol>
+  <SkippedSamples count={sample_count}/>
   if @skipped > 0 {
     <small class="muted">
       "This skips {@skipped.with_noun("episode", "episodes")} that you've already opened."
@@ -45,6 +55,12 @@ view Confirmation(plan: Plan, on.opened) {
   <button class="primary" on.click={await confirm()}>
     <Icon name={icons.lock_open}/>"Spend {@count.with_noun("pass", "passes")}"
   </button>
+}
+
+view SkippedSamples(count: Int) {
+  if count > 0 {
+    <small class="muted">"This skips {count.with_noun("sample episode", "sample episodes")}."</small>
+  }
 }
 
 view StepRow(step: Step) {
