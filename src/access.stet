@@ -37,14 +37,12 @@ pub fn may_read(db: State, user: User, serial_id: Str, number: Int) -> Bool {
   // A reader is never locked out of what they've paid for.
   claim if db.openings.has((user.id, serial_id, number)) { result }
 
-  is_editor(user)
-    or db.openings.has((user.id, serial_id, number))
-    or is_sample(db, serial_id, number)
+  is_editor(user) or has_opened(db, user, serial_id, number) or is_sample(db, serial_id, number)
 }
 
 // Whether going to the episode now opens it for good. An editor reads without opening anything.
 pub fn opens_by_visit(db: State, user: User, serial_id: Str, number: Int) -> Bool {
-  is_sample(db, serial_id, number) and not is_editor(user) and not db.openings.has((user.id, serial_id, number))
+  is_sample(db, serial_id, number) and not is_editor(user) and not has_opened(db, user, serial_id, number)
 }
 
 // Returns none if the episode is locked for this user. There's no other way to an episode's text.
@@ -107,6 +105,10 @@ pub fn own_wait(db: State, user: User, serial_id: Str) -> Wait? {
 
 pub fn own_bookmark(db: State, user: User, serial_id: Str) -> Int? {
   db.bookmarks.get((user.id, serial_id))
+}
+
+pub fn has_opened(db: State, user: User, serial_id: Str, number: Int) -> Bool {
+  db.openings.has((user.id, serial_id, number))
 }
 
 pub fn own_opening_count(db: State, user: User, serial_id: Str) -> Int {

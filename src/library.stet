@@ -13,7 +13,9 @@ pub data ShelvedSerial {
   key id: Text,
   details: SerialDetails,
   episode_count: Int,
+  sample_count: Int,  // of those that are posted
   opened_count: Int,
+  open_count: Int,       // This adds the sample episodes that the reader hasn't been to.
   free_pass: FreePass?,  // none if no locked episode would accept one
   next_episode_at: Moment?,
 }
@@ -24,7 +26,9 @@ export query shelf(user: User, db: State, now: Now) -> List<ShelvedSerial> {
     id,
     details: access.serial(db, id).details,
     episode_count: db.episodes.count_under(id),
+    sample_count: sample_count(db, id),
     opened_count: access.own_opening_count(db, user, id),
+    open_count: open_count(db, user, id),
     free_pass: if has_use_for_free_pass(db, user, id, now) {
       wallet.free_pass(db, user, id, now)
     } else {
@@ -32,6 +36,19 @@ export query shelf(user: User, db: State, now: Now) -> List<ShelvedSerial> {
     },
     next_episode_at: access.next_episode_at(db, id),
   })
+}
+
+fn sample_count(db: State, serial_id: Str) -> Int {
+  min(access.serial(db, serial_id).details.sample, db.episodes.count_under(serial_id))
+}
+
+fn open_count(db: State, user: User, serial_id: Str) -> Int {
+  var count = access.own_opening_count(db, user, serial_id)
+  for number in 1..=sample_count(db, serial_id) {
+    if not access.has_opened(db, user, serial_id, number) { count += 1 }
+  }
+
+  count
 }
 
 fn has_use_for_free_pass(db: State, user: User, serial_id: Str, now: Moment) -> Bool {

@@ -245,7 +245,8 @@ test "a launch's first episode is announced as a sample, and is hidden until its
     set_sample(editor, launch, 3)
     set_schedule(editor, launch, twice_weekly)
     _ = queue_draft(editor, launch, "Pilot")
-    tab = ann.open_tab("/serials/{launch}")
+    (card, tab) = (ann.open_tab("/"), ann.open_tab("/serials/{launch}"))
+    expect card.texts(css(".sample")) == []
     expect tab.texts(css(".coming"))
       == ["The first episode comes Mar 1, 2027, 11:00 PM It'll be in the sample, and need no pass."]
     expect not tab.screen().contains("0 of 0")
@@ -258,6 +259,7 @@ test "a launch's first episode is announced as a sample, and is hidden until its
     wait(5s)
     tab.reload()
     expect tab.texts(css(".story p")) == ["The text of Pilot."]
+    expect card.texts(css(".sample")) == ["1 episode can be sampled"]
 
     // The second episode is the last of a sample of 2, and just outside one of 1.
     _ = queue_draft(editor, launch, "Sequel")
@@ -269,5 +271,29 @@ test "a launch's first episode is announced as a sample, and is hidden until its
       tab.visit("/serials/{launch}")
       expect tab.texts(css(".coming small")) == [said]
     }
+  })
+}
+
+test "the library offers a sample, and only says that it's being read once it is" with test_tabs {
+  play(() => {
+    (editor, ann) = (signed_in("admin"), joined("ann"))
+    tides = sample_tides(editor)
+    tab = ann.open_tab("/")
+    said = css("h2, .sample, .standing small")
+    expect tab.texts(said) == ["2 episodes can be sampled", "5 episodes", "Free pass ready"]
+    for control in ["Tides", "Start reading", "Library"] { tab.click(control) }
+    expect tab.texts(said)
+      == ["You're reading", "2 episodes can be sampled", "2 of 5 open", "Free pass ready"]
+
+    // No older episode is left for the free pass.
+    set_sample(editor, tides, 3)
+    wait(1s)
+    expect tab.texts(said) == ["You're reading", "3 episodes can be sampled", "3 of 5 open"]
+    set_sample(editor, tides, 10)
+    wait(1s)
+    expect tab.texts(said) == ["You're reading", "5 episodes can be sampled", "5 of 5 open"]
+    set_sample(editor, tides, 0)
+    wait(1s)
+    expect tab.texts(said) == ["You're reading", "1 of 5 open", "Free pass ready"]
   })
 }

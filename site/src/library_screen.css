@@ -19,7 +19,7 @@ h3 a::after { content: ""; position: absolute; inset: 0 }
 
 .blurb { display: -webkit-box; -webkit-box-orient: vertical; -webkit-line-clamp: 3; overflow: hidden }
 
-.coming { display: flex; align-items: center; gap: 0.35rem }
+.coming, .sample { display: flex; align-items: center; gap: 0.35rem }
 
 .standing { --gap: 0.4rem; margin-top: auto; padding-top: 0.5rem }
 .standing progress { flex-basis: 100%; height: 4px }

@@ -44,6 +44,12 @@ view SerialCard(serial: ShelvedSerial) {
       <h3><a href="/serials/{serial.id}">{@details.title}</a></h3>
       <small class="muted">"{@details.author} · {@details.genre.label}"</small>
       <p class="blurb">{@details.blurb}</p>
+      if serial.sample_count > 0 {
+        <small class="sample">
+          <Icon name={icons.book_open}/>
+          "{serial.sample_count.with_noun("episode", "episodes")} can be sampled"
+        </small>
+      }
       if serial.next_episode_at is some(at) {
         which = if serial.episode_count == 0 { "First" } else { "Next" }
         <small class="coming">
@@ -59,11 +65,11 @@ view Standing(serial: ShelvedSerial) {
   <div class="row standing">
     if serial.opened_count > 0 {
       <progress
-        value={serial.opened_count}
+        value={serial.open_count}
         max={serial.episode_count}
         aria-label="Episodes open"
       ></progress>
-      <small>"{serial.opened_count} of {serial.episode_count} open"</small>
+      <small>"{serial.open_count} of {serial.episode_count} open"</small>
     } else if serial.episode_count == 0 {
       <small>"Coming soon"</small>
     } else {
