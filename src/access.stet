@@ -42,7 +42,9 @@ pub fn may_read(db: State, user: User, serial_id: Str, number: Int) -> Bool {
 
 // Whether going to the episode now opens it for good. An editor reads without opening anything.
 pub fn opens_by_visit(db: State, user: User, serial_id: Str, number: Int) -> Bool {
-  is_sample(db, serial_id, number) and not is_editor(user) and not has_opened(db, user, serial_id, number)
+  is_sample(db, serial_id, number)
+    and not is_editor(user)
+    and not has_opened(db, user, serial_id, number)
 }
 
 // Returns none if the episode is locked for this user. There's no other way to an episode's text.

@@ -7,7 +7,7 @@ import ./account { joined, signed_in }
 import ./gifts { Terms }
 import ./helpers {
   create_serial, give_passes, open_run, plan_for, post_episode, publish_tides, queue_draft,
-  queue_tides, reader_id, set_schedule, twice_weekly, write_draft,
+  queue_tides, reader_id, set_sample, set_schedule, twice_weekly, write_draft,
 }
 import ./main { play }
 import ./people { invited }
@@ -103,6 +103,28 @@ test "a reader can't tell which drafts are queued, or how many" with scenarios {
 
     look_around(ann, tides.id)
     _ = ann.send(Server.reading.episode_page(tides.id, 5))
+    set_a_password()
+  })
+}
+
+test "a sample that reaches past the posted episodes gives away nothing of a draft" with scenarios {
+  set_time_limit(5m)
+  two_worlds.run(play, worlds => {
+    (editor, ann) = (signed_in("admin"), joined("ann"))
+    (tides, other) = (create_serial(editor), create_serial(editor, "Other"))
+    for serial_id in [tides, other] { post_episode(editor, serial_id, "Ebb") }
+    give_passes(editor, "ann", 1)
+    set_sample(editor, tides, 3)
+    set_schedule(editor, tides, twice_weekly)
+    draft = queue_draft(editor, tides, "Flow")
+    redrafted = Edit.of(draft.manuscript, Manuscript { title: "The butler", body: "He did it." })
+    _ = worlds.secretly(owner: editor, outsiders: [copy ann, anonymous()], () => {
+      editor.post_call(Server.writing.change_draft(tides, draft.id, redrafted))
+    })
+
+    look_around(ann, tides)
+    _ = ann.send(Server.reading.text(tides, 2))
+    open_run(ann, other, 1, 1)
     set_a_password()
   })
 }

@@ -6,6 +6,7 @@
 pub data Serial {
   wait_hours: Int,
   new_days: Int,
+  sample: Int = 0,
   free_from: List<Int> = [],  // one per episode
   titles: List<Text> = [],    // likewise
   schedule: Schedule? = none,
@@ -29,12 +30,14 @@ pub data Step { number: Int, pass: Pass }
 pub type Preview = invalid | already_open | short | ready(List<Step>)
 
 data Spending { reader: Int, serial: Int, number: Int, pass: Pass }
+data Visit { reader: Int, serial: Int, number: Int }
 
 pub type Model {
   pub now: Int = 0,
   pub serials: List<Serial>,  // All were created at hour 0.
   pub gifts: List<Gift> = [],
   history: List<Spending> = [],
+  visits: List<Visit> = [],  // to episodes that were open then
 }
 
 pub fn Model.new(take serials: List<Serial>) -> Model { Model { serials } }
@@ -72,9 +75,23 @@ pub fn Model.coming_slots(self, serial: Int) -> List<Int> {
   slots
 }
 
-pub fn Model.is_open(self, reader: Int, serial: Int, number: Int) -> Bool {
+pub fn Model.has_opened(self, reader: Int, serial: Int, number: Int) -> Bool {
   @history.any(it => it.reader == reader and it.serial == serial and it.number == number)
+    or @visits.has(Visit { reader, serial, number })
 }
+
+pub fn Model.is_open(self, reader: Int, serial: Int, number: Int) -> Bool {
+  number <= @serials[serial].sample or @has_opened(reader, serial, number)
+}
+
+// Returns whether the reader could read the episode.
+pub fn Model.visit(edit self, reader: Int, serial: Int, number: Int) -> Bool {
+  if number > @serials[serial].titles.size or not @is_open(reader, serial, number) { return false }
+  @visits.push(Visit { reader, serial, number })
+  true
+}
+
+pub fn Model.spent_by(self, reader: Int) -> Int { @history.count(it => it.reader == reader) }
 
 pub fn Model.spent_of(self, gift: Int) -> Int { @history.count(it => it.pass.gift == gift) }
 

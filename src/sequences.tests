@@ -8,7 +8,7 @@ import ../share/schedule { Schedule, Weekday }
 import ../share/serial { SerialDetails, Title }
 import ./account { joined, signed_in }
 import ./gifts { Terms }
-import ./helpers { create_serial, post_episode, queue_draft, reader_id, set_schedule }
+import ./helpers { create_serial, post_episode, queue_draft, reader_id, set_sample, set_schedule }
 import ./library
 import ./main { play }
 import ./model { Model }
@@ -32,9 +32,11 @@ table Action       | weight: Int {
   reschedule       | 2
   queue            | 5
   rearrange        | 3
+  change_sample    | 3
+  visit            | 4
 }
 
-const action_count = 260
+const action_count = 300
 const reader_names: [Str] = ["ann", "bo"]
 
 test "the server agrees with a plain model through a long drawn sequence" (seed: u64)
@@ -112,7 +114,26 @@ fn Game.act(edit self, action: Action) {
       _ = queue_draft(@editor, @serial_ids[serial], title)
     }
     :rearrange => if not @model.serials[serial].queue.is_empty() { @rearrange(serial) }
+    :change_sample => {
+      sample = @one_of([0, 0, 0, 1, 2, 3, 10])
+      @model.serials[serial].sample = sample
+      set_sample(@editor, @serial_ids[serial], sample)
+    }
+    :visit => @visit(serial)
   }
+}
+
+// Goes to an episode that's in the sample or just past it, and may not be posted, as the page
+// would.
+fn Game.visit(edit self, serial: Int) {
+  (reader, number) =
+    (@dice.below(@readers.size), 1 + @dice.below(@model.serials[serial].sample + 1))
+  may_read = @model.visit(reader, serial, number)
+  text = @readers[reader].send(Server.reading.text(@serial_ids[serial], number))
+  reply = @readers[reader].post_call(Server.reading.set_bookmark(@serial_ids[serial], number))
+  expect (text is not none) == may_read
+  expect reply.status()
+    == if may_read { 200 } else if number > @model.serials[serial].titles.size { 404 } else { 403 }
 }
 
 fn Game.new_title(edit self) -> Title {
@@ -254,12 +275,24 @@ fn Game.compare_screens(self) {
       @compare_passes(reader, serial)
       @compare_episodes(reader, serial)
     }
+
+    @compare_library(reader)
+    expect @readers[reader].send(Server.wallet.history()).size == @model.spent_by(reader)
   }
 
   for serial in 0..@serial_ids.size { @compare_queue(serial) }
 
   expect @editor.send(Server.gifts.given()).reversed().map(gift => gift.spent)
     == List.filled_by(@gift_ids.size, gift => @model.spent_of(gift))
+}
+
+fn Game.compare_library(self, reader: Int) {
+  for serial, card in @readers[reader].send(Server.library.shelf()).reversed() {
+    posted = List.filled_by(@model.serials[serial].titles.size, i => i + 1)
+    expect card.sample_count == posted.count(it => it <= @model.serials[serial].sample)
+    expect card.opened_count == posted.count(it => @model.has_opened(reader, serial, it))
+    expect card.open_count == posted.count(it => @model.is_open(reader, serial, it))
+  }
 }
 
 fn Game.compare_queue(self, serial: Int) {
@@ -295,6 +328,10 @@ fn Game.compare_episodes(self, reader: Int, serial: Int) {
     == @model.coming_slots(serial)
       .first()
       .map(hour => (hour, hour + 24 * @model.serials[serial].new_days))
+
+  sample = @model.serials[serial].sample
+  expect episodes.all(episode => episode.is_sample == (episode.number <= sample))
+  if coming is some(next) { expect next.is_sample == (episodes.size < sample) }
 
   free_from = @model.serials[serial].free_from
   expect episodes.map(episode => @hour(episode.free_from)) == free_from
