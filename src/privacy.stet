@@ -71,6 +71,7 @@ pub fn dates_hide_queues(edit db: State, id: Str, other: Queue, asking: Asking) 
   other_list = outcome(() => library.serial_page(user, db, now, serial_id))
   other_page = outcome(() => reading.episode_page(user, db, now, serial_id, number))
   prove identical(shelf, other_shelf)
+  prove identical(list, other_list)
   proof_only(identical((shelf, list, page), (other_shelf, other_list, other_page)))
 }
 

@@ -124,6 +124,13 @@ export mutation confirm(user: User, edit db: State, now: Now, seen: Seen<Plan>) 
   // It takes no more of a gift's passes than the reader has left.
   claim if succeeds { run_spec.overspends_no_gift(shown.steps, old db, user.id) }
 
+  // A wait that it begins lasts until the reader's free pass would have expired.
+  claim every key: (Text, Text) {
+    if db.waits.row(key) is some(wait) and (old db).waits.row(key) != wait {
+      holdings.holds_free_pass(old db, key.0, key.1, now, wait.until)
+    }
+  }
+
   // Nothing opens outside the run, or for anyone else.
   claim every reader_id: Text, serial_id: Text, number: Int {
     if is_open(db, reader_id, serial_id, number) != is_open(old db, reader_id, serial_id, number) {

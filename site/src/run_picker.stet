@@ -49,7 +49,11 @@ pub view RunDialog(serial_id: Str, episodes: [ListedEpisode], span: Span, on.clo
           on.pick={(@first, @last) = (min(@first, value), value)}
         />
       </div>
-      <RunPreview run={Run { serial_id, first: @first, last: @last }} sample_count={episodes.count(it => it.is_sample and @first <= it.number <= @last)} on.opened={on.opened()}/>
+      <RunPreview
+        run={Run { serial_id, first: @first, last: @last }}
+        sample_count={episodes.count(it => it.is_sample and @first <= it.number <= @last)}
+        on.opened={on.opened()}
+      />
     </div>
   </dialog.Dialog>
 }

@@ -59,7 +59,9 @@ view Confirmation(plan: Plan, sample_count: Int, on.opened) {
 
 view SkippedSamples(count: Int) {
   if count > 0 {
-    <small class="muted">"This skips {count.with_noun("sample episode", "sample episodes")}."</small>
+    <small class="muted">
+      "This skips {count.with_noun("sample episode", "sample episodes")}."
+    </small>
   }
 }
 
