@@ -1,7 +1,7 @@
 // A serial's first episodes, which need no pass while they're in its sample.
 import tasks
 import test_tabs { css }
-import server/scenarios { anonymous, kill, start, wait }
+import server/scenarios { anonymous, kill, set_disk_fault, start, wait }
 import ./account { joined, signed_in }
 import ./confirming { confirmation, standing }
 import ./helpers {
@@ -133,6 +133,31 @@ test "lowering a sample locks only what the reader hasn't been to" with test_tab
     expect previewed(ann, tides, 1, 2) == "1 free 24h"
     expect ann.send(Server.wallet.history()) == []
     expect standing(bo, tides) == "open [3], free 0, gifts 0"
+  })
+}
+
+test "a sample is read at once through a fault, and is kept once the fault has passed"
+    with test_tabs {
+  play(() => {
+    (editor, ann) = (signed_in("admin"), joined("ann"))
+    tides = sample_tides(editor)
+    tab = ann.open_tab("/serials/{tides}")
+    if each(true, false) {
+      tab.set_network(each(:lost_request(2), :lost_reply(2)), only: "/_calls/reading/set_bookmark")
+    } else {
+      set_disk_fault(:full)
+    }
+
+    for (control, title) in [("Start reading", "Ebb"), ("Next: Slack", "Slack")] {
+      tab.click(control)
+      wait(1s)
+      expect tab.texts(css(".story p")) == ["The text of {title}."]
+    }
+
+    set_disk_fault(:ok)
+    wait(1m)
+    set_sample(editor, tides, 0)
+    expect standing(ann, tides) == "open [1 2], free 1, gifts 1"
   })
 }
 

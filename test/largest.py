@@ -1,8 +1,9 @@
 #!/usr/bin/env python3
 """Runs the built server on a serial of 1,000 episodes, of which the last is as long as can be.
 
-A reader opens them all in one run, and still has them after the server is killed. Then as many
-drafts are queued, and the longest is posted at a slot by the real clock.
+The largest sample comes and goes. A reader opens them all in one run, and still has them after the
+server is killed. Then as many drafts are queued, and the longest is posted at a slot by the real
+clock.
 """
 import contextlib
 import json
@@ -75,6 +76,12 @@ def publish(editor):
     return serial_id
 
 
+def set_sample(editor, serial_id, sample):
+    saved = editor.call("serials/details_of", id=serial_id)
+    change = {"was": saved, "now": dict(saved, sample=sample)}
+    editor.call("serials/update", id=serial_id, change=change)
+
+
 def fill_queue(editor, serial_id):
     ids = []
     for body in ["Short."] * (EPISODES - 1) + [LONGEST_TEXT]:
@@ -100,8 +107,15 @@ with server():
     for _ in range(EPISODES // 100):
         editor.call("gifts/give", to="everyone", terms=terms)
 
+    whole = {"serial_id": tides, "first": 1, "last": EPISODES}
+    set_sample(editor, tides, 10)
+    assert reader.call("reading/text", serial_id=tides, number=10) == "Short."
+    steps = reader.call("runs/preview", run=whole)["ready"]["steps"]
+    assert [step["number"] for step in steps] == list(range(11, EPISODES + 1))
+    set_sample(editor, tides, 0)
+
     assert reader.call("reading/text", serial_id=tides, number=EPISODES) is None
-    preview = reader.call("runs/preview", run={"serial_id": tides, "first": 1, "last": EPISODES})
+    preview = reader.call("runs/preview", run=whole)
     reader.call("runs/confirm", seen=preview["ready"])
 
 with server():
