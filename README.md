@@ -1,6 +1,6 @@
 # Lamplight
 
-A serial fiction site. Editors write episodes, post them by hand or queue them for a weekly schedule, and give readers gift passes that expire. Readers also get a free pass after each waiting period, good for older episodes. A reader ticks a run of episodes, previews the passes that it would take, and confirms to open it for good. They're also told when the next episode comes. NOTES.md has the rules.
+A serial fiction site. Editors write episodes, post them by hand or queue them for a weekly schedule, and give readers gift passes that expire. Readers also get a free pass after each waiting period, good for older episodes. A reader ticks a run of episodes, previews the passes that it would take, and confirms to open it for good. They're also told when the next episode comes. An editor can make a serial's first episodes a sample, which needs no pass. NOTES.md has the rules.
 
     ADMIN_EMAIL=you@example.com ADMIN_PASSWORD=… stet run --watch   # then open http://127.0.0.1:8081
 
@@ -12,23 +12,25 @@ To check it, run `stet prove` and `stet test --scripts`. The tests and `stet run
 **Proved of every change that the server can make,** and also checked before each is saved
 - No gift pass or free pass is spent twice, and each one that's spent opens exactly one episode.
 - A pass is only spent by its holder, on an episode that it's good for, and before it expires or is taken back.
+- No pass is spent on an episode while it's in the sample, and only a posted episode in the sample opens without one.
 - A reader who spends a free pass waits until exactly the end of that waiting period.
-- An opened episode stays open. A serial or a posted episode is never removed, and the dates that free passes go by never move.
+- An opened episode stays open, even if it leaves the sample. A serial or a posted episode is never removed, and the dates that free passes go by never move.
 - A posted episode has a text, and is new for as many days as its serial said then. Episode numbers have no gaps.
 - A slot that passes with a draft queued uses up the first one, and adds the next episode, dated at the slot. No slot passes early or twice.
 - A serial's details, schedule, queue and existing drafts can't be edited, nor an episode posted by hand, until the slots that have come are posted.
 - A queue has only its own serial's drafts. That none is in it twice is checked on every change, and isn't proved.
-- Only an editor changes a serial, its schedule or its queue, apart from a slot's posting a queued draft. Only an editor gives or takes back passes, or sets someone else's name. A gift only changes by being taken back, and nobody moves someone else's bookmark.
+- Only an editor changes a serial, its sample, its schedule or its queue, apart from a slot's posting a queued draft. Only an editor gives or takes back passes, or sets someone else's name. A gift only changes by being taken back, and nobody moves someone else's bookmark.
 
 **Proved of the calls themselves,** from the saved gifts, waits and dates
 - A reader has one free pass for a serial in each waiting period, which expires when that period does.
-- A preview gives each locked episode of the run one pass that the reader holds and the episode accepts, and charges for none that's open. It takes the soonest-expiring, and in a tie the free pass, and then gifts for this serial.
+- A preview gives each locked episode of the run one pass that the reader holds and the episode accepts, and charges for none that's open or in the sample. It takes the soonest-expiring, and in a tie the free pass, and then gifts for this serial.
 - A run of posted episodes is never refused for want of passes if there's any way for the reader's to cover it.
-- A serial's list has just its posted episodes, in order, and says which are open and when each accepts a free pass. It tells of a next episode just when a queued draft has a slot, with the dates that it would get.
+- A serial's list has just its posted episodes, in order, and says which are open, which are in the sample and when each accepts a free pass. It tells of a next episode just when a queued draft has a slot, with the dates that it would get and whether it would be in the sample.
 - A slot's episode has the title and text that were saved in the first queued draft. Each time the job runs on a queue whose slot has come, it posts one episode.
 - Queuing puts a draft at the end, unless it's already queued, taking one out leaves the rest in order, and a move loses or adds none. Changing, moving, taking out or deleting a draft whose slot has come is refused.
-- A confirmation is accepted just when its plan is the one that a preview would give now. It spends exactly those passes, opens the whole run, and changes nothing else. One that's refused changes nothing.
-- Editors, and readers who have opened an episode, get the text that's saved for that episode, and nobody else gets any. A draft or a correction is saved as it was sent. Posting saves the text that the editor saw, and uses up that draft.
+- A confirmation is accepted just when its plan is the one that a preview would give now. It spends exactly those passes, opens all of the run that isn't in the sample, and changes nothing else. One that's refused changes nothing.
+- A reader can bookmark any posted episode in the sample, which opens it for good, starts no wait and spends no pass.
+- An episode's saved text goes to editors, to readers who have opened it, and to every reader while it's in the sample. Nobody else gets any. A draft or a correction is saved as it was sent. Posting saves the text that the editor saw, and uses up that draft.
 - No reply or refusal about serials, episodes, passes, runs or bookmarks depends on a locked text or a draft, for a reader. They do see a posted episode's title and reading time. Nor does any depend on a queue, beyond when its first draft comes, which doesn't go by which drafts are queued or how many, so long as there's one.
 - A gift has the serial, count and expiry that the editor gave, and one for chosen readers goes to all of them and nobody else. One for every reader goes to each who isn't disabled or only invited. Taking it back touches no other gift.
 
@@ -46,14 +48,15 @@ To check it, run `stet prove` and `stet test --scripts`. The tests and `stet run
 - That the job runs within five seconds of a slot, and after a restart, a crash or a disk fault.
 - That a schedule is saved as it was given or refused at its field, where a moved draft lands, the numbers and slots that editors are shown, and the date on the library card and at the end of the latest episode.
 - Which older episode gets the free pass, and which of two gifts goes first if they tie in every way.
+- That the page saves a bookmark when a reader goes to a sample episode, which is what lets them keep it. Also that sampling is left out of the spent passes and the editors' counts, that a preview counts the sample episodes that it skips, and that a visitor is refused a sample.
 - That a gift for every reader leaves out editors, and those who are disabled or only invited.
-- That a serial's details are saved as the editor gave them, and that deleting a draft removes just that one.
+- That a serial's details are saved as the editor gave them, that one saved before there were samples has a sample of 0, and that deleting a draft removes just that one.
 - That an editor's valid calls are accepted, and that a reader is refused the editors' queries.
 - The library, the lists of passes and gifts, the titles and reading times that are shown, and a preview's reasons for being short.
 - That no reply gives away another reader's passes, or an email address.
 - Accounts and roles, and everything that the page shows.
 
-src/sequences.tests also plays drawn sequences of 260 posts, gifts, take-backs, waits, changed terms, old previews, changes to schedules and queues, outages and restarts, and compares the server with the plain model in src/model.tests after each step.
+src/sequences.tests also plays drawn sequences of 300 posts, gifts, take-backs, waits, changed terms and samples, visits, old previews, changes to schedules and queues, outages and restarts, and compares the server with the plain model in src/model.tests after each step.
 
 ## Finding your way
 - src/passes.stet chooses the passes, and src/runs.stet previews and opens a run.
