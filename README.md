@@ -9,38 +9,45 @@ Sign in with those to create a serial, or to make others editors. Anyone can joi
 To check it, run `stet prove` and `stet test --scripts`. The tests and `stet run --watch` need Node 22.15 or later, a few page tests need Chromium, and one script needs Python 3.
 
 ## What's proved, and what's only tested
+The proofs are about the server, and none covers the page. A slot is a time at which a schedule posts the first queued draft.
+
 **Proved of every change that the server can make,** and also checked before each is saved
 - No gift pass or free pass is spent twice, and each one that's spent opens exactly one episode.
 - A pass is only spent by its holder, on an episode that it's good for, and before it expires or is taken back.
 - No pass is spent on an episode while it's in the sample, and only a posted episode in the sample opens without one.
 - A reader who spends a free pass waits until exactly the end of that waiting period.
-- An opened episode stays open, even if it leaves the sample. A serial or a posted episode is never removed, and the dates that free passes go by never move.
+- Once an episode is saved as open for a reader, it stays open, even if it leaves the sample.
+- A serial or a posted episode is never removed. The date when a serial was created never moves, nor the date when an episode accepts a free pass.
 - A posted episode has a text, and is new for as many days as its serial said then. Episode numbers have no gaps.
 - A slot that passes with a draft queued uses up the first one, and adds the next episode, dated at the slot. No slot passes early or twice.
-- A serial's details, schedule, queue and existing drafts can't be edited, nor an episode posted by hand, until the slots that have come are posted.
+- Any slots that have come are posted before an editor changes a serial's details, schedule, queue or existing drafts, or posts by hand.
 - A queue has only its own serial's drafts. That none is in it twice is checked on every change, and isn't proved.
 - Only an editor changes a serial, its sample, its schedule or its queue, apart from a slot's posting a queued draft. Only an editor gives or takes back passes, or sets someone else's name. A gift only changes by being taken back, and nobody moves someone else's bookmark.
 
-**Proved of the calls themselves,** from the saved gifts, waits and dates
-- A reader has one free pass for a serial in each waiting period, which expires when that period does.
+**Proved of what each call to the server does**
+- A reader has one free pass for a serial in each waiting period, which expires when that period does. Changing the period's length can move that expiry.
 - A preview gives each locked episode of the run one pass that the reader holds and the episode accepts, and charges for none that's open or in the sample. It takes the soonest-expiring, and in a tie the free pass, and then gifts for this serial.
 - A run of posted episodes is never refused for want of passes if there's any way for the reader's to cover it.
 - A serial's list has just its posted episodes, in order, and says which are open, which are in the sample and when each accepts a free pass. It tells of a next episode just when a queued draft has a slot, with the dates that it would get and whether it would be in the sample.
-- A slot's episode has the title and text that were saved in the first queued draft. Each time the job runs on a queue whose slot has come, it posts one episode.
-- Queuing puts a draft at the end, unless it's already queued, taking one out leaves the rest in order, and a move loses or adds none. Changing, moving, taking out or deleting a draft whose slot has come is refused.
-- A confirmation is accepted just when its plan is the one that a preview would give now. It spends exactly those passes, opens all of the run that isn't in the sample, and changes nothing else. One that's refused changes nothing.
-- A reader can bookmark any posted episode in the sample, which opens it for good, starts no wait and spends no pass.
-- An episode's saved text goes to editors, to readers who have opened it, and to every reader while it's in the sample. Nobody else gets any. A draft or a correction is saved as it was sent. Posting saves the text that the editor saw, and uses up that draft.
-- No reply or refusal about serials, episodes, passes, runs or bookmarks depends on a locked text or a draft, for a reader. They do see a posted episode's title and reading time. Nor does any depend on a queue, beyond when its first draft comes, which doesn't go by which drafts are queued or how many, so long as there's one.
-- A gift has the serial, count and expiry that the editor gave, and one for chosen readers goes to all of them and nobody else. One for every reader goes to each who isn't disabled or only invited. Taking it back touches no other gift.
+- A slot's episode has the title and text that were saved in the first queued draft. Each time the posting job runs on a queue whose slot has come, it posts one episode.
+- Queuing puts a draft at the end, unless it's already queued, taking one out leaves the rest in order, and a move loses or adds none.
+- Changing, moving, taking out or deleting a draft whose slot has come is refused. That's proved while the draft is waiting to be posted, and tested for afterwards.
+- A confirmation is accepted just when a fresh preview would show the same episodes and passes. It spends exactly those passes, opens all of the run that isn't in the sample, and changes nothing else. One that's refused changes nothing.
+- A reader can bookmark any posted episode in the sample, which opens it for good, starts no wait and spends no pass. Being sent its text isn't enough to keep it.
+- An episode's saved text goes to editors, to readers who have opened it, and to every reader while it's in the sample. Nobody else gets any.
+- A draft or a correction is saved as it was sent. Posting saves the text that the editor saw, and uses up that draft.
+- Nothing that a reader is told about serials, episodes, passes, runs or bookmarks is taken from a locked text or a draft, apart from a posted episode's title and reading time. That an editor's save copies no writing to where readers can see it is only tested.
+- All that a reader learns from a queue is when its first draft comes, and not which drafts are in it or how many.
+- A gift has the serial, count and moment of expiry that the editor's page sent. Working out that moment from the last day that they chose is only tested.
+- A gift for chosen readers goes to all of them and nobody else. One for every reader goes to each who isn't disabled or only invited. Taking it back touches no other gift.
 
 **Where the proofs stop**
 - They're about calls that end, so they don't rule out a panic, which gets a 500 and saves nothing.
 - They take Stet's word for its store, for who is signed in and what time it is, and for sending the reply that a call returns.
-- They take a schedule's slots to be whatever `slots.next_slot` gives, and only know that each is later than the last.
+- They don't show that a slot falls on the right day or time, but only that each is later than the last.
 - A request of over 2 MB is refused before any call. So a run of over some 8,000 episodes, or fewer if their titles are long and aren't ASCII, has to be opened in parts.
 - The proof about hidden writing covers the calls that src/privacy.stet lists, and a test fails if a new one is missing there. The compiler checks that only three functions can look inside saved writing: two in src/access.stet, and `posting.catch_up`, which returns nothing.
-- Rows that another release saved are only checked, at a start, and only against `State.invariants`.
+- Data that another release saved is only checked, when the server starts, and only against the rules in `State.invariants`.
 
 **Only tested**
 - That a run opens whole or not at all through crashes, disk faults, races and lost replies.
