@@ -1,5 +1,6 @@
 // A serial's first episodes, which need no pass while they're in its sample.
 import tasks
+import test_server { every_time }
 import test_tabs { css }
 import server/scenarios { anonymous, kill, set_disk_fault, start, wait }
 import ./account { joined, signed_in }
@@ -133,6 +134,63 @@ test "lowering a sample locks only what the reader hasn't been to" with test_tab
     expect previewed(ann, tides, 1, 2) == "1 free 24h"
     expect ann.send(Server.wallet.history()) == []
     expect standing(bo, tides) == "open [3], free 0, gifts 0"
+  })
+}
+
+test "a sample episode that's been shown is kept, though nothing more reaches the server"
+    with test_tabs {
+  play(() => {
+    (editor, ann) = (signed_in("admin"), joined("ann"))
+    tides = sample_tides(editor)
+    tab = ann.open_tab("/serials/{tides}")
+    tab.hover("Slack")
+    expect previewed(ann, tides, 1, 3) == "3 free 24h"
+    tab.set_network(:lost_request(every_time), only: "/_calls/reading/set_bookmark")
+    if each(true, false) {
+      tab.click("Start reading")
+    } else {
+      tab.visit("/serials/{tides}/episodes/1")
+    }
+
+    expect tab.texts(css(".story p")) == ["The text of Ebb."]
+    tab.set_network(each(:lost_request(every_time), :late_request(1m)), only: "/_calls/")
+    set_sample(editor, tides, 0)
+    kill()
+    start([])
+    wait(1m)
+    tab.set_network(:ok)
+    wait(1m)
+    expect tab.texts(css(".story p")) == ["The text of Ebb."]
+    expect standing(ann, tides) == "open [1], free 1, gifts 1"
+    expect ann.send(Server.wallet.history()) == []
+    tab.click("Next: Slack")
+    expect tab.is_visible("This episode is locked")
+  })
+}
+
+test "a sample episode that can't be saved as open isn't sent, and can be tried again"
+    with test_tabs {
+  play(() => {
+    (editor, ann) = (signed_in("admin"), joined("ann"))
+    tides = sample_tides(editor)
+    tab = ann.open_tab("/serials/{tides}/episodes/1")
+    set_disk_fault(:full)
+    tab.reload()
+    expect tab.texts(css(".story p")) == ["The text of Ebb."]
+    tab.click("Next: Slack")
+    wait(5s)
+    expect not tab.received_text().contains("The text of Slack")
+    expect tab.is_visible("This episode can't be opened just now.")
+    tab.click("Try again")
+    wait(5s)
+    expect tab.is_visible("This episode can't be opened just now.")
+
+    set_disk_fault(:ok)
+    tab.click("Try again")
+    wait(5s)
+    expect tab.texts(css(".story p")) == ["The text of Slack."]
+    set_sample(editor, tides, 0)
+    expect standing(ann, tides) == "open [1 2], free 1, gifts 1"
   })
 }
 
