@@ -49,10 +49,9 @@ pub fn opens_by_visit(db: State, user: User, serial_id: Str, number: Int) -> Boo
 
 // Returns none if the episode is locked for this user. There's no other way to an episode's text.
 pub fn text(db: State, user: User, serial_id: Str, number: Int) -> Body? {
+  // A reader is only given a text that's saved as theirs, and `State.rules` keeps it so for good.
   claim if result is not none {
-    user.role >= Role.editor.rank()
-      or db.openings.has((user.id, serial_id, number))
-      or run_spec.is_sample(db, serial_id, number)
+    user.role >= Role.editor.rank() or db.openings.has((user.id, serial_id, number))
   }
 
   if not may_read(db, user, serial_id, number) { return none }
