@@ -1,7 +1,7 @@
 # Notes
 
 ## Open questions
-- Should lowering a sample lock an episode again for a reader who has already been to it? A change to a sample "takes effect at once", but going to a sample episode opens it, and an opened episode stays open for good. So for now that reader keeps it, and it locks at once for everyone else.
+None.
 
 ## Rules that always hold
 Who may see and do what:
@@ -23,7 +23,7 @@ Passes and episodes:
 - Nobody spends a pass that's someone else's, has expired, was taken back or is for another serial.
 - A reader gets one free pass for a serial in each waiting period, and it never opens a new episode.
 - A serial is never removed, and the date that its periods count from never moves.
-- An episode that's been opened, with a pass or as a sample, stays open for good.
+- An episode that's been opened, with a pass or as a sample, stays open for good. A reader is only sent the text of one that's saved as open for them.
 - A posted episode is never removed, and the date when it accepts a free pass never moves.
 
 Schedules and queues:
@@ -50,15 +50,18 @@ Settled by the owner:
 - Editors see slots in their own time zone, as readers do.
 - Changing, moving, taking out or deleting a draft whose slot has come is refused, and what was typed stays on the screen to copy.
 - A change to a time zone's rules needs a new build in time, as README.md says.
+- Lowering a sample leaves a reader the episodes that they've been to, and locks the rest at once.
+- A serial is under "You're reading" once the reader has opened an episode, with a pass or as a sample.
+- A count such as "2 of 5 open" includes the whole posted sample, in the list and on the card.
+- Editors' counts say "with a pass", and leave sampling out.
 
 Samples:
 - A serial's sample is how many of its first episodes need no pass, even while they're new. It's from 0 to 10, begins at 0, and may be more than has been posted. A change to it takes effect at once, and gives back no pass.
-- A reader opens a sample episode by going to it. That's saved with their bookmark, so if it can't be saved they read on, but only keep the episode if they go to it again while it's in the sample. An editor's visit opens nothing.
-- Sampling starts no wait, and isn't among a reader's spent passes or the editors' counts of passes.
+- A reader opens a sample episode by going to it. If that can't be saved, they get none of its text, are told so and can try again, and what they've already opened still reads. Listing, pointing at or previewing an episode opens nothing, and nor does an editor's visit.
+- Sampling starts no wait, and isn't among a reader's spent passes.
 - The episode list marks each episode in the sample "Sample", for editors too, and even if a pass was once spent on it. If the next scheduled episode would be in the sample, the list says so in place of its free-pass date.
 - A run skips sample episodes without opening them, and its preview says how many.
-- The library card says how many posted episodes can be sampled. A serial is under "You're reading", and has its free pass on the Passes screen, once the reader has opened an episode, with a pass or as a sample.
-- A count such as "2 of 5 open" includes the whole posted sample, in the list and on the card.
+- The library card says how many posted episodes can be sampled. A serial's free pass is on the Passes screen once the serial is under "You're reading".
 
 Schedules and queues:
 - A schedule is one or more weekdays, a time of day and a named time zone, which begins as that of the editor's device. Its "not before" date is in that zone, and can itself have a slot.

@@ -33,28 +33,27 @@ pub fn is_sample(db: State, serial_id: Str, number: Int) -> Bool {
     and number <= it.details.sample
 }
 
+// Whether they need no pass for it. A reader still has to open a sample episode to get its text.
 pub fn may_read(db: State, user: User, serial_id: Str, number: Int) -> Bool {
   // A reader is never locked out of what they've paid for.
   claim if db.openings.has((user.id, serial_id, number)) { result }
 
-  is_editor(user) or has_opened(db, user, serial_id, number) or is_sample(db, serial_id, number)
+  may_have_text(db, user, serial_id, number) or is_sample(db, serial_id, number)
 }
 
-// Whether going to the episode now opens it for good. An editor reads without opening anything.
-pub fn opens_by_visit(db: State, user: User, serial_id: Str, number: Int) -> Bool {
-  is_sample(db, serial_id, number)
-    and not is_editor(user)
-    and not has_opened(db, user, serial_id, number)
+// An editor reads without opening anything.
+pub fn may_have_text(db: State, user: User, serial_id: Str, number: Int) -> Bool {
+  is_editor(user) or has_opened(db, user, serial_id, number)
 }
 
-// Returns none if the episode is locked for this user. There's no other way to an episode's text.
+// Returns none for a reader who hasn't opened the episode. There's no other way to its text.
 pub fn text(db: State, user: User, serial_id: Str, number: Int) -> Body? {
   // A reader is only given a text that's saved as theirs, and `State.rules` keeps it so for good.
   claim if result is not none {
     user.role >= Role.editor.rank() or db.openings.has((user.id, serial_id, number))
   }
 
-  if not may_read(db, user, serial_id, number) { return none }
+  if not may_have_text(db, user, serial_id, number) { return none }
   stored = try db.texts.get((serial_id, number))
   stored.read(private_rows.read_as(stored.owner))
 }

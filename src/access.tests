@@ -7,7 +7,7 @@ import ./account { joined, signed_in }
 import ./gifts { Terms }
 import ./helpers {
   create_serial, give_passes, open_run, plan_for, post_episode, publish_tides, queue_draft,
-  queue_tides, reader_id, set_sample, set_schedule, twice_weekly, write_draft,
+  queue_tides, read_sample, reader_id, set_sample, set_schedule, twice_weekly, write_draft,
 }
 import ./main { play }
 import ./people { invited }
@@ -83,7 +83,7 @@ fn confirm_around(reader: TestClient, serial_id: Str) {
   expect confirm(reader, second) fails e and e.message.starts_with("That's already open")
   expect confirm(reader, first) fails e and e.message.starts_with("Your passes no longer cover")
   expect confirm(anonymous(), first) fails e and e.kind is :signed_out
-  expect reader.send(Server.reading.text(serial_id, 2)) == "The text of Slack."
+  expect read_sample(reader, serial_id, 2) == "The text of Slack."
 }
 
 // Accepting an invitation calls the route that needs a mailed link.
@@ -123,6 +123,8 @@ test "a sample that reaches past the posted episodes gives away nothing of a dra
     })
 
     look_around(ann, tides)
+    expect read_sample(ann, tides, 1) == "The text of Ebb."
+    expect read_sample(ann, tides, 2) fails e and e.kind is :not_found
     _ = ann.send(Server.reading.text(tides, 2))
     open_run(ann, other, 1, 1)
     set_a_password()
@@ -190,6 +192,7 @@ fn read_with_a_gift(editor: TestClient, reader: TestClient, name: Str) {
   terms = Terms { serial_id, passes_each: 2, expires_at: Clock.now() + 1000h, note: "For {name}" }
   _ = editor.send(Server.gifts.give(:chosen([reader_id(editor, name)]), terms))
   open_run(reader, serial_id, 1, 1)
+  reader.send(Server.reading.open_sample(serial_id, 1))
   reader.send(Server.reading.set_bookmark(serial_id, 1))
   set_schedule(editor, serial_id, twice_weekly)
   (first, second) =

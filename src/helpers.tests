@@ -8,6 +8,7 @@ import ../share/serial { SampleSize, SerialDetails, Title }
 import ./gifts { PassCount, Terms }
 import ./library
 import ./queues
+import ./reading
 import ./runs { Plan, Run }
 import ./schedules
 import ./serials
@@ -84,6 +85,12 @@ pub fn sample_tides(editor: TestClient) -> Text {
   set_sample(editor, tides, 2)
   give_passes(editor, "ann", 1)
   tides
+}
+
+// Gets a sample episode's text as the page does, but saves no bookmark.
+pub fn read_sample(reader: TestClient, serial_id: Str, number: Int) -> Text? {
+  reader.send(Server.reading.open_sample(serial_id, number))
+  reader.send(Server.reading.text(serial_id, number))
 }
 
 // ## Schedules and queues

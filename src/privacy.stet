@@ -103,9 +103,7 @@ pub fn text_hides_locked_writing(db: State, other: State, asking: Asking) -> Pro
   claim result
 
   Asking { user, serial_id, number, .. } = asking
-  may_read = user.role >= Role.editor.rank()
-    or db.openings.has((user.id, serial_id, number))
-    or access.is_sample(db, serial_id, number)
+  may_read = user.role >= Role.editor.rank() or db.openings.has((user.id, serial_id, number))
   if may_read and db.texts.get((serial_id, number)) != other.texts.get((serial_id, number)) {
     return proof_only(true)
   }
@@ -115,7 +113,7 @@ pub fn text_hides_locked_writing(db: State, other: State, asking: Asking) -> Pro
   proof_only(identical(before, after))
 }
 
-// The claims on these two mutations say all that they save, so neither copies writing elsewhere.
+// The claims on these mutations say all that they save, so none copies writing elsewhere.
 pub fn confirming_hides_writing(
   edit db: State,
   edit other: State,
@@ -136,6 +134,17 @@ pub fn confirming_hides_writing(
   proof_only(identical(before, after))
 }
 
+pub fn sampling_hides_writing(edit db: State, edit other: State, asking: Asking) -> ProofOnly<Bool>
+    fails nothing {
+  claim result
+
+  Asking { user, now, serial_id, number, .. } = asking
+  other = with_secrets_of(db, other)
+  before = outcome(() => reading.open_sample(user, edit db, now, serial_id, number))
+  after = outcome(() => reading.open_sample(user, edit other, now, serial_id, number))
+  proof_only(identical(before, after))
+}
+
 pub fn bookmarking_hides_writing(
   edit db: State,
   edit other: State,
@@ -143,9 +152,9 @@ pub fn bookmarking_hides_writing(
 ) -> ProofOnly<Bool> fails nothing {
   claim result
 
-  Asking { user, now, serial_id, number, .. } = asking
+  Asking { user, serial_id, number, .. } = asking
   other = with_secrets_of(db, other)
-  before = outcome(() => reading.set_bookmark(user, edit db, now, serial_id, number))
-  after = outcome(() => reading.set_bookmark(user, edit other, now, serial_id, number))
+  before = outcome(() => reading.set_bookmark(user, edit db, serial_id, number))
+  after = outcome(() => reading.set_bookmark(user, edit other, serial_id, number))
   proof_only(identical(before, after))
 }

@@ -33,10 +33,10 @@ export query episode_page(
   }
 }
 
-// Gives none for a locked episode. It's apart from the query above, which an open page runs every
-// few seconds since it takes the time.
+// Gives none until a reader has opened the episode, even if it's in the sample. It's apart from the
+// query above, which an open page runs every few seconds since it takes the time.
 export query text(user: User, db: State, serial_id: Text, number: Int) -> Text? {
-  // Everyone who may read the episode gets its text, and nobody else does.
+  // Editors and those who have opened the episode get its text, and nobody else does.
   claim succeeds
     and (result is not none)
       == (is_readable(db, user, serial_id, number)
@@ -52,8 +52,36 @@ export query text(user: User, db: State, serial_id: Text, number: Int) -> Text? 
   access.text(db, user, serial_id, number)
 }
 
-// The page calls this whenever it shows a text, so it's also what opens a sample episode for good.
-export mutation set_bookmark(user: User, edit db: State, now: Now, serial_id: Text, number: Int) {
+// The page calls this when a reader goes to a sample episode, and only then gets its text.
+export mutation open_sample(user: User, edit db: State, now: Now, serial_id: Text, number: Int) {
+  spec key = (user.id, serial_id, number)
+  spec was_readable = is_readable(old db, user, serial_id, number)
+  claim succeeds
+    == ((old db).episodes.row((serial_id, number)) is not none
+      and (was_readable or run_spec.is_sample(old db, serial_id, number)))
+
+  // A reader keeps it, whatever becomes of the sample. An editor's call opens nothing.
+  claim if succeeds and not was_readable {
+    db.openings.row(key) == Opening { reader_id: user.id, paid_with: :sample, opened_at: now }
+  } else {
+    db.openings.row(key) == (old db).openings.row(key)
+  }
+
+  // It opens nothing else, spends no pass and starts no wait.
+  claim db.openings.differs_only_at(old db.openings, key)
+    and identical(db, State { ..old db, openings: db.openings })
+
+  _ = access.episode(db, serial_id, number)
+  if access.may_have_text(db, user, serial_id, number) { return }
+  if not access.is_sample(db, serial_id, number) {
+    fail calls.forbidden("That episode isn't in the sample.")
+  }
+
+  opening = Opening { reader_id: user.id, paid_with: :sample, opened_at: now }
+  db.openings.insert((user.id, serial_id, number), opening)
+}
+
+export mutation set_bookmark(user: User, edit db: State, serial_id: Text, number: Int) {
   run in background  // so that the next episode doesn't wait for it
 
   claim succeeds
@@ -61,37 +89,17 @@ export mutation set_bookmark(user: User, edit db: State, now: Now, serial_id: Te
       and is_readable(old db, user, serial_id, number))
   claim if succeeds { db.bookmarks.row((user.id, serial_id)) == number }
   claim db.bookmarks.differs_only_at(old db.bookmarks, (user.id, serial_id))
-    and identical(db, State { ..old db, bookmarks: db.bookmarks, openings: db.openings })
-
-  // A reader keeps what they've been to, whatever becomes of the sample.
-  spec key = (user.id, serial_id, number)
-  spec is_reader = user.role < Role.editor.rank()
-  claim if succeeds and is_reader { db.openings.row(key) is not none }
-
-  // It opens nothing else, and doesn't count as a pass.
-  claim db.openings.differs_only_at(old db.openings, key)
-  claim if succeeds and is_reader and (old db).openings.row(key) is none {
-    db.openings.row(key) == Opening { reader_id: user.id, paid_with: :sample, opened_at: now }
-  } else {
-    db.openings.row(key) == (old db).openings.row(key)
-  }
+    and identical(db, State { ..old db, bookmarks: db.bookmarks })
 
   _ = access.episode(db, serial_id, number)
-  if not access.may_read(db, user, serial_id, number) {
+  if not access.may_have_text(db, user, serial_id, number) {
     fail calls.forbidden("You haven't opened that episode.")
-  }
-
-  if access.opens_by_visit(db, user, serial_id, number) {
-    opening = Opening { reader_id: user.id, paid_with: :sample, opened_at: now }
-    db.openings.insert((user.id, serial_id, number), opening)
   }
 
   db.bookmarks.put((user.id, serial_id), number)
 }
 
-// This doesn't call `access.may_read`, or a mistake there would change the claims too.
+// This doesn't call `access.may_have_text`, or a mistake there would change the claims too.
 spec fn is_readable(db: State, user: User, serial_id: Str, number: Int) -> Bool {
-  user.role >= Role.editor.rank()
-    or db.openings.row((user.id, serial_id, number)) is not none
-    or run_spec.is_sample(db, serial_id, number)
+  user.role >= Role.editor.rank() or db.openings.row((user.id, serial_id, number)) is not none
 }

@@ -2,12 +2,12 @@
 import tasks
 import test_server { every_time }
 import test_tabs { css }
-import server/scenarios { anonymous, kill, set_disk_fault, start, wait }
+import server/scenarios { anonymous, kill, power_loss, set_disk_fault, start, wait }
 import ./account { joined, signed_in }
 import ./confirming { confirmation, standing }
 import ./helpers {
-  brief, create_serial, give_passes, open_run, publish_tides, queue_draft, sample_change,
-  sample_tides, set_sample, set_schedule, skip_to, twice_weekly,
+  brief, create_serial, give_passes, open_run, publish_tides, queue_draft, read_sample,
+  sample_change, sample_tides, set_sample, set_schedule, skip_to, twice_weekly,
 }
 import ./main { play }
 import ./people { invited }
@@ -98,7 +98,8 @@ test "a lowered sample holds for a newcomer, after a restart" {
     kill()
     start([])
     bo = joined("bo")
-    expect bo.send(Server.reading.text(tides, 1)) == "The text of Ebb."
+    expect read_sample(bo, tides, 1) == "The text of Ebb."
+    expect read_sample(bo, tides, 2) fails e and e.kind is :forbidden
     expect bo.send(Server.reading.text(tides, 2)) is none
     expect previewed(bo, tides, 1, 2) == "2 free 24h"
   })
@@ -108,7 +109,9 @@ test "a sample is only of its own serial, and gives a visitor nothing" with test
   play(() => {
     (editor, ann) = (signed_in("admin"), joined("ann"))
     (tides, other) = (sample_tides(editor), publish_tides(editor))
+    expect read_sample(ann, other, 1) fails e and e.kind is :forbidden
     expect ann.send(Server.reading.text(other, 1)) is none
+    expect read_sample(anonymous(), tides, 1) fails e and e.kind is :signed_out
     expect anonymous().send(Server.reading.text(tides, 1)) fails e and e.kind is :signed_out
     tab = anonymous().open_tab("/serials/{tides}/episodes/1")
     expect tab.is_visible("Sign in") and not tab.received_text().contains("Ebb")
@@ -194,28 +197,80 @@ test "a sample episode that can't be saved as open isn't sent, and can be tried 
   })
 }
 
-test "a sample is read at once through a fault, and is kept once the fault has passed"
+test "a sample is read through a passing fault, and is kept" with test_tabs {
+  play(() => {
+    (editor, ann) = (signed_in("admin"), joined("ann"))
+    tides = sample_tides(editor)
+    tab = ann.open_tab("/serials/{tides}")
+    (call, delay) = each(("set_bookmark", 1s), ("open_sample", 15s))
+    tab.set_network(each(:lost_request(2), :lost_reply(2)), only: "/_calls/reading/{call}")
+    for (control, title) in [("Start reading", "Ebb"), ("Next: Slack", "Slack")] {
+      tab.click(control)
+      wait(delay)
+      expect tab.texts(css(".story p")) == ["The text of {title}."]
+    }
+
+    set_sample(editor, tides, 0)
+    expect standing(ann, tides) == "open [1 2], free 1, gifts 1"
+  })
+}
+
+test "an episode that leaves the sample as a reader goes to it is locked, and isn't sent"
     with test_tabs {
   play(() => {
     (editor, ann) = (signed_in("admin"), joined("ann"))
     tides = sample_tides(editor)
     tab = ann.open_tab("/serials/{tides}")
-    if each(true, false) {
-      tab.set_network(each(:lost_request(2), :lost_reply(2)), only: "/_calls/reading/set_bookmark")
-    } else {
-      set_disk_fault(:full)
-    }
+    tab.set_network(:late_request(2s), only: "/_calls/reading/open_sample")
+    tab.click("Start reading")
+    expect tab.is_visible("Opening…")
+    set_sample(editor, tides, 0)
+    wait(5s)
+    expect tab.is_visible("This episode is locked")
+    expect not tab.received_text().contains("The text of")
+  })
+}
 
-    for (control, title) in [("Start reading", "Ebb"), ("Next: Slack", "Slack")] {
-      tab.click(control)
-      wait(1s)
-      expect tab.texts(css(".story p")) == ["The text of {title}."]
-    }
+test "with no page, a sample episode's text only comes once it's kept" {
+  play(() => {
+    (editor, ann) = (signed_in("admin"), joined("ann"))
+    tides = sample_tides(editor)
+    expect ann.send(Server.reading.text(tides, 2)) is none
+    expect ann.send(Server.reading.set_bookmark(tides, 2)) fails e and e.kind is :forbidden
+    expect read_sample(ann, tides, 1) == "The text of Ebb."
+    power_loss()
+    start([])
+    set_sample(editor, tides, 0)
+    expect read_sample(ann, tides, 1) == "The text of Ebb."
+    expect standing(ann, tides) == "open [1], free 1, gifts 1"
+  })
+}
+
+test "a text that's sent while its opening is on the way to the disk outlasts a power cut" {
+  play(() => {
+    (editor, ann) = (signed_in("admin"), joined("ann"))
+    tides = sample_tides(editor)
+    delay = each(1ms, 1s, 20s)
+    set_disk_fault(:slow(5s))
+    sent = tasks.map_index(2, i => {
+      if i == 0 {
+        _ = ann.with_timeout(30s).post_call(Server.reading.open_sample(tides, 1))
+        return false
+      }
+
+      wait(delay)
+      was_sent = ann.post_call(Server.reading.text(tides, 1)).contains("The text of Ebb.")
+      power_loss()
+      was_sent
+    })
 
     set_disk_fault(:ok)
-    wait(1m)
+    start([])
     set_sample(editor, tides, 0)
-    expect standing(ann, tides) == "open [1 2], free 1, gifts 1"
+    if delay == 20s { expect sent[1] }
+    if sent[1] {
+      expect ann.send(Server.reading.text(tides, 1)) == "The text of Ebb."
+    }
   })
 }
 
@@ -225,7 +280,7 @@ test "going to a sample episode that was paid for leaves its pass on record" {
     tides = sample_tides(editor)
     open_run(ann, tides, 3, 3)
     set_sample(editor, tides, 3)
-    for number in [3, 1, 1] { ann.send(Server.reading.set_bookmark(tides, number)) }
+    for number in [3, 1, 1] { _ = read_sample(ann, tides, number) }
     expect ann.send(Server.wallet.history()).map(it => "{it.number} {it.kind}") == ["3 Free"]
     expect editor.send(Server.serials.readership(tides)).map(it => it.by_free_pass + it.by_gift)
       == [0, 0, 1, 0, 0]
@@ -236,6 +291,7 @@ test "an editor's visit opens nothing" {
   play(() => {
     (admin, _, (eve, eve_id)) = (signed_in("admin"), joined("ann"), invited("eve", :editor))
     tides = sample_tides(admin)
+    expect read_sample(eve, tides, 1) == "The text of Ebb."
     eve.send(Server.reading.set_bookmark(tides, 1))
     set_sample(admin, tides, 0)
     admin.send(Server.people.set_role(eve_id, :reader))
@@ -251,7 +307,7 @@ test "a confirmation and a visit race with the raising of a sample" {
     simulate(only: [], () => {
       statuses = tasks.map_index(3, i => match i {
         0 => ann.post_call(confirming).status()
-        1 => ann.post_call(Server.reading.set_bookmark(tides, 3)).status()
+        1 => ann.post_call(Server.reading.open_sample(tides, 3)).status()
         else => editor.post_call(raising).status()
       })
 
@@ -283,7 +339,7 @@ test "the list marks the sample for readers and editors, with no tick box" with 
     set_sample(editor, tides, 4)
     wait(1s)
     expect tab.texts(css(".availability")) == ["Sample", "Sample", "Sample", "Sample", new]
-    ann.send(Server.reading.set_bookmark(tides, 4))
+    _ = read_sample(ann, tides, 4)
     set_sample(editor, tides, 1)
     wait(1s)
     expect tab.texts(css(".availability"))
@@ -336,6 +392,7 @@ test "a launch's first episode is announced as a sample, and is hidden until its
     tab.visit("/serials/{launch}/episodes/1")
     expect tab.is_visible("There's no such episode.") and not tab.received_text().contains("Pilot")
     expect ann.send(Server.reading.text(launch, 1)) is none
+    expect read_sample(ann, launch, 1) fails e and e.kind is :not_found
     expect ann.send(Server.reading.set_bookmark(launch, 1)) fails e and e.kind is :not_found
 
     skip_to("03-01 23:00:00")

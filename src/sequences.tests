@@ -129,9 +129,11 @@ fn Game.visit(edit self, serial: Int) {
   (reader, number) =
     (@dice.below(@readers.size), 1 + @dice.below(@model.serials[serial].sample + 1))
   may_read = @model.visit(reader, serial, number)
+  opening = @readers[reader].post_call(Server.reading.open_sample(@serial_ids[serial], number))
   text = @readers[reader].send(Server.reading.text(@serial_ids[serial], number))
   reply = @readers[reader].post_call(Server.reading.set_bookmark(@serial_ids[serial], number))
   expect (text is not none) == may_read
+  expect opening.status() == reply.status()
   expect reply.status()
     == if may_read { 200 } else if number > @model.serials[serial].titles.size { 404 } else { 403 }
 }
@@ -344,9 +346,9 @@ fn Game.compare_texts(self) {
   for reader, client in @readers {
     for serial, serial_id in @serial_ids {
       for number in 1..=@model.serials[serial].free_from.size {
-        is_open = @model.is_open(reader, serial, number)
+        is_kept = @model.has_opened(reader, serial, number)
         title = @model.serials[serial].titles[number - 1]
-        expected: Text? = if is_open { "The text of {title}." } else { none }
+        expected: Text? = if is_kept { "The text of {title}." } else { none }
         expect client.send(Server.reading.text(serial_id, number)) == expected
       }
     }

@@ -109,6 +109,8 @@ with server():
 
     whole = {"serial_id": tides, "first": 1, "last": EPISODES}
     set_sample(editor, tides, 10)
+    assert reader.call("reading/text", serial_id=tides, number=10) is None
+    reader.call("reading/open_sample", serial_id=tides, number=10)
     assert reader.call("reading/text", serial_id=tides, number=10) == "Short."
     steps = reader.call("runs/preview", run=whole)["ready"]["steps"]
     assert [step["number"] for step in steps] == list(range(11, EPISODES + 1))
@@ -120,10 +122,10 @@ with server():
 
 with server():
     assert reader.call("reading/text", serial_id=tides, number=EPISODES) == LONGEST_TEXT
-    assert len(reader.call("wallet/history")) == EPISODES
+    assert len(reader.call("wallet/history")) == EPISODES - 1
 
-    # The free pass paid for one episode, so one gift pass is left.
-    assert [gift["count"] for gift in reader.call("wallet/all_passes")["gifts"]] == [1]
+    # The free pass paid for one episode and another was sampled, so two gift passes are left.
+    assert [gift["count"] for gift in reader.call("wallet/all_passes")["gifts"]] == [2]
 
     fill_queue(editor, tides)
     slot = schedule_soon(editor, tides)

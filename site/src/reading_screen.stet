@@ -10,6 +10,7 @@ import ../../src/wallet
 import ./layout { BackLink, Shell }
 import ./run_preview { RunPreview }
 import ./story_text { StoryText }
+import ./visits
 
 // These are in pixels.
 const smallest_text = 16
@@ -53,6 +54,8 @@ view ReadingScreen(
     </header>
     if @text is some(body) {
       <StoryText body={body}/>
+    } else if @page.episode.is_sample {
+      <OpeningSample serial_id={serial_id} number={number}/>
     } else {
       <Locked serial_id={serial_id} episode={@page.episode}/>
     }
@@ -84,6 +87,26 @@ view TextSizeButtons() {
   >
     <Icon name={icons.a_arrow_up}/>
   </button>
+}
+
+// The server only sends a sample episode's text once it has saved that the reader keeps it.
+view OpeningSample(serial_id: Text, number: Int) {
+  var has_failed = false
+
+  task open {
+    run while not @has_failed
+
+    @has_failed = not await visits.open_sample(serial_id, number)
+  }
+
+  if @has_failed {
+    <div class="card stack locked">
+      <p role="alert">"This episode can't be opened just now."</p>
+      <button class="primary" on.click={@has_failed = false}>"Try again"</button>
+    </div>
+  } else {
+    <p class="muted locked" role="status">"Opening…"</p>
+  }
 }
 
 view Locked(serial_id: Str, episode: ListedEpisode) {
