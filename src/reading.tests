@@ -1,7 +1,8 @@
+import test_server { every_time }
 import test_tabs { css }
 import server/scenarios { set_disk_fault, wait }
 import ./account { joined, signed_in }
-import ./helpers { give_passes, open_run, publish_tides }
+import ./helpers { give_passes, open_run, publish_tides, sample_tides }
 import ./library
 import ./main { play }
 import ./people { invited }
@@ -116,5 +117,24 @@ test "whatever delays a bookmark, the story goes on, and the last episode is the
     set_disk_fault(:ok)
     wait(1m)
     expect ann.send(Server.library.serial_page(tides)).bookmark == 3
+  })
+}
+
+test "a reader who reloads after a lost bookmark reads on, and is told of no unsaved change"
+    with test_tabs {
+  play(() => {
+    (editor, ann) = (signed_in("admin"), joined("ann"))
+    tides = sample_tides(editor)
+    open_run(ann, tides, 3, 3)
+    title = each("Flood", "Ebb")
+    tab = ann.open_tab("/serials/{tides}")
+    tab.set_network(:lost_request(every_time), only: "/_calls/reading/set_bookmark")
+    tab.click(title)
+    tab.reload()
+    for _ in 0..2 {
+      expect tab.texts(css(".story p")) == ["The text of {title}."]
+      expect not tab.screen().contains("saved")
+      wait(1m)
+    }
   })
 }

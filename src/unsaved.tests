@@ -1,5 +1,6 @@
 // What becomes of writing that an editor has typed and not saved.
 import calls { Seen }
+import test_server { every_time }
 import test_tabs
 import server/scenarios { TestClient, wait }
 import ./account { sign_in_by_form, signed_in }
@@ -47,6 +48,21 @@ test "a saved episode doesn't come back as the start of the next" with test_tabs
     tab.click("Save and preview")
     tab.visit(address)
     expect tab.value("Text") == "" and not tab.screen().contains(words)
+  })
+}
+
+test "an editor who reloads during a lost save is warned" with test_tabs {
+  play(() => {
+    editor = signed_in("admin")
+    tab = editor.open_tab("/serials/{create_serial(editor)}/write")
+    tab.type("Title", "Ebb")
+    tab.type("Text", words)
+    tab.set_network(:lost_request(every_time), only: "/_calls/writing/add_draft")
+    tab.click("Save and preview")
+    tab.reload()
+    wait(15s)
+    expect tab.screen().contains("This may already have been saved.")
+      and tab.screen().contains(words)
   })
 }
 
