@@ -138,3 +138,28 @@ test "a reader who reloads after a lost bookmark reads on, and is told of no uns
     }
   })
 }
+
+// The faults hit whatever the page writes, so this covers any save that's added to these screens.
+test "someone who only reads is never asked or told about saving, whatever fails" with test_tabs {
+  set_time_limit(2m)
+  play(() => {
+    (editor, ann) = (signed_in("admin"), joined("ann"))
+    tides = sample_tides(editor)
+    open_run(ann, tides, 3, 3)
+    tab = ann.open_tab("/")
+    if each(true, false) {
+      tab.set_network(
+        each(:lost_request(every_time), :lost_reply(every_time), :late_request(1m), :late_reply(1m))
+      )
+    } else {
+      set_disk_fault(each(:full, :slow(5s)))
+    }
+
+    for control in ["Passes", "Library", "Tides", each("Ebb", "Flood")] { tab.click(control) }
+    if each(true, false) { tab.reload() } else { tab.click("Library") }
+    for pause in [0s, 15s, 1m] {
+      wait(pause)
+      expect tab.browser_messages() == [] and not tab.is_visible("Dismiss")
+    }
+  })
+}
