@@ -84,4 +84,4 @@ The rest:
 - What an editor has typed in an episode or a serial's details stays on their device until they save or discard it, and Cancel asks first. Signing out erases it, and so may a reload once their session has ended.
 - A locked episode shows its title, its dates and its reading time, at 230 words a minute.
 - Times are shown without their seconds, so a free pass can arrive, or an episode accept one, up to a minute after the time that's shown.
-- A reader's bookmark is the open episode that they last looked at. If it can't be saved, they read on and aren't told.
+- A reader's bookmark is the open episode that they last looked at. If it can't be saved, they read on and aren't told, even after a reload.

@@ -82,8 +82,6 @@ export mutation open_sample(user: User, edit db: State, now: Now, serial_id: Tex
 }
 
 export mutation set_bookmark(user: User, edit db: State, serial_id: Text, number: Int) {
-  run in background  // so that the next episode doesn't wait for it
-
   claim succeeds
     == ((old db).episodes.row((serial_id, number)) is not none
       and is_readable(old db, user, serial_id, number))

@@ -120,6 +120,26 @@ test "whatever delays a bookmark, the story goes on, and the last episode is the
   })
 }
 
+test "a bookmark that arrives after the page has given up on it doesn't replace a later one"
+    with test_tabs {
+  play(() => {
+    (editor, ann) = (signed_in("admin"), joined("ann"))
+    tides = publish_tides(editor)
+    give_passes(editor, "ann", 2)
+    open_run(ann, tides, 1, 3)
+    tab = ann.open_tab("/serials/{tides}/episodes/1")
+    tab.set_network(:late_request(3m), only: "/_calls/reading/set_bookmark")
+    tab.click("Next: Slack")
+    tab.set_network(:lost_request(every_time), only: "/_calls/reading/set_bookmark")
+    wait(2m)
+    expect ann.send(Server.library.serial_page(tides)).bookmark == 1
+    tab.set_network(:ok)
+    tab.click("Next: Flood")
+    wait(2m)
+    expect ann.send(Server.library.serial_page(tides)).bookmark == 3
+  })
+}
+
 test "a reader who reloads after a lost bookmark reads on, and is told of no unsaved change"
     with test_tabs {
   play(() => {

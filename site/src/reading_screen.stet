@@ -17,14 +17,6 @@ const smallest_text = 16
 const largest_text = 28
 live text_size = storage.slot("text_size", 20, area: :device)
 
-// These take turns, or a late one would move the bookmark back.
-action save_bookmark(serial_id: Text, number: Int) {
-  queue if running
-
-  // A lost bookmark isn't worth interrupting the story for.
-  await Server.reading.set_bookmark(serial_id, number) catch _ {}
-}
-
 view ReadingScreen(
   serial_id: Text,
   number: Int,
@@ -36,7 +28,7 @@ view ReadingScreen(
   task keep_place {
     run while @text is not none
 
-    save_bookmark(serial_id, number)
+    visits.save_bookmark(serial_id, number)
   }
 
   <title>"{@page.episode.title} · {@page.serial_title}"</title>

@@ -7,6 +7,8 @@ import uuid
 port Reading at "/_calls/reading" {
   open_sample(serial_id: Str, number: Int, header idempotency_key: Str) within 5s
     at "POST /open_sample"
+  set_bookmark(serial_id: Str, number: Int, header idempotency_key: Str) within 5s
+    at "POST /set_bookmark"
 }
 
 // Returns whether it's now known to be open. The reader is waiting, so this soon gives up.
@@ -15,6 +17,27 @@ pub fn open_sample(serial_id: Str, number: Int) -> Bool {
   outcome = await send(tries: 3, () => await Reading.open_sample(serial_id, number, key))
   Server.refresh()
   outcome is :saved
+}
+
+data Bookmark { serial_id: Text, number: Int, request_key: Text }
+
+// A bookmark that got no answer, and so may still be on its way.
+var in_doubt: Bookmark? = none
+
+// Each is only sent once the one before has been answered, or a late one would move the bookmark
+// back. One that's lost isn't worth interrupting the story for.
+pub action save_bookmark(serial_id: Text, number: Int) {
+  queue if running
+
+  if @in_doubt is some(earlier) and not await is_answered(copy earlier) { return }
+  latest = Bookmark { serial_id, number, request_key: new_key() }
+  @in_doubt = if await is_answered(latest) { none } else { latest }
+}
+
+fn is_answered(bookmark: Bookmark) -> Bool {
+  Bookmark { serial_id, number, request_key } = bookmark
+  outcome = await send(tries: 7, () => await Reading.set_bookmark(serial_id, number, request_key))
+  outcome is not :unknown
 }
 
 // The server carries out only one of the requests that have the same key.
