@@ -1,6 +1,6 @@
 import test_tabs { css, open_blank_tab }
 import server/scenarios { wait }
-import ./account { joined, sign_in_by_form, signed_in }
+import ./account { join_as, joined, sign_in_by_form, signed_in }
 import ./helpers { create_serial, give_passes, reader_id }
 import ./main { play }
 import ./people { invited }
@@ -154,5 +154,47 @@ test "a gift is given just when the Readers field has no name left in it" with t
     expected: List<Text> = if tab.value("Readers").is_blank() { ["bo"] } else { [] }
     tab.press_in("Note to readers", "enter")
     expect editor.send(Server.gifts.given()).map(it => copy it.recipients) == expected
+  })
+}
+
+// ## Finding readers
+
+// Their names and addresses, in the order that they join.
+const lookalikes: [(Str, Str)] = [
+  ("Joann", "joann@example.com"),
+  ("Mal ann@example.com", "mal@example.com"),
+  ("Annie", "ann@example.com.au"),
+  ("Ann", "ann@example.com"),
+]
+
+test "an address only finds those that begin with it, and its own reader first" with test_tabs {
+  play(() => {
+    for (name, email) in lookalikes { join_as(name, email) }
+    editor = signed_in("admin")
+    tab = editor.open_tab("/gifts")
+    tab.click("Give passes")
+    listed = css("[role=listbox] [role=option]")
+    for search in ["ann", "@example.com"] {
+      tab.type("Readers", search)
+      expect tab.texts(listed) == lookalikes.map(((name, email)) => "{name} ({email})")
+    }
+
+    tab.type("Readers", " ANN@example.com ")
+    expect tab.texts(listed) == ["Ann (ann@example.com)", "Annie (ann@example.com.au)"]
+    tab.press("enter")
+    tab.click("Give")
+    expect editor.send(Server.gifts.given()).map(it => copy it.recipients) == ["Ann"]
+
+    for name in ["Ann", "Annie"] {
+      editor.send(Server.people.set_disabled(reader_id(editor, name), true))
+    }
+
+    tab.reload()
+    tab.click("Give passes")
+    tab.type("Readers", "ann@example.com")
+    expect tab.texts(listed) == []
+    tab.press("enter")
+    tab.click("Give")
+    expect editor.send(Server.gifts.given()).size == 1
   })
 }
