@@ -198,3 +198,32 @@ test "an address only finds those that begin with it, and its own reader first" 
     expect editor.send(Server.gifts.given()).size == 1
   })
 }
+
+test "typing someone's whole address picks them if they can be picked, and never anyone else"
+    with test_tabs {
+  set_time_limit(3m)
+  play(() => {
+    everyone = lookalikes + [("Anne", "ann@example.co"), ("ann@example.co", "ann.b@example.com")]
+    for (name, email) in each(everyone, everyone.reversed()) { join_as(name, email) }
+    editor = signed_in("admin")
+    (ann_id, standing) = (reader_id(editor, "Ann"), each("reader", "disabled", "editor"))
+    if standing == "disabled" { editor.send(Server.people.set_disabled(ann_id, true)) }
+    if standing == "editor" { editor.send(Server.people.set_role(ann_id, :editor)) }
+    tab = editor.open_tab("/gifts")
+    tab.click("Give passes")
+    for (name, email) in everyone {
+      label = "{name} ({email})"
+      can_be_picked = name != "Ann" or standing == "reader"
+      expected: List<Text> = if can_be_picked { ["{label} ×"] } else { [] }
+
+      // The second time, they've already been picked.
+      for typed in [copy email, " {email.upper_ascii()}\u{a0}"] {
+        tab.type("Readers", typed)
+        tab.press("enter")
+        expect tab.texts(css(".chip")) == expected
+      }
+
+      if can_be_picked { tab.click("Remove: {label}") }
+    }
+  })
+}
