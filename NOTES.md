@@ -19,6 +19,7 @@ Passes and episodes:
 - A run takes the soonest-expiring passes that can cover it, and is never refused if the reader's passes can cover it.
 - Confirming spends exactly the passes that the preview showed, or nothing.
 - No pass is ever spent on an episode while it's in the sample.
+- Typing a reader's whole address for a gift never picks someone else.
 - No pass is spent twice, and each one that's spent opens exactly one episode.
 - Nobody spends a pass that's someone else's, has expired, was taken back or is for another serial.
 - A reader gets one free pass for a serial in each waiting period, and it never opens a new episode.
@@ -76,6 +77,8 @@ The rest:
 - Among passes that expire at the same moment, the free pass goes first, then gifts for this serial, and then gifts for any serial. Gifts that still tie go in the order that they were given.
 - A free pass goes on the first older episode in the run that's locked.
 - A gift is 1 to 100 passes for each reader, for one serial or for any. A gift to every reader leaves out those who are disabled, are only invited or join later.
+- In a gift's Readers field, text that has something before an @ finds only the addresses that begin with it, ignoring capitals and surrounding spaces, with an exact match first. Other text is looked for anywhere in names and addresses.
+- Enter picks the first reader who is listed. So nobody is listed for the whole address of someone who is already picked or can't be given passes, even if a longer address begins with it.
 - A gift is refused while a name is typed in its Readers field but not picked.
 - Taking a gift back ends its unspent passes for everyone who got it, and can't be undone.
 - Changing the waiting period redraws the periods, so an unspent free pass's expiry may move. A reader who is waiting still gets their next pass when they were told. The new periods count from the expiry of the last free pass that the reader spent, or from the serial's creation if they've spent none.

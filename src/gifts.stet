@@ -26,6 +26,11 @@ export query readers(_: Staff) -> List<Reader> {
   })
 }
 
+// The addresses of the accounts that `readers` leaves out.
+export query other_emails(_: Staff) -> List<Text> {
+  database.members().list().items.filter(it => not can_receive(it)).map(it => copy it.name)
+}
+
 pub type Recipients = everyone | chosen(ids: List<Text>)
 
 // With no `serial_id`, the passes are good for any serial.

@@ -1,7 +1,6 @@
 // The dialog in which an editor gives passes.
 import calls
 import locale
-import text_search
 import time
 import widgets/combobox
 import widgets/dialog
@@ -9,11 +8,11 @@ import widgets/toasts
 import ../../src/gifts { GiftNote, PassCount, Reader, Recipients, Terms }
 import ../../src/library { ShelvedSerial }
 import ./layout { Field }
+import ./reader_picker { ReaderPicker }
 
 const end_of_day = time.TimeOfDay { hour: 23, minute: 59, second: 59, ms: 999 }
-const most_suggestions = 50
 
-pub view GiftDialog(readers: [Reader], serials: [ShelvedSerial], on.close) {
+pub view GiftDialog(readers: [Reader], other_emails: [Text], serials: [ShelvedSerial], on.close) {
   var is_for_everyone = false
   var chosen = List<combobox.Option>()
   var in_a_week = locale.local_date(Clock.now() + 24h * 7)
@@ -53,7 +52,7 @@ pub view GiftDialog(readers: [Reader], serials: [ShelvedSerial], on.close) {
         <input type="checkbox" role="switch" checked={edit @is_for_everyone}/>
         "Every reader ({readers.size})"
       </label>
-      if not @is_for_everyone { <ReaderPicker readers={readers} chosen={edit @chosen}/> }
+      if not @is_for_everyone { <ReaderPicker readers={readers} other_emails={other_emails} chosen={edit @chosen}/> }
       <label>
         "Good for"
         <select name="serial_id">
@@ -80,21 +79,4 @@ pub view GiftDialog(readers: [Reader], serials: [ShelvedSerial], on.close) {
       </footer>
     </form>
   </dialog.AlertDialog>
-}
-
-view ReaderPicker(readers: [Reader], edit chosen: List<combobox.Option>) {
-  var search = ""
-  live matches = readers
-    .map(reader => combobox.Option { value: reader.id, label: "{reader.name} ({reader.email})" })
-    .filter(option => text_search.contains(option.label, @search))
-
-  <combobox.MultiSelect
-    aria-label="Readers"
-    placeholder="Find readers by name or email"
-    chosen={@chosen}
-    options={@matches[..min(@matches.size, most_suggestions)]}
-    on.search={@search = value}
-    on.change={@chosen = value}
-  />
-  <input type="hidden" name="unpicked" value={@search}/>
 }

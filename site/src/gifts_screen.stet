@@ -11,6 +11,7 @@ import ./layout { Shell }
 view GiftsScreen() at "/gifts" in Shell {
   live given = await Server.gifts.given()
   live readers = await Server.gifts.readers()
+  live other_emails = await Server.gifts.other_emails()
   live serials = await Server.library.shelf()
   var is_giving = false
 
@@ -52,7 +53,7 @@ view GiftsScreen() at "/gifts" in Shell {
     }
   </DataTable>
   if @is_giving {
-    <GiftDialog readers={@readers} serials={@serials} on.close={@is_giving = false}/>
+    <GiftDialog readers={@readers} other_emails={@other_emails} serials={@serials} on.close={@is_giving = false}/>
   }
 }
 
