@@ -1,7 +1,7 @@
 // What becomes of writing that an editor has typed and not saved.
 import calls { Seen }
 import test_server { every_time }
-import test_tabs
+import test_tabs { BrowserTab, css }
 import server/scenarios { TestClient, wait }
 import ./account { sign_in_by_form, signed_in }
 import ./helpers { create_serial, post_episode, write_draft }
@@ -118,6 +118,33 @@ test "Cancel only throws writing away once the editor has agreed" with test_tabs
     // With nothing to lose, there's no question.
     tab.click("Cancel")
     expect tab.address() != address
+  })
+}
+
+// ## Signing out
+
+fn choose_sign_out(tab: BrowserTab) {
+  for control in ["Account menu", "Sign out"] { tab.click(control) }
+}
+
+test "signing out asks before it erases a new episode" with test_tabs {
+  play(() => {
+    editor = signed_in("admin")
+    address = "/serials/{create_serial(editor)}/write"
+    tab = editor.open_tab(address)
+    tab.type("Text", words)
+    tab.click("Library")
+    choose_sign_out(tab)
+    expect tab.texts(css("dialog li")) == ["A new episode of Tides"]
+    tab.click("Stay signed in")
+    tab.visit(address)
+    expect tab.value("Text") == words
+
+    choose_sign_out(tab)
+    tab.click("Erase and sign out")
+    sign_in_by_form(tab, "admin", "a-password")
+    tab.visit(address)
+    expect tab.value("Text") == "" and not tab.screen().contains(words)
   })
 }
 
