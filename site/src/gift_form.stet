@@ -52,7 +52,9 @@ pub view GiftDialog(readers: [Reader], other_emails: [Text], serials: [ShelvedSe
         <input type="checkbox" role="switch" checked={edit @is_for_everyone}/>
         "Every reader ({readers.size})"
       </label>
-      if not @is_for_everyone { <ReaderPicker readers={readers} other_emails={other_emails} chosen={edit @chosen}/> }
+      if not @is_for_everyone {
+        <ReaderPicker readers={readers} other_emails={other_emails} chosen={edit @chosen}/>
+      }
       <label>
         "Good for"
         <select name="serial_id">

@@ -53,7 +53,12 @@ view GiftsScreen() at "/gifts" in Shell {
     }
   </DataTable>
   if @is_giving {
-    <GiftDialog readers={@readers} other_emails={@other_emails} serials={@serials} on.close={@is_giving = false}/>
+    <GiftDialog
+      readers={@readers}
+      other_emails={@other_emails}
+      serials={@serials}
+      on.close={@is_giving = false}
+    />
   }
 }
 

@@ -32,7 +32,9 @@ pub view ReaderPicker(readers: [Reader], other_emails: [Text], edit chosen: List
 fn find(readers: [Reader], search: Str) -> List<Reader> {
   typed = plain(search)
   if typed.bytes.find_last('@') is some(at) and at > 0 {
-    readers.filter(it => plain(it.email).starts_with(typed)).sorted_by(it => plain(it.email) != typed)
+    readers
+      .filter(it => plain(it.email).starts_with(typed))
+      .sorted_by(it => plain(it.email) != typed)
   } else {
     readers.filter(it => text_search.contains(option_for(it).label, search))
   }

@@ -7,6 +7,7 @@ import uuid
 port Reading at "/_calls/reading" {
   open_sample(serial_id: Str, number: Int, header idempotency_key: Str) within 5s
     at "POST /open_sample"
+
   set_bookmark(serial_id: Str, number: Int, header idempotency_key: Str) within 5s
     at "POST /set_bookmark"
 }
