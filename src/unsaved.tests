@@ -123,6 +123,8 @@ test "Cancel only throws writing away once the editor has agreed" with test_tabs
 
 // ## Signing out
 
+const question = css("dialog.confirm p")
+
 fn choose_sign_out(tab: BrowserTab) {
   for control in ["Account menu", "Sign out"] { tab.click(control) }
 }
@@ -135,7 +137,7 @@ test "signing out asks before it erases a new episode" with test_tabs {
     tab.type("Text", words)
     tab.click("Library")
     choose_sign_out(tab)
-    expect tab.texts(css("dialog li")) == ["A new episode of Tides"]
+    expect tab.texts(question) == ["You haven't saved a new episode of Tides."]
     tab.click("Stay signed in")
     tab.visit(address)
     expect tab.value("Text") == words
@@ -145,6 +147,35 @@ test "signing out asks before it erases a new episode" with test_tabs {
     sign_in_by_form(tab, "admin", "a-password")
     tab.visit(address)
     expect tab.value("Text") == "" and not tab.screen().contains(words)
+  })
+}
+
+table described(form: Form) -> Str {
+  :new_serial => "a new serial"
+  :serial     => "changes to the details of Tides"
+  :new_draft  => "a new episode of Tides"
+  :draft      => "a rewrite of a draft of Tides"
+  :correction => "a correction to episode 1 of Tides"
+}
+
+test "signing out says where any unsaved writing is, and declining keeps it" with test_tabs {
+  play(() => {
+    (editor, form) = (signed_in("admin"), each(Form.all))
+    (address, field) = set_up(editor, form)
+    (tab, second) = (editor.open_tab(address), editor.open_tab("/gifts"))
+    tab.type(field, words)
+    place = each("on the form", "after a reload", "in the library", "in a second tab")
+    if place == "after a reload" { tab.reload() }
+    if place == "in the library" { tab.click("Library") }
+    leaving = if place == "in a second tab" { second } else { tab }
+    for key in ["enter", "escape"] {
+      choose_sign_out(leaving)
+      expect leaving.texts(question) == ["You haven't saved {described(form)}."]
+      leaving.press_in("Stay signed in", key)
+    }
+
+    tab.visit(address)
+    expect tab.value(field) == words
   })
 }
 

@@ -13,11 +13,15 @@ import ./reset_screens
 import ./schedule_form
 import ./serial_forms
 import ./serial_screen
+import ./sign_out
 import ./welcome { Welcome }
 import ./writing_screens
 
 // Unsaved writing is kept on an editor's device, where a reader may be the next to sign in.
 const config = site.Config { erase_unsent_at_sign_out: true }
+
+// So every screen signs out by way of the function that asks first.
+claim never uses Server.sign_out except [sign_out.sign_out]
 
 // This takes a screen's place if there's no such address, or if a query that the screen awaits is
 // refused.
