@@ -12,6 +12,7 @@ Who may see and do what:
 - Only an editor changes a sample.
 - A sample gives away nothing of a draft, and nothing to a visitor.
 - An admin is an editor who also gives out roles.
+- Signing out never erases unsaved writing unless the editor has agreed.
 
 Passes and episodes:
 - A reader never sees the text of a locked episode, or anything of a draft.
@@ -84,7 +85,8 @@ The rest:
 - Changing the waiting period redraws the periods, so an unspent free pass's expiry may move. A reader who is waiting still gets their next pass when they were told. The new periods count from the expiry of the last free pass that the reader spent, or from the serial's creation if they've spent none.
 - Changing how long episodes are new only affects those that are posted afterwards.
 - An episode is written as a draft, of up to 100,000 characters, and gets the next number when it's posted. Its title and text can be corrected later.
-- What an editor has typed in an episode or a serial's details stays on their device until they save or discard it, and Cancel asks first. Signing out erases it, and so may a reload once their session has ended.
+- What an editor has typed in an episode or a serial's details stays on their device until they save or discard it, and Cancel asks first.
+- Signing out, from the menu or after setting a password, asks first just when the device has such writing, and says where each piece is. That holds for an editor who has since been demoted too. Agreeing erases it, and declining keeps them signed in.
 - A locked episode shows its title, its dates and its reading time, at 230 words a minute.
 - Times are shown without their seconds, so a free pass can arrive, or an episode accept one, up to a minute after the time that's shown.
 - A reader's bookmark is the open episode that they last looked at. If it can't be saved, they read on and aren't told, even after a reload.

@@ -2,10 +2,12 @@
 import calls { Seen }
 import test_server { every_time }
 import test_tabs { BrowserTab, css }
-import server/scenarios { TestClient, wait }
-import ./account { sign_in_by_form, signed_in }
+import server/scenarios { TestClient, anonymous, checkpoint, wait }
+import ./account { joined, mailed_code, sign_in_by_form, signed_in }
 import ./helpers { create_serial, post_episode, write_draft }
 import ./main { play }
+import ./people { invited }
+import ./reset
 import ./writing
 
 with scenarios
@@ -123,7 +125,7 @@ test "Cancel only throws writing away once the editor has agreed" with test_tabs
 
 // ## Signing out
 
-const question = css("dialog.confirm p")
+const question = css("dialog.confirm p", showing: "saved")
 
 fn choose_sign_out(tab: BrowserTab) {
   for control in ["Account menu", "Sign out"] { tab.click(control) }
@@ -186,10 +188,99 @@ test "writing doesn't stay on a device after a sign-out, since a reader may be n
     (address, field) = set_up(editor, each(Form.all))
     tab = editor.open_tab(address)
     tab.type(field, words)
-    tab.click("Account menu")
-    tab.click("Sign out")
+    choose_sign_out(tab)
+    tab.click("Erase and sign out")
     sign_in_by_form(tab, "admin", "a-password")
     tab.visit(address)
     expect tab.is_visible(field) and not tab.screen().contains(words)
+  })
+}
+
+test "signing out asks nothing once writing is saved or discarded" with test_tabs {
+  play(() => {
+    editor = signed_in("admin")
+    (address, field) = set_up(editor, each(Form.all))
+    (tab, second) = (editor.open_tab(address), editor.open_tab("/"))
+    for label in ["Title", field] { tab.type(label, words) }
+    if tab.is_visible("Author") { tab.type("Author", "Ines") }
+    if each(true, false) {
+      tab.click(css("form .primary"))
+    } else {
+      for control in ["Cancel", "Discard changes"] { tab.click(control) }
+    }
+
+    leaving = each(tab, second)
+    choose_sign_out(leaving)
+    expect leaving.is_visible("Sign in")
+  })
+}
+
+test "a reader is signed out with no question" with test_tabs {
+  play(() => {
+    tab = joined("ann").open_tab("/passes")
+    tab.type("Search", "Ebb")
+    choose_sign_out(tab)
+    expect tab.is_visible("Sign in")
+  })
+}
+
+test "writing that's begun while the question is up is asked about too" with test_tabs {
+  play(() => {
+    editor = signed_in("admin")
+    tab = editor.open_tab("/serials/{create_serial(editor)}/write")
+    tab.type("Text", words)
+    choose_sign_out(tab)
+    editor.open_tab("/new-serial").type("Blurb", words)
+    tab.click("Erase and sign out")
+    expect tab.texts(question) == ["You haven't saved a new serial and a new episode of Tides."]
+  })
+}
+
+test "the question comes with no connection, or with no room on the device" with test_tabs {
+  play(() => {
+    editor = signed_in("admin")
+    tab = editor.open_tab("/serials/{create_serial(editor)}/write")
+    trouble = each("offline", "slow", "full")
+    match trouble {
+      "offline" => tab.set_network(:offline)
+      "slow" => tab.set_network(:late_reply(1m), only: "/_calls/library/shelf")
+      else => tab.set_storage_full(true)
+    }
+
+    tab.type("Text", words)
+    choose_sign_out(tab)
+    wait(1s)
+    serial = if trouble == "full" { "Tides" } else { "a serial" }
+    expect tab.texts(question) == ["You haven't saved a new episode of {serial}."]
+  })
+}
+
+test "an editor who has been demoted is still asked about their writing" with test_tabs {
+  play(() => {
+    (admin, (eve, eve_id)) = (signed_in("admin"), invited("eve", :editor))
+    tab = eve.open_tab("/serials/{create_serial(admin)}/write")
+    tab.type("Text", words)
+    admin.send(Server.people.set_role(eve_id, :reader))
+    tab.visit("/")
+    choose_sign_out(tab)
+    expect tab.texts(question) == ["You haven't saved a new episode of Tides."]
+  })
+}
+
+test "setting someone else's password on an editor's device asks before it signs them out"
+    with test_tabs {
+  play(() => {
+    (editor, _, since) = (signed_in("admin"), joined("ann"), checkpoint())
+    address = "/serials/{create_serial(editor)}/write"
+    tab = editor.open_tab(address)
+    tab.type("Text", words)
+    anonymous().send(Server.reset.send_link("ann@example.com"))
+    tab.visit("/reset#{mailed_code("ann", since)}")
+    tab.type("Password", "another-password")
+    for control in ["Set password", "Sign in with it"] { tab.click(control) }
+    expect tab.texts(question) == ["You haven't saved a new episode of Tides."]
+    tab.click("Stay signed in")
+    tab.visit(address)
+    expect tab.value("Text") == words
   })
 }

@@ -2,6 +2,7 @@
 // import that file here.
 import calls { CallError }
 import site
+import widgets/dialog
 import ./layout { Shell }
 import ./account_screen
 import ./gifts_screen
@@ -20,8 +21,10 @@ import ./writing_screens
 // Unsaved writing is kept on an editor's device, where a reader may be the next to sign in.
 const config = site.Config { erase_unsent_at_sign_out: true }
 
-// So every screen signs out by way of the function that asks first.
-claim never uses Server.sign_out except [sign_out.sign_out]
+// So no screen signs out unless there's nothing to erase, or the editor has agreed.
+claim before Server.sign_out(_) {
+  sign_out.unsaved_paths() returned [] or dialog.confirm returned true
+}
 
 // This takes a screen's place if there's no such address, or if a query that the screen awaits is
 // refused.

@@ -8,7 +8,7 @@ import widgets/menus
 import widgets/toasts
 import ../../src/account
 import ./sign_in { SignInAgain }
-import ./sign_out { sign_out }
+import ./sign_out
 
 // Goes around every screen.
 pub view Layout(children: view()) {
@@ -60,7 +60,7 @@ pub view Shell(children: view()) in Layout {
             <Avatar name={@name}/> <span class="wide-only own-name">{@name}</span>
           }
           <menus.MenuLink href="/account">"Your account"</menus.MenuLink>
-          <menus.MenuItem on.click={sign_out()}>"Sign out"</menus.MenuItem>
+          <menus.MenuItem on.click={sign_out.begin()}>"Sign out"</menus.MenuItem>
         </menus.Menu>
       </div>
     </header>
