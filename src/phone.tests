@@ -2,9 +2,9 @@
 import test_tabs { BrowserTab, css }
 import server/scenarios { TestClient }
 import ../share/serial { Author, Blurb, SerialDetails, Title }
-import ./account { joined, signed_in }
+import ./account { join_as, joined, signed_in }
 import ./gifts { GiftNote, Terms }
-import ./helpers { post_episode }
+import ./helpers { open_run, post_episode, queue_draft, set_schedule, twice_weekly, write_draft }
 import ./main { play }
 import ./serials
 
@@ -57,5 +57,92 @@ test "a link in a blurb leaves the menu and the preview on a phone's screen" wit
     expect not tab.overflows_horizontally(css("dialog"))
     expect is_on_screen(tab, css(".pass")) and is_on_screen(tab, "Spend 1 pass")
     expect tab.bounding_box(css(".pass")).y < tab.bounding_box("Spend 1 pass").y
+  })
+}
+
+// ## Every screen
+
+// These each hold words. A select and a cover are left out, since they shorten theirs on purpose.
+const holders: [Str] = [
+  "html", "dialog", "h1", "h2", "h3", "p", "li", "a", "small", "q", "td", "button", ".chip",
+  ".toast", "[role=listbox]", "[role=option]", "[popover]",
+]
+
+const first_choice = css(":popover-open input")
+
+// Follows each route, which is an address and then the controls to press. Returns what's too wide
+// for its box at the end of any step.
+fn spills(tab: BrowserTab, routes: [List<Text>]) -> List<Text> {
+  var found = List<Text>()
+  for route in routes {
+    for i, step in route {
+      if i == 0 { tab.visit(step) } else { tab.click(step) }
+      found.append(spills_here(tab).map(holder => "{holder} after {step.first_bytes(60)}"))
+    }
+  }
+
+  found
+}
+
+fn spills_here(tab: BrowserTab) -> List<Text> {
+  holders
+    .filter(it => tab.count(css(it)) > 0 and tab.overflows_horizontally(css(it)))
+    .map(it => Text(it))
+}
+
+test "every screen fits a phone, when each thing that people write is one longest word"
+    with test_tabs {
+  set_time_limit(3m)
+  play(() => {
+    (name, mailbox) = ("W".repeat(100), "w".repeat(64))
+    join_as(name, "{mailbox}@example.com")
+    (editor, reader) = (signed_in("admin"), signed_in(mailbox))
+    id = publish_widest(editor, Blurb.of("W".repeat(600)) else never)
+    post_episode(editor, id, long_title("M"))
+    open_run(reader, id, 1, 1)
+    set_schedule(editor, id, twice_weekly)
+    (queued, draft) =
+      (queue_draft(editor, id, long_title("Q")), write_draft(editor, id, long_title("D")))
+    serial: Text = "/serials/{id}"
+
+    expect spills(open_phone(reader), [
+      ["/", "Account menu"],
+      ["/passes", "Filter by Serial", first_choice],
+      [copy serial, "Pick episode 2", "Preview passes"],
+      ["{serial}/episodes/1"],
+      ["{serial}/episodes/2"],
+    ]) == []
+
+    desk = open_phone(editor)
+    expect spills(desk, [
+      ["/"],
+      ["/people"],
+      [copy serial, "Add to queue: {draft.manuscript.title}"],
+      ["{serial}/edit"],
+      ["{serial}/schedule"],
+      ["{serial}/write"],
+      ["{serial}/episodes/1"],
+      ["{serial}/episodes/1/edit"],
+      ["{serial}/drafts/{queued.id}"],
+      ["{serial}/drafts/{queued.id}/edit"],
+      ["/gifts", "Filter by Good for", first_choice],
+      ["/gifts", "Take back from {name}"],
+      ["/gifts", "Give passes"],
+    ]) == []
+
+    // The reader is listed, then refused as not picked, and then picked.
+    desk.type("Readers", mailbox)
+    expect spills_here(desk) == []
+    desk.press("tab")
+    desk.click("Give")
+    expect spills_here(desk) == []
+    desk.type("Readers", mailbox)
+    desk.press("enter")
+    expect desk.count(css(".chip")) == 1 and spills_here(desk) == []
+
+    desk.visit("{serial}/write")
+    desk.type("Title", long_title("W"))
+    for control in ["Account menu", "Sign out"] { desk.click(control) }
+    expect desk.is_visible("Stay signed in") and spills_here(desk) == []
   })
 }
