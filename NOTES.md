@@ -87,6 +87,7 @@ The rest:
 - An episode is written as a draft, of up to 100,000 characters, and gets the next number when it's posted. Its title and text can be corrected later.
 - What an editor has typed in an episode or a serial's details stays on their device until they save or discard it, and Cancel asks first.
 - Signing out, from the menu or after setting a password, asks first just when the device has such writing, and says where each piece is. That holds for an editor who has since been demoted too. Agreeing erases it, and declining keeps them signed in.
+- A long word wraps wherever it's shown, so no screen is wider than a phone. Only a cover, a select, the name in the menu and the three lines of blurb on a library card cut theirs short.
 - A locked episode shows its title, its dates and its reading time, at 230 words a minute.
 - Times are shown without their seconds, so a free pass can arrive, or an episode accept one, up to a minute after the time that's shown.
 - A reader's bookmark is the open episode that they last looked at. If it can't be saved, they read on and aren't told, even after a reload.

@@ -9,9 +9,13 @@
   --background: light-dark(#fcf9f3, #161311);
 }
 
+/* Anything that people write may be one long word, such as a link. */
+body { overflow-wrap: anywhere }
+[role=option] { white-space: normal }
+
 h1 { font-size: 2.1rem }
 h2 { font-size: 1.4rem }
-h1, h2, h3 { font-family: var(--font-heading); overflow-wrap: anywhere }
+h1, h2, h3 { font-family: var(--font-heading) }
 
 .brand { display: flex; align-items: center; gap: 0.6rem; text-decoration: none; font: 700 1.35rem var(--font-heading) }
 .own-name { max-width: 10rem; overflow: hidden; text-overflow: ellipsis; white-space: nowrap }

@@ -24,7 +24,6 @@
   padding: 12cqw 4cqw 7cqw;
   border: 1px solid #f7e9c855;
   overflow-y: clip;
-  overflow-wrap: anywhere;
   text-align: center;
 }
 

@@ -15,7 +15,7 @@
 .control input { width: 1.25rem; height: 1.25rem; margin: 0 }
 
 .ordinal { color: var(--muted-foreground); font: 1.3rem var(--font-heading); text-align: center; white-space: nowrap }
-.heading a { color: inherit; font: 600 1.15rem var(--font-heading); overflow-wrap: anywhere; text-decoration: none }
+.heading a { color: inherit; font: 600 1.15rem var(--font-heading); text-decoration: none }
 .heading a:hover { text-decoration: underline }
 
 .availability {

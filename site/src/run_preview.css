@@ -1,5 +1,5 @@
 .steps { max-height: 42vh; overflow-y: auto; text-align: start }
-.episode-title { align-self: center; font: 600 1.05rem var(--font-heading); overflow-wrap: anywhere }
+.episode-title { align-self: center; font: 600 1.05rem var(--font-heading) }
 
 .pass {
   display: grid;

@@ -22,6 +22,6 @@
   font-size: 1.25rem;
 }
 
-.ticket > div { display: grid; align-content: center; gap: 0.1rem; padding: 0.8rem 1rem; overflow-wrap: anywhere }
+.ticket > div { display: grid; align-content: center; gap: 0.1rem; padding: 0.8rem 1rem }
 strong { color: var(--ink); font: 700 1.15rem var(--font-heading) }
 q { margin-top: 0.2rem; font: italic 1rem var(--font-heading) }
