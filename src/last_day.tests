@@ -1,0 +1,61 @@
+// When a gift ends, by the last day that an editor chose and the zone that their device is in.
+import test_tabs { BrowserTab, css, open_blank_tab }
+import server/scenarios { move_clock }
+import ./account { joined, sign_in_by_form, signed_in }
+import ./gifts
+import ./helpers { create_serial, open_run, post_episode, utc }
+import ./main { play }
+import ./runs { previewed }
+
+with scenarios
+
+fn open_gifts_in(zone_name: Str) -> BrowserTab {
+  tab = open_blank_tab()
+  tab.set_time_zone(zone_name)
+  tab.visit("/gifts")
+  sign_in_by_form(tab, "admin", "a-password")
+  tab
+}
+
+fn give_until(tab: BrowserTab, last_day: Str) {
+  for control in ["Give passes", "Every reader (1)"] { tab.click(control) }
+  tab.type("Last day to use them", last_day)
+  tab.click("Give")
+}
+
+test "a gift ends when its last day does, though the clocks change that night" with test_tabs {
+  play(() => {
+    (zone_name, last_day, end, shown) = each(
+      ("America/Santiago", "2027-04-03", "04-04 04:00:00", "Apr 3, 2027, 11:59 PM"),
+      ("America/Santiago", "2027-09-04", "09-05 04:00:00", "Sep 4, 2027, 11:59 PM"),
+      ("America/Nuuk", "2027-03-27", "03-28 01:00:00", "Mar 27, 2027, 10:59 PM"),
+      ("Africa/Cairo", "2027-10-28", "10-28 22:00:00", "Oct 28, 2027, 11:59 PM"),
+      ("America/New_York", "2027-03-14", "03-15 04:00:00", "Mar 14, 2027, 11:59 PM"),
+    )
+
+    _ = joined("ann")
+    tab = open_gifts_in(zone_name)
+    give_until(tab, last_day)
+    expect tab.texts(css("tbody td"))[4] == shown
+    tab.close()
+
+    // The episodes are new, so only a gift pass opens them.
+    move_clock(utc(end) - 1m - Clock.now())
+    (editor, ann) = (signed_in("admin"), signed_in("ann"))
+    tides = create_serial(editor)
+    for title in ["Ebb", "Slack"] { post_episode(editor, tides, title) }
+    move_clock(utc(end) - 1s - Clock.now())
+    open_run(ann, tides, 1, 1)
+    move_clock(utc(end) - Clock.now())
+    expect previewed(ann, tides, 2, 2) == "short: 1 locked, 0 gifts"
+  })
+}
+
+test "the calendar's last day is accepted, on either side of Greenwich" with test_tabs {
+  play(() => {
+    _ = joined("ann")
+    tab = open_gifts_in(each("UTC", "Pacific/Kiritimati", "America/Santiago", "Etc/GMT+12"))
+    give_until(tab, "9999-12-31")
+    expect tab.texts(css("tbody td"))[4] == "Dec 31, 9999, 11:59 PM"
+  })
+}
