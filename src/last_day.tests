@@ -1,5 +1,6 @@
 // When a gift ends, by the last day that an editor chose and the zone that their device is in.
 import test_tabs { BrowserTab, css, open_blank_tab }
+import tzdata
 import server/scenarios { move_clock }
 import ./account { joined, sign_in_by_form, signed_in }
 import ./gifts
@@ -57,5 +58,40 @@ test "the calendar's last day is accepted, on either side of Greenwich" with tes
     tab = open_gifts_in(each("UTC", "Pacific/Kiritimati", "America/Santiago", "Etc/GMT+12"))
     give_until(tab, "9999-12-31")
     expect tab.texts(css("tbody td"))[4] == "Dec 31, 9999, 11:59 PM"
+  })
+}
+
+// Returns a zone and a moment for each way that the world's clocks change in the rest of 2027, by
+// the time that they show then and how far they move.
+fn kinds_of_change() -> List<(Text, Moment)> {
+  var kinds = Map<Text, (Text, Moment)>()
+  for name in tzdata.names() {
+    clocks = tzdata.load(name) else never
+    var after = utc("03-04 00:00:00")
+    while clocks.next_change(after) is some(change) and change < utc("12-31 00:00:00") {
+      jump = clocks.offset_at(change).seconds - clocks.offset_at(change - 1ms).seconds
+      _ = kinds.get_or_insert("{clocks.to_local(change).time} {jump}", (Text(name), change))
+      after = change
+    }
+  }
+
+  kinds.values()
+}
+
+// The page goes by the browser's rules for a zone, and this by the server's.
+test "around every kind of clock change, a gift lasts to the last millisecond of its day"
+    with test_tabs {
+  set_time_limit(3m)
+  (zone_name, change) = each(kinds_of_change())
+  clocks = tzdata.load(zone_name) else never
+  play(() => {
+    (editor, _, tab) = (signed_in("admin"), joined("ann"), open_gifts_in(zone_name))
+    for moment in [change - 24h, change, change + 24h] {
+      last_day = clocks.to_local(moment).date
+      give_until(tab, "{last_day}")
+      expires_at = editor.send(Server.gifts.given())[0].expires_at
+      expect clocks.to_local(expires_at).date == last_day
+      for later in [1ms, 30m, 1h, 2h] { expect last_day < clocks.to_local(expires_at + later).date }
+    }
   })
 }
