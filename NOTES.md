@@ -46,7 +46,7 @@ Settled by the owner:
 - An account has no quota but Stet's, of 100,000 saves a day.
 - Reading times assume spaces between words.
 - An episode is "older" by its age. The editor says for how many days a serial's episodes are new, and only a gift pass opens one until then.
-- A gift pass ends at the end of its expiry date, in the time zone of the editor who gave it. Readers see that moment in their own.
+- A gift pass ends when its last day is finally over in the time zone of the editor who gave it, even if the clocks change that night. Its expiry is that day's last millisecond, which readers see in their own zone, and it never moves.
 - A request that arrives at the very moment of a slot comes after it.
 - Moving a schedule's time to later on a day whose slot has passed gives that day a second slot.
 - Editors see slots in their own time zone, as readers do.

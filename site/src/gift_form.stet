@@ -10,7 +10,15 @@ import ../../src/library { ShelvedSerial }
 import ./layout { Field }
 import ./reader_picker { ReaderPicker }
 
-const end_of_day = time.TimeOfDay { hour: 23, minute: 59, second: 59, ms: 999 }
+// Returns the last millisecond at which this device's clock shows the day. If the clocks change
+// that night, 23:59 may come twice or never. So this works back from when the day is over in every
+// zone, by quarter hours, which all offsets and changes keep to.
+fn last_moment_of(day: time.Date) -> Moment? {
+  midnight = day.start_of_day() + 24h
+  var moment = midnight + 12h - 1ms
+  while midnight <= moment + (try locale.utc_offset(moment)) { moment -= 15m }
+  moment
+}
 
 pub view GiftDialog(readers: [Reader], other_emails: [Text], serials: [ShelvedSerial], on.close) {
   var is_for_everyone = false
@@ -30,8 +38,8 @@ pub view GiftDialog(readers: [Reader], other_emails: [Text], serials: [ShelvedSe
       )
     }
 
-    expires_at = locale.moment_at(last_day, end_of_day)
-      else fail calls.invalid("This device's time zone isn't known.")
+    expires_at =
+      last_moment_of(last_day) else fail calls.invalid("This device's time zone isn't known.")
     to: Recipients = if @is_for_everyone {
       :everyone
     } else {
