@@ -1,7 +1,7 @@
 # Notes
 
 ## Open questions
-None.
+- Should an address that's exactly someone's, but can't be picked, still list the longer addresses that begin with it? With Ann already picked or disabled, ann@example.com would list only Annie's ann@example.com.au, and Enter would pick her. So for now it lists nobody.
 
 ## Rules that always hold
 Who may see and do what:
@@ -17,7 +17,7 @@ Who may see and do what:
 Passes and episodes:
 - A reader never sees the text of a locked episode, or anything of a draft.
 - A run opens whole or not at all, and episodes that are already open cost nothing.
-- A run takes the soonest-expiring passes that can cover it, and is never refused if the reader's passes can cover it.
+- A run takes the soonest-expiring passes that can cover it, and is never refused for want of passes if the reader's can cover it.
 - Confirming spends exactly the passes that the preview showed, or nothing.
 - No pass is ever spent on an episode while it's in the sample.
 - Typing a reader's whole address for a gift never picks someone else.
@@ -85,9 +85,20 @@ The rest:
 - Changing the waiting period redraws the periods, so an unspent free pass's expiry may move. A reader who is waiting still gets their next pass when they were told. The new periods count from the expiry of the last free pass that the reader spent, or from the serial's creation if they've spent none.
 - Changing how long episodes are new only affects those that are posted afterwards.
 - An episode is written as a draft, of up to 100,000 characters, and gets the next number when it's posted. Its title and text can be corrected later.
-- What an editor has typed in an episode or a serial's details stays on their device until they save or discard it, and Cancel asks first.
+- What an editor has typed in an episode or a serial's details stays on their device until they save it, discard it or sign out, or their session ends. Cancel asks first.
 - Signing out, from the menu or after setting a password, asks first just when the device has such writing, and says where each piece is. That holds for an editor who has since been demoted too. Agreeing erases it, and declining keeps them signed in.
 - A long word wraps wherever it's shown, so no screen is wider than a phone. Only a cover, a select, the name in the menu and the three lines of blurb on a library card cut theirs short.
 - A locked episode shows its title, its dates and its reading time, at 230 words a minute.
-- Times are shown without their seconds, so a free pass can arrive, or an episode accept one, up to a minute after the time that's shown.
-- A reader's bookmark is the open episode that they last looked at. If it can't be saved, they read on and aren't told, even after a reload.
+- A reader's bookmark is the open episode that they last went to. If it can't be saved, they read on and aren't told, even after a reload.
+
+Limits:
+- Going back to a tab that already shows an episode doesn't move the bookmark, which stays at the one that was gone to last, in any tab.
+- Every text is set from left to right, so an episode in Arabic or Hebrew has its large first letter and its last full stops at the wrong ends of their lines.
+- Searching spent passes finds an episode by its title, and not by its number.
+- Once an editor's session has ended, a reload or someone else's signing in may erase their unsaved writing, with no question.
+- If a device has no room to store writing, its tab says so, and only that tab knows to ask before signing out.
+- A draft is posted as it was last saved, with no mention of an unsaved rewrite. That stays on the device at the draft's old edit address, which no link leads to.
+- Someone whose invitation has expired can't join by themselves, and has to be invited again.
+- A gift for more than three readers shows only how many got it, so editors can't see or search for who did.
+- Times are shown without their seconds. So a free pass can arrive, or an episode accept one, up to a minute after the time that's shown, and until then a preview takes a gift pass.
+- A run of over some 8,000 episodes, or fewer if their titles are long and aren't ASCII, previews as ready but is refused as too large a request. It has to be opened in parts.

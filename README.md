@@ -1,15 +1,15 @@
 # Lamplight
 
-A serial fiction site. Editors write episodes, post them by hand or queue them for a weekly schedule, and give readers gift passes that expire. Readers also get a free pass after each waiting period, good for older episodes. A reader ticks a run of episodes, previews the passes that it would take, and confirms to open it for good. They're also told when the next episode comes. An editor can make a serial's first episodes a sample, which needs no pass. NOTES.md has the rules.
+A serial fiction site. Editors write episodes, post them by hand or queue them for a weekly schedule, and give readers gift passes that expire. Readers also get a free pass after each waiting period, good for older episodes. A reader ticks a run of episodes, previews the passes that it would take, and confirms to open it for good. They're also told when the next episode comes. An editor can make a serial's first episodes a sample, which needs no pass. NOTES.md has the rules and the known limits.
 
     ADMIN_EMAIL=you@example.com ADMIN_PASSWORD=… stet run --watch   # then open http://127.0.0.1:8081
 
-Sign in with those to create a serial, or to make others editors. Anyone can join as a reader, with a code that's mailed to them, which `stet run` prints. Editors can invite and disable readers, and admins can demote or disable each other.
+Sign in with those to create a serial, or to make others editors. People join as readers with a code that's mailed to them, which `stet run` prints. Someone whose invitation has expired has to be invited again. Editors can invite and disable readers, and admins can demote or disable each other.
 
 To check it, run `stet prove` and `stet test --scripts`. The tests and `stet run --watch` need Node 22.15 or later, a few page tests need Chromium, and one script needs Python 3.
 
 ## What's proved, and what's only tested
-The proofs are about the server, and none covers the page. A slot is a time at which a schedule posts the first queued draft.
+The proofs are about the server, apart from one about signing out. A slot is a time at which a schedule posts the first queued draft.
 
 **Proved of every change that the server can make,** and also checked before each is saved
 - No gift pass or free pass is spent twice, and each one that's spent opens exactly one episode.
@@ -33,19 +33,22 @@ The proofs are about the server, and none covers the page. A slot is a time at w
 - Queuing puts a draft at the end, unless it's already queued, taking one out leaves the rest in order, and a move loses or adds none.
 - Changing, moving, taking out or deleting a draft whose slot has come is refused. That's proved while the draft is waiting to be posted, and tested for afterwards.
 - A confirmation is accepted just when a fresh preview would show the same episodes and passes. It spends exactly those passes, opens all of the run that isn't in the sample, and changes nothing else. One that's refused changes nothing.
-- A reader can bookmark any posted episode in the sample, which opens it for good, starts no wait and spends no pass. Being sent its text isn't enough to keep it.
-- An episode's saved text goes to editors, to readers who have opened it, and to every reader while it's in the sample. Nobody else gets any.
+- A reader can open any posted episode in the sample, which starts no wait and spends no pass. An editor's call opens nothing, and nor does a bookmark.
+- An episode's saved text goes to editors, and to readers for whom it's saved as open. Nobody else gets any, even while it's in the sample. So a reader keeps every episode whose text they've been sent.
 - A draft or a correction is saved as it was sent. Posting saves the text that the editor saw, and uses up that draft.
 - Nothing that a reader is told about serials, episodes, passes, runs or bookmarks is taken from a locked text or a draft, apart from a posted episode's title and reading time. That an editor's save copies no writing to where readers can see it is only tested.
 - All that a reader learns from a queue is when its first draft comes, and not which drafts are in it or how many.
 - A gift has the serial, count and moment of expiry that the editor's page sent. Working out that moment from the last day that they chose is only tested.
 - A gift for chosen readers goes to all of them and nobody else. One for every reader goes to each who isn't disabled or only invited. Taking it back touches no other gift.
 
+**Proved of the page**
+- No screen signs out unless it has first found no unsaved writing, or had a yes to a question. That it finds all the writing, and that the question is about that, is only tested. This rests on Stet's experimental model of a page.
+
 **Where the proofs stop**
 - They're about calls that end, so they don't rule out a panic, which gets a 500 and saves nothing.
 - They take Stet's word for its store, for who is signed in and what time it is, and for sending the reply that a call returns.
 - They don't show that a slot falls on the right day or time, but only that each is later than the last.
-- A request of over 2 MB is refused before any call. So a run of over some 8,000 episodes, or fewer if their titles are long and aren't ASCII, has to be opened in parts.
+- A request of over 2 MB is refused before any call, so a huge run has to be opened in parts.
 - The proof about hidden writing covers the calls that src/privacy.stet lists, and a test fails if a new one is missing there. The compiler checks that only three functions can look inside saved writing: two in src/access.stet, and `posting.catch_up`, which returns nothing.
 - Data that another release saved is only checked, when the server starts, and only against the rules in `State.invariants`.
 
@@ -55,7 +58,9 @@ The proofs are about the server, and none covers the page. A slot is a time at w
 - That the job runs within five seconds of a slot, and after a restart, a crash or a disk fault.
 - That a schedule is saved as it was given or refused at its field, where a moved draft lands, the numbers and slots that editors are shown, and the date on the library card and at the end of the latest episode.
 - Which older episode gets the free pass, and which of two gifts goes first if they tie in every way.
-- That the page saves a bookmark when a reader goes to a sample episode, which is what lets them keep it. Also that sampling is left out of the spent passes and the editors' counts, that a preview counts the sample episodes that it skips, and that a visitor is refused a sample.
+- That the page opens a sample episode just when a reader goes to it, says so if it can't, and never warns a reader of an unsaved bookmark or visit. Also that a text that's been sent outlasts a power cut, that sampling is left out of the spent passes and the editors' counts, that a preview counts the sample episodes that it skips, and that a visitor is refused a sample.
+- That typing a whole address picks nobody else, and that a gift ends with its last day around every kind of clock change in 2027.
+- That every screen fits a phone that's 390 pixels wide, with the longest words that are allowed.
 - That a gift for every reader leaves out editors, and those who are disabled or only invited.
 - That a serial's details are saved as the editor gave them, that one saved before there were samples has a sample of 0, and that deleting a draft removes just that one.
 - That an editor's valid calls are accepted, and that a reader is refused the editors' queries.
@@ -70,7 +75,7 @@ src/sequences.tests also plays drawn sequences of 300 posts, gifts, take-backs, 
 - src/slots.stet works out a schedule's slots, and src/posting.stet posts at them. src/schedules.stet and src/queues.stet have the editors' calls.
 - src/state.stet has the saved data and the rules for every change, and src/access.stet says who may see what.
 - src/holdings.stet, src/run_spec.stet and src/posting_spec.stet define the words that the claims use, and src/proofs/ has their lemmas.
-- site/src/ is the page, which starts in app.stet. share/ has what both sides use.
+- site/src/ is the page, which starts in app.stet. Its visits.stet saves what reading changes, and sign_out.stet asks before writing is erased. share/ has what both sides use.
 
 The page uses Stet's look, data_table, sortable, dialog, toasts, menus, combobox, drafts, relative_time, avatar and icons. The episode list and a preview's steps don't use data_table, since they have to stay in reading order and a run can have no gaps, which its sorting and free selection would break. The People screen keeps the starter's list.
 
