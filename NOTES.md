@@ -85,7 +85,7 @@ The rest:
 - Changing the waiting period redraws the periods, so an unspent free pass's expiry may move. A reader who is waiting still gets their next pass when they were told. The new periods count from the expiry of the last free pass that the reader spent, or from the serial's creation if they've spent none.
 - Changing how long episodes are new only affects those that are posted afterwards.
 - An episode is written as a draft, of up to 100,000 characters, and gets the next number when it's posted. Its title and text can be corrected later.
-- What an editor has typed in an episode or a serial's details stays on their device until they save it, discard it or sign out, or their session ends. Cancel asks first.
+- What an editor has typed in an episode or a serial's details stays on their device until they save it, discard it or sign out, within the limits below. Cancel asks first.
 - Signing out, from the menu or after setting a password, asks first just when the device has such writing, and says where each piece is. That holds for an editor who has since been demoted too. Agreeing erases it, and declining keeps them signed in.
 - A long word wraps wherever it's shown, so no screen is wider than a phone. Only a cover, a select, the name in the menu and the three lines of blurb on a library card cut theirs short.
 - A locked episode shows its title, its dates and its reading time, at 230 words a minute.

@@ -34,7 +34,7 @@ The proofs are about the server, apart from one about signing out. A slot is a t
 - Changing, moving, taking out or deleting a draft whose slot has come is refused. That's proved while the draft is waiting to be posted, and tested for afterwards.
 - A confirmation is accepted just when a fresh preview would show the same episodes and passes. It spends exactly those passes, opens all of the run that isn't in the sample, and changes nothing else. One that's refused changes nothing.
 - A reader can open any posted episode in the sample, which starts no wait and spends no pass. An editor's call opens nothing, and nor does a bookmark.
-- An episode's saved text goes to editors, and to readers for whom it's saved as open. Nobody else gets any, even while it's in the sample. So a reader keeps every episode whose text they've been sent.
+- An episode's saved text goes to editors, and to readers for whom it's saved as open. Nobody else gets any, even while it's in the sample. So someone keeps every episode whose text they were sent as a reader.
 - A draft or a correction is saved as it was sent. Posting saves the text that the editor saw, and uses up that draft.
 - Nothing that a reader is told about serials, episodes, passes, runs or bookmarks is taken from a locked text or a draft, apart from a posted episode's title and reading time. That an editor's save copies no writing to where readers can see it is only tested.
 - All that a reader learns from a queue is when its first draft comes, and not which drafts are in it or how many.
