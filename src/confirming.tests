@@ -1,30 +1,19 @@
 // What happens between a preview and its confirmation: time passes, passes come and go, other tabs
 // act, and the network or the server fails.
-import calls { ExportCall, Seen }
+import calls { Seen }
 import tasks
 import test_tabs { css }
-import server/scenarios { TestClient, anonymous, kill, start, wait }
+import server/scenarios { anonymous, kill, start, wait }
 import ./account { joined, signed_in }
 import ./gifts
-import ./helpers { create_serial, give_passes, plan_for, post_episode, publish_tides }
+import ./helpers {
+  confirmation, create_serial, give_passes, plan_for, post_episode, publish_tides, standing,
+}
 import ./library
 import ./main { play }
 import ./runs
-import ./wallet
 
 with scenarios
-
-pub fn confirmation(reader: TestClient, serial_id: Str, first: Int, last: Int) -> ExportCall<()> {
-  Server.runs.confirm(Seen.of(plan_for(reader, serial_id, first, last)))
-}
-
-// Says which episodes are open, and which passes are left.
-pub fn standing(reader: TestClient, serial_id: Str) -> Text {
-  episodes = reader.send(Server.library.serial_page(serial_id)).episodes
-  open = episodes.filter(it => it.is_open).map(it => "{it.number}").join(" ")
-  passes = reader.send(Server.wallet.for_serial(serial_id))
-  "open [{open}], free {Int(passes.free is :ready(_))}, gifts {passes.gifts.sum(it => it.count)}"
-}
 
 test "confirming again spends nothing, even after a restart" {
   play(() => {

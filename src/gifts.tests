@@ -1,7 +1,7 @@
-import test_tabs { css, open_blank_tab }
+import test_tabs { css }
 import server/scenarios { wait }
-import ./account { join_as, joined, sign_in_by_form, signed_in }
-import ./helpers { create_serial, give_passes, reader_id }
+import ./account { join_as, joined, signed_in }
+import ./helpers { create_serial, give_passes, open_admin_tab, reader_id }
 import ./main { play }
 import ./people { invited }
 
@@ -65,10 +65,7 @@ test "an editor gives passes until the end of their own day, and takes them back
   play(() => {
     (editor, _, _) = (signed_in("admin"), joined("ann"), joined("bo"))
     _ = create_serial(editor)
-    tab = open_blank_tab()
-    tab.set_time_zone("America/New_York")
-    tab.visit("/gifts")
-    sign_in_by_form(tab, "admin", "a-password")
+    tab = open_admin_tab("/gifts", "America/New_York")
     expect tab.is_visible("No passes have been given yet.")
     tab.click("Give passes")
     tab.type("Readers", "bo")

@@ -1,10 +1,13 @@
-// What the scenes share.
+// What the scenes share, apart from the people in them. Those come from the starter's account.tests
+// and people.tests.
 import calls { Edit, ExportCall, Seen }
+import test_tabs { BrowserTab, open_blank_tab }
 import time
 import server/scenarios { TestClient, move_clock, wait }
 import ../share/episode { Manuscript }
 import ../share/schedule { Schedule }
 import ../share/serial { SampleSize, SerialDetails, Title }
+import ./account { sign_in_by_form }
 import ./gifts { PassCount, Terms }
 import ./library
 import ./queues
@@ -12,11 +15,39 @@ import ./reading
 import ./runs { Plan, Run }
 import ./schedules
 import ./serials
+import ./wallet
 import ./writing { ShownDraft }
+
+// Signs the admin in at this address, on a device that's in this time zone.
+pub fn open_admin_tab(address: Str, zone: Str) -> BrowserTab {
+  tab = open_blank_tab()
+  tab.set_time_zone(zone)
+  tab.visit(address)
+  sign_in_by_form(tab, "admin", "a-password")
+  tab
+}
+
+// ## Serials and episodes
 
 // Its free passes come every 24 hours, and its episodes are new for 7 days. Returns its id.
 pub fn create_serial(editor: TestClient, title: Title = "Tides") -> Text {
   editor.send(Server.serials.create(SerialDetails { title, author: "Ines", blurb: "" }))
+}
+
+// Returns the call without sending it, so that a scene can choose its moment.
+pub fn details_change(
+  editor: TestClient,
+  serial_id: Str,
+  make_edit: fn(edit SerialDetails),
+) -> ExportCall<SerialDetails> {
+  saved = editor.send(Server.serials.details_of(serial_id))
+  var changed = copy saved
+  make_edit(edit changed)
+  Server.serials.update(serial_id, Edit.of(saved, changed))
+}
+
+pub fn change_details(editor: TestClient, serial_id: Str, make_edit: fn(edit SerialDetails)) {
+  _ = editor.send(details_change(editor, serial_id, make_edit))
 }
 
 pub fn write_draft(editor: TestClient, serial_id: Str, title: Title) -> ShownDraft {
@@ -28,6 +59,18 @@ pub fn write_draft(editor: TestClient, serial_id: Str, title: Title) -> ShownDra
 pub fn post_episode(editor: TestClient, serial_id: Str, title: Title) {
   editor.send(Server.writing.post(serial_id, Seen.of(write_draft(editor, serial_id, title))))
 }
+
+// Posts three episodes on March 1, and two more a week later. So it returns just after 09:00 on
+// March 8, when a waiting period has just begun, 1 to 3 are older, and 4 and 5 are new.
+pub fn publish_tides(editor: TestClient) -> Text {
+  tides = create_serial(editor)
+  for title in ["Ebb", "Slack", "Flood"] { post_episode(editor, tides, title) }
+  wait(24h * 7)
+  for title in ["Surge", "Wrack"] { post_episode(editor, tides, title) }
+  tides
+}
+
+// ## Passes and runs
 
 pub fn reader_id(editor: TestClient, name: Str) -> Text {
   (editor.send(Server.gifts.readers()).first_where(reader => reader.name == name) else never).id
@@ -44,14 +87,26 @@ pub fn give_passes(
   _ = editor.send(Server.gifts.give(:chosen([reader_id(editor, name)]), terms))
 }
 
-// Posts three episodes on March 1, and two more a week later. So it returns just after 09:00 on
-// March 8, when a waiting period has just begun, 1 to 3 are older, and 4 and 5 are new.
-pub fn publish_tides(editor: TestClient) -> Text {
-  tides = create_serial(editor)
-  for title in ["Ebb", "Slack", "Flood"] { post_episode(editor, tides, title) }
-  wait(24h * 7)
-  for title in ["Surge", "Wrack"] { post_episode(editor, tides, title) }
-  tides
+// Says which episodes are open, and which passes are left.
+pub fn standing(reader: TestClient, serial_id: Str) -> Text {
+  episodes = reader.send(Server.library.serial_page(serial_id)).episodes
+  open = episodes.filter(it => it.is_open).map(it => "{it.number}").join(" ")
+  passes = reader.send(Server.wallet.for_serial(serial_id))
+  "open [{open}], free {Int(passes.free is :ready(_))}, gifts {passes.gifts.sum(it => it.count)}"
+}
+
+// Describes a preview, with each pass's kind and the hours until it expires, rounded up.
+pub fn previewed(reader: TestClient, serial_id: Str, first: Int, last: Int) -> Text {
+  match reader.send(Server.runs.preview(Run { serial_id, first, last })) {
+    :already_open => "open"
+    :short(shortfall) => "short: {shortfall.locked} locked, {shortfall.gift_passes} gifts"
+    :ready(plan) => plan.steps
+      .map(step => {
+        kind = if step.pass is :free(_) { "free" } else { "gift" }
+        "{step.number} {kind} {(step.pass.expiry() - Clock.now()).round_up(1h) / 1h}h"
+      })
+      .join(", ")
+  }
 }
 
 pub fn plan_for(reader: TestClient, serial_id: Str, first: Int, last: Int) -> Plan {
@@ -60,23 +115,18 @@ pub fn plan_for(reader: TestClient, serial_id: Str, first: Int, last: Int) -> Pl
   plan
 }
 
+pub fn confirmation(reader: TestClient, serial_id: Str, first: Int, last: Int) -> ExportCall<()> {
+  Server.runs.confirm(Seen.of(plan_for(reader, serial_id, first, last)))
+}
+
 pub fn open_run(reader: TestClient, serial_id: Str, first: Int, last: Int) {
-  reader.send(Server.runs.confirm(Seen.of(plan_for(reader, serial_id, first, last))))
+  reader.send(confirmation(reader, serial_id, first, last))
 }
 
 // ## Samples
 
-pub fn sample_change(
-  editor: TestClient,
-  serial_id: Str,
-  sample: SampleSize,
-) -> ExportCall<SerialDetails> {
-  saved = editor.send(Server.serials.details_of(serial_id))
-  Server.serials.update(serial_id, Edit.of(saved, SerialDetails { ..saved, sample }))
-}
-
 pub fn set_sample(editor: TestClient, serial_id: Str, sample: SampleSize) {
-  _ = editor.send(sample_change(editor, serial_id, sample))
+  change_details(editor, serial_id, it => { it.sample = sample })
 }
 
 // As `publish_tides`, with a sample of 2. Ann, who has to have joined, gets one gift pass.
@@ -152,3 +202,7 @@ pub fn arrivals(client: TestClient, serial_id: Str) -> List<Text> {
     it => "{it.number} {it.title} {brief(it.posted_at)}, free {brief(it.free_from)}"
   )
 }
+
+// What `arrivals` gives for the first two slots after `queue_tides`.
+pub const anchor_as_6 = "6 Anchor 03-11 23:00, free 03-18 23:00"
+pub const buoy_as_7 = "7 Buoy 03-15 22:00, free 03-22 22:00"

@@ -1,22 +1,13 @@
 // When a gift ends, by the last day that an editor chose and the zone that their device is in.
-import test_tabs { BrowserTab, css, open_blank_tab }
+import test_tabs { BrowserTab, css }
 import tzdata
 import server/scenarios { move_clock }
-import ./account { joined, sign_in_by_form, signed_in }
+import ./account { joined, signed_in }
 import ./gifts
-import ./helpers { create_serial, open_run, post_episode, utc }
+import ./helpers { create_serial, open_admin_tab, open_run, post_episode, previewed, utc }
 import ./main { play }
-import ./runs { previewed }
 
 with scenarios
-
-fn open_gifts_in(zone_name: Str) -> BrowserTab {
-  tab = open_blank_tab()
-  tab.set_time_zone(zone_name)
-  tab.visit("/gifts")
-  sign_in_by_form(tab, "admin", "a-password")
-  tab
-}
 
 fn give_until(tab: BrowserTab, last_day: Str) {
   for control in ["Give passes", "Every reader (1)"] { tab.click(control) }
@@ -35,7 +26,7 @@ test "a gift ends when its last day does, though the clocks change that night" w
     )
 
     _ = joined("ann")
-    tab = open_gifts_in(zone_name)
+    tab = open_admin_tab("/gifts", zone_name)
     give_until(tab, last_day)
     expect tab.texts(css("tbody td"))[4] == shown
     tab.close()
@@ -55,7 +46,10 @@ test "a gift ends when its last day does, though the clocks change that night" w
 test "the calendar's last day is accepted, on either side of Greenwich" with test_tabs {
   play(() => {
     _ = joined("ann")
-    tab = open_gifts_in(each("UTC", "Pacific/Kiritimati", "America/Santiago", "Etc/GMT+12"))
+    tab = open_admin_tab(
+      "/gifts",
+      each("UTC", "Pacific/Kiritimati", "America/Santiago", "Etc/GMT+12"),
+    )
     give_until(tab, "9999-12-31")
     expect tab.texts(css("tbody td"))[4] == "Dec 31, 9999, 11:59 PM"
   })
@@ -85,7 +79,7 @@ test "around every kind of clock change, a gift lasts to the last millisecond of
   (zone_name, change) = each(kinds_of_change())
   clocks = tzdata.load(zone_name) else never
   play(() => {
-    (editor, _, tab) = (signed_in("admin"), joined("ann"), open_gifts_in(zone_name))
+    (editor, _, tab) = (signed_in("admin"), joined("ann"), open_admin_tab("/gifts", zone_name))
     for moment in [change - 24h, change, change + 24h] {
       last_day = clocks.to_local(moment).date
       give_until(tab, "{last_day}")

@@ -2,11 +2,10 @@ import calls { Edit, Seen }
 import time
 import server/scenarios { TestClient, kill, power_loss, start, wait }
 import ../share/schedule { Schedule }
-import ../share/serial { SerialDetails }
 import ./account { joined, signed_in }
 import ./helpers {
-  arrivals, give_passes, plan_for, queue_draft, queue_tides, queued, set_schedule, skip_to,
-  twice_weekly,
+  anchor_as_6, arrivals, buoy_as_7, change_details, give_passes, plan_for, queue_draft, queue_tides,
+  queued, set_schedule, skip_to, twice_weekly,
 }
 import ./library
 import ./main { play }
@@ -14,13 +13,9 @@ import ./people { invited }
 import ./queues
 import ./reading
 import ./runs
-import ./serials
 import ./writing
 
 with scenarios
-
-const anchor_as_6 = "6 Anchor 03-11 23:00, free 03-18 23:00"
-const buoy_as_7 = "7 Buoy 03-15 22:00, free 03-22 22:00"
 
 // Nothing arrives until the slot, and this episode does within five seconds of it.
 fn expect_arrival(client: TestClient, serial_id: Str, episode: Str, slot: Str) {
@@ -41,9 +36,7 @@ test "a slot posts the draft as last saved, without its editor, and spoils no pr
     give_passes(editor, "ann", 3)
     rewriting = Edit.of(tides.anchor.manuscript, Manuscript { title: "Anchor", body: "Rewritten." })
     _ = editor.send(Server.writing.change_draft(tides.id, tides.anchor.id, rewriting))
-    details = editor.send(Server.serials.details_of(tides.id))
-    shortening = Edit.of(details, SerialDetails { ..details, new_days: 3 })
-    _ = editor.send(Server.serials.update(tides.id, shortening))
+    change_details(editor, tides.id, it => { it.new_days = 3 })
     admin.send(Server.people.set_disabled(editor_id, true))
 
     skip_to("03-11 22:59:59")

@@ -1,28 +1,14 @@
-import calls { Edit }
+import calls
 import test_tabs { css }
-import server/scenarios { TestClient, wait }
-import ../share/serial { SerialDetails }
+import server/scenarios { wait }
 import ./account { joined, signed_in }
-import ./helpers { create_serial, give_passes, open_run, post_episode, publish_tides }
+import ./helpers {
+  change_details, create_serial, give_passes, open_run, post_episode, previewed, publish_tides,
+}
 import ./main { play }
 import ./gifts
-import ./serials
 
 with scenarios
-
-// Describes a preview, with each pass's kind and the hours until it expires, rounded up.
-pub fn previewed(reader: TestClient, serial_id: Str, first: Int, last: Int) -> Text {
-  match reader.send(Server.runs.preview(Run { serial_id, first, last })) {
-    :already_open => "open"
-    :short(shortfall) => "short: {shortfall.locked} locked, {shortfall.gift_passes} gifts"
-    :ready(plan) => plan.steps
-      .map(step => {
-        kind = if step.pass is :free(_) { "free" } else { "gift" }
-        "{step.number} {kind} {(step.pass.expiry() - Clock.now()).round_up(1h) / 1h}h"
-      })
-      .join(", ")
-  }
-}
 
 test "a run takes the soonest passes, and skips what's open" {
   play(() => {
@@ -74,9 +60,7 @@ test "changing a serial's terms brings back no free pass, and moves no episode's
     (editor, ann) = (signed_in("admin"), joined("ann"))
     tides = publish_tides(editor)
     open_run(ann, tides, 1, 1)
-    details = editor.send(Server.serials.details_of(tides))
-    change = Edit.of(details, SerialDetails { ..details, wait_hours: 5, new_days: 0 })
-    _ = editor.send(Server.serials.update(tides, change))
+    change_details(editor, tides, it => { (it.wait_hours, it.new_days) = (5, 0) })
     wait(23h)
     expect previewed(ann, tides, 2, 2) == "short: 1 locked, 0 gifts"
     wait(1h)

@@ -4,15 +4,14 @@ import test_server { every_time }
 import test_tabs { css }
 import server/scenarios { anonymous, kill, power_loss, set_disk_fault, start, wait }
 import ./account { joined, signed_in }
-import ./confirming { confirmation, standing }
 import ./helpers {
-  brief, create_serial, give_passes, open_run, publish_tides, queue_draft, read_sample,
-  sample_change, sample_tides, set_sample, set_schedule, skip_to, twice_weekly,
+  brief, confirmation, create_serial, details_change, give_passes, open_run, previewed,
+  publish_tides, queue_draft, read_sample, sample_tides, set_sample, set_schedule, skip_to,
+  standing, twice_weekly,
 }
 import ./main { play }
 import ./people { invited }
 import ./reading
-import ./runs { previewed }
 import ./serials
 import ./wallet
 
@@ -303,7 +302,8 @@ test "a confirmation and a visit race with the raising of a sample" {
   play(() => {
     (editor, ann) = (signed_in("admin"), joined("ann"))
     tides = sample_tides(editor)
-    (confirming, raising) = (confirmation(ann, tides, 3, 4), sample_change(editor, tides, 3))
+    confirming = confirmation(ann, tides, 3, 4)
+    raising = details_change(editor, tides, it => { it.sample = 3 })
     simulate(only: [], () => {
       statuses = tasks.map_index(3, i => match i {
         0 => ann.post_call(confirming).status()

@@ -1,8 +1,8 @@
-import test_tabs { css, open_blank_tab }
+import test_tabs { css }
 import time
 import server/scenarios { kill, start }
-import ./account { joined, sign_in_by_form, signed_in }
-import ./helpers { create_serial, set_schedule, skip_to, twice_weekly, utc }
+import ./account { joined, signed_in }
+import ./helpers { create_serial, open_admin_tab, set_schedule, skip_to, twice_weekly, utc }
 import ./main { play }
 
 with scenarios
@@ -51,10 +51,7 @@ test "the form begins in the editor's zone, and shows the next slot before it's 
     editor = signed_in("admin")
     tides = create_serial(editor)
     skip_to("03-09 12:00:00")
-    tab = open_blank_tab()
-    tab.set_time_zone("America/New_York")
-    tab.visit("/serials/{tides}")
-    sign_in_by_form(tab, "admin", "a-password")
+    tab = open_admin_tab("/serials/{tides}", "America/New_York")
     tab.click("Schedule")
     expect tab.value("Time zone") == "America/New_York" and not tab.is_visible("Remove schedule")
     for day in ["Monday", "Thursday"] { tab.click(day) }

@@ -1,21 +1,22 @@
 // Plays long drawn sequences on the server and on the model in model.tests, and compares every
 // reply, and all that each reader can then see.
-import calls { Edit, Seen }
+import calls { Seen }
 import random
 import time
 import server/scenarios { TestClient, kill, move_clock, start }
 import ../share/schedule { Schedule, Weekday }
-import ../share/serial { SerialDetails, Title }
+import ../share/serial { Title }
 import ./account { joined, signed_in }
 import ./gifts { Terms }
-import ./helpers { create_serial, post_episode, queue_draft, reader_id, set_sample, set_schedule }
+import ./helpers {
+  change_details, create_serial, post_episode, queue_draft, reader_id, set_sample, set_schedule,
+}
 import ./library
 import ./main { play }
 import ./model { Model }
 import ./queues
 import ./reading
 import ./runs { Plan }
-import ./serials
 import ./wallet
 import ./writing
 
@@ -219,9 +220,10 @@ fn Game.wait(edit self, hours: Int) {
 
 fn Game.change_terms(edit self, serial: Int) {
   (wait_hours, new_days) = (@one_of([1, 6, 7, 24, 48]), @one_of([0, 1, 3]))
-  details = @editor.send(Server.serials.details_of(@serial_ids[serial]))
-  change = Edit.of(details, SerialDetails { ..details, wait_hours, new_days })
-  _ = @editor.send(Server.serials.update(@serial_ids[serial], change))
+  change_details(@editor, @serial_ids[serial], it => {
+    (it.wait_hours, it.new_days) = (wait_hours, new_days)
+  })
+
   @model.serials[serial].wait_hours = wait_hours
   @model.serials[serial].new_days = new_days
 }

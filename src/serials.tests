@@ -3,7 +3,7 @@ import test_tabs { css }
 import server/scenarios
 import ../share/serial { CoverColor, Genre }
 import ./account { joined, signed_in }
-import ./helpers { create_serial, give_passes, open_run, publish_tides, sample_change, set_sample }
+import ./helpers { create_serial, details_change, give_passes, open_run, publish_tides, set_sample }
 import ./main { play }
 import ./library
 
@@ -131,7 +131,8 @@ test "a reader can't change a sample" {
     (editor, ann) = (signed_in("admin"), joined("ann"))
     tides = create_serial(editor)
     set_sample(editor, tides, 2)
-    expect ann.send(sample_change(editor, tides, 5)) fails e and e.kind is :forbidden
+    raising = details_change(editor, tides, it => { it.sample = 5 })
+    expect ann.send(raising) fails e and e.kind is :forbidden
     expect editor.send(Server.serials.details_of(tides)).sample == 2
   })
 }

@@ -5,18 +5,18 @@ import tasks
 import server/scenarios { kill, set_disk_fault, start, wait }
 import ../share/episode { Manuscript }
 import ../share/schedule { Schedule }
-import ../share/serial { SerialDetails }
 import ./account { signed_in }
-import ./helpers { QueuedTides, arrivals, queue_tides, queued, set_schedule, skip_to, twice_weekly }
+import ./helpers {
+  QueuedTides, anchor_as_6, arrivals, buoy_as_7, details_change, queue_tides, queued, set_schedule,
+  skip_to, twice_weekly,
+}
 import ./main { play }
 import ./queues
 import ./reading
-import ./serials
 import ./writing
 
 with scenarios
 
-const anchor_as_6 = "6 Anchor 03-11 23:00, free 03-18 23:00"
 const rest_of_queue: List<Text> = ["7 Buoy 03-15 22:00", "8 Cove 03-18 22:00"]
 
 fn rewriting(tides: QueuedTides) -> ExportCall<Manuscript> {
@@ -66,23 +66,20 @@ test "an edit that gets in ahead of the job doesn't affect the slots that have p
   play(() => {
     editor = signed_in("admin")
     tides = queue_tides(editor)
-    details = editor.send(Server.serials.details_of(tides.id))
+    shortening = details_change(editor, tides.id, it => { it.new_days = 0 })
     skip_to("03-16 12:00:00")
     expect arrivals(editor, tides.id) == []
     match each(0..4) {
       0 => set_schedule(editor, tides.id, none)
       1 => set_schedule(editor, tides.id, Schedule { ..twice_weekly, weekdays: [:friday] })
-      2 => _ = editor.send(Server.serials.update(tides.id, Edit.of(details, SerialDetails {
-        ..details,
-        new_days: 0,
-      })))
+      2 => _ = editor.send(shortening)
       else => editor.send(Server.writing.post(tides.id, Seen.of(writing.ShownDraft {
         ..tides.cove,
         number: 8,
       })))
     }
 
-    expect arrivals(editor, tides.id)[..2] == [anchor_as_6, "7 Buoy 03-15 22:00, free 03-22 22:00"]
+    expect arrivals(editor, tides.id)[..2] == [anchor_as_6, buoy_as_7]
   })
 }
 
@@ -124,7 +121,7 @@ test "each slot posts once, even if the server crashes or its disk fails" {
     })
 
     wait(2m)
-    expect arrivals(editor, tides.id) == [anchor_as_6, "7 Buoy 03-15 22:00, free 03-22 22:00"]
+    expect arrivals(editor, tides.id) == [anchor_as_6, buoy_as_7]
     expect editor.send(Server.reading.text(tides.id, 7)) == "The text of Buoy."
     expect queued(editor, tides.id) == ["8 Cove 03-18 22:00"]
   })
