@@ -55,7 +55,7 @@ test "there's no slot in an unknown zone, or past the calendar's end" {
   expect next_two(last_friday, "2027-03-09T12:00:00Z") == []
 }
 
-// Cron treats clock changes as the ticket does, and was written by someone else.
+// Cron treats clock changes as a schedule does, and was written by someone else.
 test "every zone's slots agree with cron's around its clock changes" {
   set_time_limit(2m)
   for name in tzdata.names() {

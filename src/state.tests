@@ -10,20 +10,18 @@ const period_end = Moment.epoch() + 24h * 12
 
 // Tides has three episodes, of which the last is new. Ann has a gift of two passes, and three that
 // are no good. Cy has just spent a free pass.
-fn sample_state() -> State {
-  var sample = State {}
+fn tides_state() -> State {
+  var db = State {}
   details = SerialDetails { title: "Tides", author: "Ines", blurb: "" }
-  sample.serials.put("tides", Serial { details, created_at: Moment.epoch() })
-  for number in 1..=3 {
-    post(edit sample, number, free_from: now + 1h * (number - 2))
-  }
+  db.serials.put("tides", Serial { details, created_at: Moment.epoch() })
+  for number in 1..=3 { post(edit db, number, free_from: now + 1h * (number - 2)) }
 
-  give(edit sample, "ann", "welcome", good_gift)
-  give(edit sample, "ann", "expired", Gift { ..good_gift, expires_at: now })
-  give(edit sample, "ann", "taken back", Gift { ..good_gift, is_taken_back: true })
-  give(edit sample, "ann", "elsewhere", Gift { ..good_gift, serial_id: "other" })
-  spend_free(edit sample, "cy", 1)
-  sample
+  give(edit db, "ann", "welcome", good_gift)
+  give(edit db, "ann", "expired", Gift { ..good_gift, expires_at: now })
+  give(edit db, "ann", "taken back", Gift { ..good_gift, is_taken_back: true })
+  give(edit db, "ann", "elsewhere", Gift { ..good_gift, serial_id: "other" })
+  spend_free(edit db, "cy", 1)
+  db
 }
 
 fn open(edit db: State, reader_id: Str, number: Int, paid_with: Payment) {
@@ -61,7 +59,7 @@ fn post(edit db: State, number: Int, free_from: Moment, posted_at: Moment = now)
 
 // Returns the name of the rule that stops `user_id` from making this edit. Only Eve is an editor.
 fn refusal(user_id: Str, make_edit: fn(edit State)) -> Text? {
-  refusal_from(sample_state(), user_id, make_edit)
+  refusal_from(tides_state(), user_id, make_edit)
 }
 
 fn refusal_from(before: State, user_id: Str, make_edit: fn(edit State)) -> Text? {
@@ -204,7 +202,7 @@ fn set_sample(edit db: State, sample: SampleSize) {
 
 // The same as `refusal`, while the first episode is in the sample.
 fn refusal_with_sample(user_id: Str, make_edit: fn(edit State)) -> Text? {
-  var before = sample_state()
+  var before = tides_state()
   set_sample(edit before, 1)
   refusal_from(before, user_id, make_edit)
 }
@@ -237,15 +235,15 @@ const coming_slot = last_slot + 24h * 4
 
 // Anchor and Buoy are queued, and Anchor is overdue. Dune is a plain draft.
 fn queued_state() -> State {
-  var sample = sample_state()
-  for id in ["anchor", "buoy", "dune"] { write(edit sample, id, "The text.") }
-  sample.queues.put("tides", Queue {
+  var db = tides_state()
+  for id in ["anchor", "buoy", "dune"] { write(edit db, id, "The text.") }
+  db.queues.put("tides", Queue {
     schedule: twice_weekly,
     draft_ids: ["anchor", "buoy"],
     settled_at: last_slot - 1h,
   })
 
-  sample
+  db
 }
 
 fn write(edit db: State, id: Str, body: Body) {
@@ -328,7 +326,7 @@ test "only a slot's episode can be dated in the past" {
 }
 
 test "the rules are quick to pass an edit that first makes up a thousand slots" {
-  var before = sample_state()
+  var before = tides_state()
   ids = List.filled_by(1000, i => "draft {i}")
   for id in ids { write(edit before, id, "The text.") }
   settle(edit before, ids, now - 24h * 4000)

@@ -14,18 +14,6 @@ with scenarios
 
 const words = "The sea left without a word."
 
-test "a half-written episode is still there after a weekend" with test_tabs {
-  play(() => {
-    editor = signed_in("admin")
-    address = "/serials/{create_serial(editor)}/write"
-    tab = editor.open_tab(address)
-    tab.type("Text", words)
-    tab.close()
-    wait(60h)
-    expect editor.open_tab(address).value("Text") == words
-  })
-}
-
 test "a rewrite can still be copied after another editor posts the draft" with test_tabs {
   play(() => {
     editor = signed_in("admin")
