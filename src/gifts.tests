@@ -1,7 +1,9 @@
 import test_tabs { css }
 import server/scenarios { wait }
 import ./account { join_as, joined, signed_in }
-import ./helpers { create_serial, give_passes, open_admin_tab, reader_id }
+import ./helpers {
+  create_serial, give_passes, open_admin_tab, open_run, publish_tides, reader_id, standing,
+}
 import ./main { play }
 import ./people { invited }
 
@@ -84,6 +86,33 @@ test "an editor gives passes until the end of their own day, and takes them back
     tab.click("Take back from bo")
     tab.click("Take them back")
     expect tab.texts(css("tbody .badge")) == ["Taken back"]
+  })
+}
+
+test "a gift that's taken back stays so once it has expired, and what it opened stays open"
+    with test_tabs {
+  play(() => {
+    (editor, ann) = (signed_in("admin"), joined("Ann"))
+    tides = publish_tides(editor)
+    for name in ["Cy", "Bo"] { _ = joined(name) }
+    _ = editor.send(Server.gifts.give(:everyone, two_passes()))
+    open_run(ann, tides, 4, 4)
+    editor.send(Server.gifts.take_back(editor.send(Server.gifts.given())[0].id))
+    expect standing(ann, tides) == "open [4], free 1, gifts 0"
+
+    wait(2h)
+    tab = editor.open_tab("/gifts")
+    expect tab.texts(css("tbody td")) == [
+      "Ann, Bo, Cy",
+      "Any serial",
+      "1 of 6",
+      "Mar 8, 2027",
+      "Mar 8, 2027, 10:00 AM",
+      "Taken back",
+      "",
+    ]
+    expect tab.count(css("tbody button")) == 0
+    expect standing(ann, tides) == "open [4], free 1, gifts 0"
   })
 }
 

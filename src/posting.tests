@@ -111,6 +111,23 @@ test "a break, or a time with no schedule, puts the queue off" {
   })
 }
 
+test "moving a schedule to later on a day whose slot has passed gives that day a second slot" {
+  play(() => {
+    editor = signed_in("admin")
+    tides = queue_tides(editor)
+    expect_arrival(editor, tides.id, "6 Anchor", "03-11 23:00")
+    skip_to("03-11 23:30:00")
+    set_schedule(editor, tides.id, Schedule {
+      ..twice_weekly,
+      time_of_day: time.TimeOfDay.parse("20:00") else never,
+    })
+
+    expect_arrival(editor, tides.id, "7 Buoy", "03-12 01:00")
+    expect arrivals(editor, tides.id) == [anchor_as_6, "7 Buoy 03-12 01:00, free 03-19 01:00"]
+    expect queued(editor, tides.id) == ["8 Cove 03-16 00:00"]
+  })
+}
+
 fn sundays_at(clock: Str) -> Schedule {
   Schedule {
     ..twice_weekly,

@@ -1,11 +1,18 @@
+import calls { Seen }
 import test_server { every_time }
 import test_tabs { css }
 import server/scenarios { set_disk_fault, wait }
+import ../share/episode { Manuscript }
 import ./account { joined, signed_in }
-import ./helpers { give_passes, open_run, publish_tides, sample_tides }
+import ./helpers {
+  change_details, create_serial, give_passes, open_run, publish_tides, reader_id, sample_tides,
+  standing,
+}
 import ./library
 import ./main { play }
 import ./people { invited }
+import ./wallet
+import ./writing { ShownDraft }
 
 with scenarios
 
@@ -48,6 +55,46 @@ test "a reader's place and text size are kept" with test_tabs {
   })
 }
 
+test "the text's size stops at 28 pixels and at 16, and outlasts a reload" with test_tabs {
+  play(() => {
+    (tides, ann) = (publish_tides(signed_in("admin")), joined("ann"))
+    open_run(ann, tides, 1, 1)
+    tab = ann.open_tab("/serials/{tides}/episodes/1")
+    for _ in 0..4 { tab.click("Larger text") }
+    expect tab.attribute(css("article"), "style")?.contains("28px") == true
+    expect tab.is_disabled("Larger text") and tab.is_enabled("Smaller text")
+
+    for _ in 0..6 { tab.click("Smaller text") }
+    tab.reload()
+    expect tab.attribute(css("article"), "style")?.contains("16px") == true
+    expect tab.is_disabled("Smaller text") and tab.is_enabled("Larger text")
+  })
+}
+
+test "an episode that's never new takes a free pass at once, and has its scene breaks"
+    with test_tabs {
+  play(() => {
+    (editor, ann) = (signed_in("admin"), joined("ann"))
+    tides = create_serial(editor)
+    change_details(editor, tides, it => { it.new_days = 0 })
+    manuscript = Manuscript { title: "Ebb", body: "One.\n***\nTwo.\n---\nThree.\n****" }
+    id = editor.send(Server.writing.add_draft(tides, manuscript))
+    editor.send(Server.writing.post(tides, Seen.of(ShownDraft { id, manuscript, number: 1 })))
+
+    tab = ann.open_tab("/serials/{tides}")
+    expect tab.texts(css(".availability")) == ["Free or gift pass"]
+    expect tab.texts(css(".terms")) == [
+      "A free pass arrives every 24 hours, and lasts until the next one. The passes that expire soonest are spent first.",
+    ]
+
+    tab.click("Ebb")
+    expect tab.texts(css(".pass strong")) == ["Free pass"]
+    tab.click("Spend 1 pass")
+    expect tab.texts(css(".story p")) == ["One.", "Two.", "Three.", "****"]
+    expect tab.count(css(".story hr")) == 2
+  })
+}
+
 test "opening an episode opens only that one, and only for that reader" {
   play(() => {
     (editor, ann, bo) = (signed_in("admin"), joined("ann"), joined("bo"))
@@ -68,6 +115,24 @@ test "an editor reads without passes, until they stop being one" {
     expect eve.send(Server.reading.text(tides, 5)) == "The text of Wrack."
     admin.send(Server.people.set_role(eve_id, :reader))
     expect eve.send(Server.reading.text(tides, 5)) is none
+  })
+}
+
+test "a reader who is an editor for a while has just what they had before" {
+  play(() => {
+    (admin, ann) = (signed_in("admin"), joined("ann"))
+    (tides, ann_id) = (publish_tides(admin), reader_id(admin, "ann"))
+    give_passes(admin, "ann", 3)
+    open_run(ann, tides, 3, 4)
+    admin.send(Server.people.set_role(ann_id, :editor))
+    expect ann.send(Server.reading.text(tides, 5)) == "The text of Wrack."
+    ann.send(Server.reading.set_bookmark(tides, 5))
+
+    admin.send(Server.people.set_role(ann_id, :reader))
+    expect standing(ann, tides) == "open [3 4], free 0, gifts 2"
+    expect ann.send(Server.reading.text(tides, 5)) is none
+    expect ann.send(Server.wallet.history()).map(it => "{it.number} {it.kind}")
+      == ["4 Gift", "3 Free"]
   })
 }
 

@@ -79,3 +79,16 @@ test "of two gifts that expire together, the one for any serial is kept" with te
       == ["1 gift pass", "Expires Mar 8, 2027, 10:00 AM", "Any serial", "Enjoy!"]
   })
 }
+
+test "of two gifts that tie in every way, the one that was given first is spent first" {
+  play(() => {
+    (editor, ann) = (signed_in("admin"), joined("ann"))
+    tides = publish_tides(editor)
+    first = Terms { serial_id: none, passes_each: 2, expires_at: Clock.now() + 1h, note: "First" }
+    _ = editor.send(Server.gifts.give(:everyone, first))
+    _ = editor.send(Server.gifts.give(:everyone, Terms { ..first, note: "Second" }))
+    open_run(ann, tides, 3, 5)
+    left = ann.send(Server.wallet.for_serial(tides))
+    expect left.gifts.map(it => "{it.count} {it.note}") == ["1 Second"] and left.free is :ready(_)
+  })
+}

@@ -1,9 +1,10 @@
 import test_tabs { css }
-import server/scenarios
+import server/scenarios { wait }
 import ./account { joined, signed_in }
-import ./helpers { create_serial, post_episode, write_draft }
+import ./helpers { create_serial, open_run, post_episode, publish_tides, write_draft }
 import ./main { play }
 import ./library
+import ./reading
 
 with scenarios
 
@@ -103,5 +104,36 @@ test "an editor deletes one of two drafts" with test_tabs {
     tab.click("Delete draft")
     tab.click("Delete")
     expect tab.texts(css(".drafts a")) == ["Flow"]
+  })
+}
+
+test "a correction reaches a reader's screens with no reload, and opens nothing" with test_tabs {
+  play(() => {
+    (editor, ann) = (signed_in("admin"), joined("ann"))
+    tides = publish_tides(editor)
+    open_run(ann, tides, 1, 1)
+    (story, passes, list) = (
+      ann.open_tab("/serials/{tides}/episodes/1"),
+      ann.open_tab("/passes"),
+      ann.open_tab("/serials/{tides}"),
+    )
+
+    for (number, word) in [(1, "opened"), (4, "withheld")] {
+      fixed = Manuscript { title: "Fixed {number}", body: "{word} ".repeat(500) }
+      change = Edit.of(editor.send(Server.writing.posted(tides, number)), fixed)
+      _ = editor.send(Server.writing.correct(tides, number, change))
+    }
+
+    wait(5s)
+    expect story.texts(css("article header > *")) == ["Episode 1 · 3 min read", "Fixed 1"]
+    expect story.texts(css(".story p")) == ["opened ".repeat(500).trim()]
+    expect passes.texts(css("tbody a")) == ["1. Fixed 1"]
+    expect list.texts(css(".episodes > li:nth-child(4) :is(a, small)"))
+      == ["Fixed 4", "Mar 8, 2027 · 3 min read", "Free pass from Mar 15, 2027, 9:00 AM"]
+
+    list.click("Fixed 4")
+    expect list.is_visible("This episode is locked")
+    for tab in [story, passes, list] { expect not tab.received_text().contains("withheld") }
+    expect ann.send(Server.reading.text(tides, 4)) is none
   })
 }
