@@ -5,9 +5,9 @@ import server/backend { Staff, User }
 import server/private_rows
 import ../share/episode { Body, Manuscript }
 import ../share/serial { max_sample }
+import ./access_spec
 import ./posting_spec
 import ./roles { Role }
-import ./run_spec
 import ./slots
 import ./state { Episode, Gift, Opening, Queue, Serial, State, Wait }
 
@@ -23,9 +23,21 @@ pub fn episode(db: State, serial_id: Str, number: Int) -> Episode {
   db.episodes.get((serial_id, number)) else fail calls.not_found("There's no such episode.")
 }
 
-// The episode needn't have been posted yet.
+// ## What a user can do with an episode
+// These four words mean the same wherever they're used, in the server, the page and the claims.
+// - A reader *has opened* an episode once it's saved as theirs, by a pass or by going to it while
+//   it's in the sample. That lasts for good.
+// - An episode *is a sample* while its number is within its serial's sample, posted or not.
+// - A user *may have the text* if they've opened the episode, or are an editor.
+// - An episode *is open* for a user who needs no pass for it, and is otherwise *locked*. So a
+//   sample episode is open even before a reader has opened it and may have its text.
+
+pub fn has_opened(db: State, user: User, serial_id: Str, number: Int) -> Bool {
+  db.openings.has((user.id, serial_id, number))
+}
+
 pub fn is_sample(db: State, serial_id: Str, number: Int) -> Bool {
-  claim result == run_spec.is_sample(db, serial_id, number)
+  claim result == access_spec.is_sample(db, serial_id, number)
 
   // The first test saves copying the serial's row for each episode of a long list.
   1 <= number <= max_sample
@@ -33,30 +45,28 @@ pub fn is_sample(db: State, serial_id: Str, number: Int) -> Bool {
     and number <= it.details.sample
 }
 
-// Whether they need no pass for it. A reader still has to open a sample episode to get its text.
-pub fn may_read(db: State, user: User, serial_id: Str, number: Int) -> Bool {
-  // A reader is never locked out of what they've paid for.
-  claim if db.openings.has((user.id, serial_id, number)) { result }
-
-  may_have_text(db, user, serial_id, number) or is_sample(db, serial_id, number)
-}
-
-// An editor reads without opening anything.
 pub fn may_have_text(db: State, user: User, serial_id: Str, number: Int) -> Bool {
   is_editor(user) or has_opened(db, user, serial_id, number)
 }
 
+pub fn is_open(db: State, user: User, serial_id: Str, number: Int) -> Bool {
+  // A reader is never locked out of what they've paid for.
+  claim if access_spec.has_opened(db, user.id, serial_id, number) { result }
+
+  may_have_text(db, user, serial_id, number) or is_sample(db, serial_id, number)
+}
+
 // Returns none for a reader who hasn't opened the episode. There's no other way to its text.
 pub fn text(db: State, user: User, serial_id: Str, number: Int) -> Body? {
-  // A reader is only given a text that's saved as theirs, and `State.rules` keeps it so for good.
-  claim if result is not none {
-    user.role >= Role.editor.rank() or db.openings.has((user.id, serial_id, number))
-  }
+  // A reader is only given the text of what they've opened, and `State.rules` never undoes that.
+  claim if result is not none { access_spec.may_have_text(db, user, serial_id, number) }
 
   if not may_have_text(db, user, serial_id, number) { return none }
   stored = try db.texts.get((serial_id, number))
   stored.read(private_rows.read_as(stored.owner))
 }
+
+// ## Drafts and queues
 
 // Only an editor has a `Staff` to pass.
 pub fn draft(db: State, _: Staff, serial_id: Str, id: Str) -> Manuscript {
@@ -76,6 +86,8 @@ pub fn next_episode_at(db: State, serial_id: Str) -> Moment? {
 
   slots.of_first_draft(try db.queues.get(serial_id))
 }
+
+// ## A reader's own rows
 
 // A gift, and how many of its passes one reader hasn't spent.
 pub data HeldGift { id: Text, gift: Gift, left: Int }
@@ -107,11 +119,7 @@ pub fn own_bookmark(db: State, user: User, serial_id: Str) -> Int? {
   db.bookmarks.get((user.id, serial_id))
 }
 
-pub fn has_opened(db: State, user: User, serial_id: Str, number: Int) -> Bool {
-  db.openings.has((user.id, serial_id, number))
-}
-
-pub fn own_opening_count(db: State, user: User, serial_id: Str) -> Int {
+pub fn opened_count(db: State, user: User, serial_id: Str) -> Int {
   db.openings.count_under((user.id, serial_id))
 }
 

@@ -2,20 +2,21 @@
 import server/backend { Now, User }
 import ../share/serial { SerialDetails }
 import ./access
+import ./access_spec
 import ./passes
-import ./roles { Role }
 import ./run_spec
 import ./slots
 import ./state { State }
 import ./wallet { FreePass }
 
+// access.stet says how "opened" and "open" differ.
 pub data ShelvedSerial {
   key id: Text,
   details: SerialDetails,
   episode_count: Int,
   sample_count: Int,  // of those that are posted
   opened_count: Int,
-  open_count: Int,       // This adds the sample episodes that the reader hasn't been to.
+  open_count: Int,       // as a reader sees it, so it's those opened or in the sample
   free_pass: FreePass?,  // none if no locked episode would accept one
   next_episode_at: Moment?,
 }
@@ -27,7 +28,7 @@ export query shelf(user: User, db: State, now: Now) -> List<ShelvedSerial> {
     details: access.serial(db, id).details,
     episode_count: db.episodes.count_under(id),
     sample_count: sample_count(db, id),
-    opened_count: access.own_opening_count(db, user, id),
+    opened_count: access.opened_count(db, user, id),
     open_count: open_count(db, user, id),
     free_pass: if has_use_for_free_pass(db, user, id, now) {
       wallet.free_pass(db, user, id, now)
@@ -43,7 +44,7 @@ fn sample_count(db: State, serial_id: Str) -> Int {
 }
 
 fn open_count(db: State, user: User, serial_id: Str) -> Int {
-  var count = access.own_opening_count(db, user, serial_id)
+  var count = access.opened_count(db, user, serial_id)
   for number in 1..=sample_count(db, serial_id) {
     if not access.has_opened(db, user, serial_id, number) { count += 1 }
   }
@@ -99,11 +100,8 @@ export query serial_page(user: User, db: State, now: Now, id: Text) -> SerialPag
   // What it says of each is what a preview goes by.
   claim if succeeds {
     every shown in result.episodes {
-      shown.is_open
-          == (user.role >= Role.editor.rank()
-            or run_spec.is_open(db, user.id, id, shown.number)
-            or run_spec.is_sample(db, id, shown.number))
-        and shown.is_sample == run_spec.is_sample(db, id, shown.number)
+      shown.is_open == access_spec.is_open(db, user, id, shown.number)
+        and shown.is_sample == access_spec.is_sample(db, id, shown.number)
         and shown.is_new != run_spec.accepts_free_pass(db, id, shown.number, now)
         and db.episodes.row((id, shown.number))?.free_from == shown.free_from
     }
@@ -138,7 +136,7 @@ fn all_listed(db: State, user: User, id: Str, now: Moment) -> List<ListedEpisode
 pub fn listed(db: State, user: User, serial_id: Str, number: Int, now: Moment) -> ListedEpisode {
   state.Episode { title, minutes, posted_at, free_from } = access.episode(db, serial_id, number)
   is_new = passes.age(free_from, now) is :new
-  is_open = access.may_read(db, user, serial_id, number)
+  is_open = access.is_open(db, user, serial_id, number)
   is_sample = access.is_sample(db, serial_id, number)
   ListedEpisode { number, title, minutes, posted_at, free_from, is_new, is_open, is_sample }
 }

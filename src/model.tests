@@ -84,7 +84,7 @@ pub fn Model.is_open(self, reader: Int, serial: Int, number: Int) -> Bool {
   number <= @serials[serial].sample or @has_opened(reader, serial, number)
 }
 
-// Returns whether the reader could read the episode.
+// Returns whether the reader may then have its text.
 pub fn Model.visit(edit self, reader: Int, serial: Int, number: Int) -> Bool {
   if number > @serials[serial].titles.size or not @is_open(reader, serial, number) { return false }
   @visits.push(Visit { reader, serial, number })

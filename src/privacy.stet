@@ -103,8 +103,8 @@ pub fn text_hides_locked_writing(db: State, other: State, asking: Asking) -> Pro
   claim result
 
   Asking { user, serial_id, number, .. } = asking
-  may_read = user.role >= Role.editor.rank() or db.openings.has((user.id, serial_id, number))
-  if may_read and db.texts.get((serial_id, number)) != other.texts.get((serial_id, number)) {
+  may_have_text = user.role >= Role.editor.rank() or db.openings.has((user.id, serial_id, number))
+  if may_have_text and db.texts.get((serial_id, number)) != other.texts.get((serial_id, number)) {
     return proof_only(true)
   }
 

@@ -4,9 +4,8 @@ import server/backend { Now, User }
 import server/private_rows { Private }
 import ../share/episode { Body }
 import ./access
+import ./access_spec
 import ./library { ListedEpisode }
-import ./roles { Role }
-import ./run_spec
 import ./state { Opening, State }
 
 pub data EpisodePage {
@@ -39,7 +38,7 @@ export query text(user: User, db: State, serial_id: Text, number: Int) -> Text? 
   // Editors and those who have opened the episode get its text, and nobody else does.
   claim succeeds
     and (result is not none)
-      == (is_readable(db, user, serial_id, number)
+      == (access_spec.may_have_text(db, user, serial_id, number)
         and db.texts.row((serial_id, number)) is not none)
 
   // It's the text that's saved for that episode.
@@ -55,13 +54,13 @@ export query text(user: User, db: State, serial_id: Text, number: Int) -> Text? 
 // The page calls this when a reader goes to a sample episode, and only then gets its text.
 export mutation open_sample(user: User, edit db: State, now: Now, serial_id: Text, number: Int) {
   spec key = (user.id, serial_id, number)
-  spec was_readable = is_readable(old db, user, serial_id, number)
+  spec could_have_text = access_spec.may_have_text(old db, user, serial_id, number)
   claim succeeds
     == ((old db).episodes.row((serial_id, number)) is not none
-      and (was_readable or run_spec.is_sample(old db, serial_id, number)))
+      and (could_have_text or access_spec.is_sample(old db, serial_id, number)))
 
   // A reader keeps it, whatever becomes of the sample. An editor's call opens nothing.
-  claim if succeeds and not was_readable {
+  claim if succeeds and not could_have_text {
     db.openings.row(key) == Opening { reader_id: user.id, paid_with: :sample, opened_at: now }
   } else {
     db.openings.row(key) == (old db).openings.row(key)
@@ -84,7 +83,7 @@ export mutation open_sample(user: User, edit db: State, now: Now, serial_id: Tex
 export mutation set_bookmark(user: User, edit db: State, serial_id: Text, number: Int) {
   claim succeeds
     == ((old db).episodes.row((serial_id, number)) is not none
-      and is_readable(old db, user, serial_id, number))
+      and access_spec.may_have_text(old db, user, serial_id, number))
   claim if succeeds { db.bookmarks.row((user.id, serial_id)) == number }
   claim db.bookmarks.differs_only_at(old db.bookmarks, (user.id, serial_id))
     and identical(db, State { ..old db, bookmarks: db.bookmarks })
@@ -95,9 +94,4 @@ export mutation set_bookmark(user: User, edit db: State, serial_id: Text, number
   }
 
   db.bookmarks.put((user.id, serial_id), number)
-}
-
-// This doesn't call `access.may_have_text`, or a mistake there would change the claims too.
-spec fn is_readable(db: State, user: User, serial_id: Str, number: Int) -> Bool {
-  user.role >= Role.editor.rank() or db.openings.row((user.id, serial_id, number)) is not none
 }

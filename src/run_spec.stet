@@ -1,9 +1,9 @@
 // The words in which runs.stet says what a preview and a confirmation do. They read the saved rows
 // themselves, and share no code with what they judge.
 import server/backend { User }
+import ./access_spec { is_open }
 import ./holdings
 import ./passes { Pass }
-import ./roles { Role }
 import ./runs { Run, Step }
 import ./state { Opening, Payment, State, Wait }
 
@@ -13,27 +13,13 @@ pub spec fn is_posted(db: State, run: Run) -> Bool {
   }
 }
 
-pub spec fn is_open(db: State, reader_id: Str, serial_id: Str, number: Int) -> Bool {
-  db.openings.row((reader_id, serial_id, number)) is not none
+pub spec fn is_all_open(db: State, user: User, run: Run) -> Bool {
+  every number in run.first..=run.last { is_open(db, user, run.serial_id, number) }
 }
 
-pub spec fn is_sample(db: State, serial_id: Str, number: Int) -> Bool {
-  db.serials.row(serial_id) is some(serial) and 1 <= number <= serial.details.sample
-}
-
-// Whether the reader has opened all of the run, apart from any of it that's in the sample.
-pub spec fn is_all_open(db: State, reader_id: Str, run: Run) -> Bool {
-  every number in run.first..=run.last {
-    is_open(db, reader_id, run.serial_id, number) or is_sample(db, run.serial_id, number)
-  }
-}
-
-// Whether the episode is in the run, and takes a pass. None does for an editor.
+// Whether the episode is in the run, and is locked.
 pub spec fn needs_pass(db: State, user: User, run: Run, number: Int) -> Bool {
-  run.first <= number <= run.last
-    and user.role < Role.editor.rank()
-    and not is_open(db, user.id, run.serial_id, number)
-    and not is_sample(db, run.serial_id, number)
+  run.first <= number <= run.last and not is_open(db, user, run.serial_id, number)
 }
 
 pub spec fn accepts_free_pass(db: State, serial_id: Str, number: Int, now: Moment) -> Bool {

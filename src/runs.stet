@@ -4,11 +4,12 @@ part proofs/runs
 import calls { Seen }
 import server/backend { Now, User }
 import ./access
+import ./access_spec { has_opened }
 import ./holdings
 import ./passes { Age, GiftPass, Wallet }
 import ./run_spec {
-  accepts_free_pass, are_the_locked, carries_out, is_all_open, is_open, is_posted, needs_pass,
-  pays_for, takes_soonest,
+  accepts_free_pass, are_the_locked, carries_out, is_all_open, is_posted, needs_pass, pays_for,
+  takes_soonest,
 }
 import ./state { Opening, Payment, State, Wait }
 import ./wallet
@@ -82,11 +83,11 @@ fn locked_episodes(db: State, user: User, run: Run, now: Moment) -> List<LockedE
   for number in run.first..=run.last {
     // No locked episode has been passed over.
     invariant every earlier in run.first..number {
-      access.may_read(db, user, run.serial_id, earlier) or locked.any(it => it.number == earlier)
+      access.is_open(db, user, run.serial_id, earlier) or locked.any(it => it.number == earlier)
     }
 
     episode = access.episode(db, run.serial_id, number)
-    if access.may_read(db, user, run.serial_id, number) { continue }
+    if access.is_open(db, user, run.serial_id, number) { continue }
     locked.push(LockedEpisode {
       number,
       title: episode.title,
@@ -131,9 +132,10 @@ export mutation confirm(user: User, edit db: State, now: Now, seen: Seen<Plan>) 
     }
   }
 
-  // Nothing opens outside the run, or for anyone else.
+  // Nothing is opened outside the run, or for anyone else.
   claim every reader_id: Text, serial_id: Text, number: Int {
-    if is_open(db, reader_id, serial_id, number) != is_open(old db, reader_id, serial_id, number) {
+    if has_opened(db, reader_id, serial_id, number)
+        != has_opened(old db, reader_id, serial_id, number) {
       reader_id == user.id
         and serial_id == shown.run.serial_id
         and shown.run.first <= number <= shown.run.last
@@ -141,8 +143,8 @@ export mutation confirm(user: User, edit db: State, now: Now, seen: Seen<Plan>) 
   }
 
   // A run opens whole, and can then never be confirmed again.
-  claim if succeeds { is_all_open(db, user.id, shown.run) }
-  claim if is_all_open(old db, user.id, shown.run) { fails }
+  claim if succeeds { is_all_open(db, user, shown.run) }
+  claim if is_all_open(old db, user, shown.run) { fails }
 
   plan = match preview(user, db, now, seen.value.run) {
     :ready(current) => current

@@ -170,7 +170,7 @@ test "a sample episode that's been shown is kept, though nothing more reaches th
   })
 }
 
-test "a sample episode that can't be saved as open isn't sent, and can be tried again"
+test "a sample episode that can't be saved as opened isn't sent, and can be tried again"
     with test_tabs {
   play(() => {
     (editor, ann) = (signed_in("admin"), joined("ann"))

@@ -129,14 +129,14 @@ fn Game.act(edit self, action: Action) {
 fn Game.visit(edit self, serial: Int) {
   (reader, number) =
     (@dice.below(@readers.size), 1 + @dice.below(@model.serials[serial].sample + 1))
-  may_read = @model.visit(reader, serial, number)
+  may_have_text = @model.visit(reader, serial, number)
   opening = @readers[reader].post_call(Server.reading.open_sample(@serial_ids[serial], number))
   text = @readers[reader].send(Server.reading.text(@serial_ids[serial], number))
   reply = @readers[reader].post_call(Server.reading.set_bookmark(@serial_ids[serial], number))
-  expect (text is not none) == may_read
+  expect (text is not none) == may_have_text
   expect opening.status() == reply.status()
   expect reply.status()
-    == if may_read { 200 } else if number > @model.serials[serial].titles.size { 404 } else { 403 }
+    == if may_have_text { 200 } else if number > @model.serials[serial].titles.size { 404 } else { 403 }
 }
 
 fn Game.new_title(edit self) -> Title {

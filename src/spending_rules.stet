@@ -1,6 +1,6 @@
 // What `State.rules` asks of any change that opens an episode or spends a pass. These share no code
 // with the mutation that does so, so that they'd catch a mistake in it.
-import ./state { Opening, State }
+import ./state { State }
 
 pub fn spends_only_good_passes(before: State, after: State, user_id: Str, now: Moment) -> Bool {
   after.openings.all_changes(before.openings, (key, _, new_opening) => {
@@ -26,17 +26,17 @@ fn is_good_gift(db: State, gift_id: Str, serial_id: Str, now: Moment) -> Bool {
 
 pub fn spends_none_on_samples(before: State, after: State) -> Bool {
   after.openings.all_changes(before.openings, (key, _, opening) => {
-    opening is none or opening?.paid_with == :sample or not is_in_sample(before, key.1, key.2)
+    opening is none or opening?.paid_with == :sample or not is_sample(before, key.1, key.2)
   })
 }
 
 pub fn gives_only_samples(before: State, after: State) -> Bool {
   after.openings.all_changes(before.openings, (key, _, opening) => {
-    opening?.paid_with != :sample or is_in_sample(before, key.1, key.2)
+    opening?.paid_with != :sample or is_sample(before, key.1, key.2)
   })
 }
 
-fn is_in_sample(db: State, serial_id: Str, number: Int) -> Bool {
+fn is_sample(db: State, serial_id: Str, number: Int) -> Bool {
   serial = db.serials.get(serial_id) else return false
   1 <= number <= serial.details.sample
 }

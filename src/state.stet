@@ -211,7 +211,7 @@ pub State is saved_state.Stored {
     proved require kept_terms
 
     kept_open = tx.keeps_rule(
-      "an episode stays open for good",
+      "an opened episode stays open for good",
       openings.all_old_rows(before.openings, _ => false),
     )
     proved require kept_open

@@ -149,9 +149,9 @@ test "a gift can be taken back, but not changed" {
   expect refusal("eve", db => db.shares.remove(("ann", "welcome"))) == rule
 }
 
-test "an episode stays open for good" {
+test "an opened episode stays open for good" {
   expect refusal(each("cy", "eve"), db => db.openings.remove(("cy", "tides", 1)))
-    == "an episode stays open for good"
+    == "an opened episode stays open for good"
 }
 
 test "a free pass is only spent by opening an episode" {

@@ -112,7 +112,7 @@ pub data BegunSerial { key id: Text, title: Text, pass: FreePass }
 pub data AllPasses { gifts: List<GiftPasses>, free: List<BegunSerial> }
 
 export query all_passes(user: User, db: State, now: Now) -> AllPasses {
-  begun = db.serials.all().keys().filter(id => access.own_opening_count(db, user, id) > 0)
+  begun = db.serials.all().keys().filter(id => access.opened_count(db, user, id) > 0)
   AllPasses {
     gifts: live_gifts(db, user, now).map(held => shown(db, held)),
     free: begun.map(id => BegunSerial {

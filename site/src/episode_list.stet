@@ -39,7 +39,7 @@ pub view EpisodeList(
         is_picked = @picked?.has(episode.number) else false
         <li class.picked={is_picked and not episode.is_open}>
           <Heading serial_id={serial_id} episode={episode}/>
-          <Availability episode={episode} shows_open={not is_editor}/>
+          <Availability episode={episode} shows_opened={not is_editor}/>
           if is_editor {
             <CorrectLink serial_id={serial_id} number={episode.number}/>
           } else if not episode.is_open {
@@ -86,10 +86,10 @@ view Heading(serial_id: Str, episode: ListedEpisode) {
   </div>
 }
 
-view Availability(episode: ListedEpisode, shows_open: Bool) {
+view Availability(episode: ListedEpisode, shows_opened: Bool) {
   if episode.is_sample {
     <span class="availability open"><Icon name={icons.book_open}/>"Sample"</span>
-  } else if shows_open and episode.is_open {
+  } else if shows_opened and episode.is_open {
     <span class="availability open"><Icon name={icons.check}/>"Opened"</span>
   } else if episode.is_new {
     <span class="availability gift">

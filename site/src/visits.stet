@@ -12,7 +12,7 @@ port Reading at "/_calls/reading" {
     at "POST /set_bookmark"
 }
 
-// Returns whether it's now known to be open. The reader is waiting, so this soon gives up.
+// Returns whether the reader is known to have opened it. They are waiting, so this soon gives up.
 pub fn open_sample(serial_id: Str, number: Int) -> Bool {
   key = new_key()
   outcome = await send(tries: 3, () => await Reading.open_sample(serial_id, number, key))
