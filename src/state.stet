@@ -7,11 +7,15 @@ import server/store
 import ../share/episode { Body, Manuscript }
 import ../share/schedule { Schedule }
 import ../share/serial { SerialDetails, Title }
-import ./editing_rules
-import ./posting_rules
 import ./roles { Role }
+import ./rules/episode_rules
+import ./rules/free_pass_rules
+import ./rules/gift_rules
+import ./rules/opening_rules
+import ./rules/people_rules
+import ./rules/queue_rules
+import ./rules/serial_rules
 import ./slots
-import ./spending_rules
 
 // A form shows the message that follows each `where`.
 pub type UserName = Text
@@ -144,12 +148,11 @@ pub State is saved_state.Stored {
   staff_role = Role.editor.rank()  // The lowest rank for an export that takes `Staff`.
 
   // This runs after every change, whichever mutation, job or sign-up made it. If a rule is broken,
-  // nothing is saved. Those with `proved require` are also proved never to be.
+  // nothing is saved, and each is also proved never to be. src/rules/ has a file for each subject.
   fn rules(before: State, after: State, edit tx: saved_state.Tx) {
-    // A new table won't compile until it's listed here. Those with `_` are read by
-    // editing_rules.stet, posting_rules.stet and spending_rules.stet.
+    // A new table won't compile until it's listed here, as a reminder to give it rules.
     State {
-      names,
+      names: _,
       serials: _,
       drafts: _,
       queues: _,
@@ -158,129 +161,51 @@ pub State is saved_state.Stored {
       gifts: _,
       shares: _,
       waits: _,
-      bookmarks,
-      openings,
+      bookmarks: _,
+      openings: _,
     } = after
 
-    is_editor = tx.role >= Role.editor.rank()
+    people_rules.only_editors_name_others(before, after, edit tx)
+    people_rules.bookmarks_are_ones_own(before, after, edit tx)
 
-    only_own_name = names.all_changes(before.names, (member_id, _, _) => member_id == tx.user_id)
-    may_name = only_own_name or is_editor
-    kept_names = tx.keeps_rule("only an editor can set someone else's name", may_name)
-    proved require kept_names
+    serial_rules.only_editors_change_serials(before, after, edit tx)
+    serial_rules.serials_stay(before, after, edit tx)
 
-    only_own_place = bookmarks.all_changes(before.bookmarks, (key, _, _) => key.0 == tx.user_id)
-    kept_bookmarks = tx.keeps_rule("nobody moves someone else's bookmark", only_own_place)
-    proved require kept_bookmarks
+    episode_rules.posted_episodes_stay(before, after, edit tx)
+    episode_rules.new_episodes_are_dated(before, after, edit tx)
 
-    may_edit = is_editor or posting_rules.only_follows_schedules(before, after)
-    kept_editors = tx.keeps_rule("only an editor can change a serial", may_edit)
-    proved require kept_editors
+    queue_rules.each_slot_posts_a_draft(before, after, edit tx)
+    queue_rules.no_slot_is_early_or_repeated(before, after, edit tx)
+    queue_rules.edits_only_affect_later_slots(before, after, edit tx)
 
-    stays_created = editing_rules.keeps_serials(before, after)
-    kept_serials = tx.keeps_rule("a serial stays, and so does its date", stays_created)
-    proved require kept_serials
+    opening_rules.openings_stay(before, after, edit tx)
+    opening_rules.passes_are_good(before, after, edit tx)
+    opening_rules.samples_take_no_pass(before, after, edit tx)
+    opening_rules.only_samples_need_no_pass(before, after, edit tx)
 
-    stays_posted = editing_rules.keeps_posted_episodes(before, after)
-    kept_posted = tx.keeps_rule("a posted episode stays, and so does its date", stays_posted)
-    proved require kept_posted
+    free_pass_rules.each_wait_has_an_opening(before, after, edit tx)
+    free_pass_rules.none_is_spent_twice(before, after, edit tx)
+    free_pass_rules.waits_end_with_the_period(before, after, edit tx)
 
-    is_dated = editing_rules.dates_new_episodes(before, after, tx.now)
-    kept_dates = tx.keeps_rule("an episode is new for as long as its serial says", is_dated)
-    proved require kept_dates
+    gift_rules.only_editors_give_or_take_back(before, after, edit tx)
+    gift_rules.gifts_keep_their_terms(before, after, edit tx)
 
-    uses_slots = posting_rules.posts_at_each_slot(before, after)
-    kept_slots = tx.keeps_rule("each slot posts the first queued draft", uses_slots)
-    proved require kept_slots
-
-    is_on_time = posting_rules.settles_slots_once(before, after, tx.now)
-    kept_time = tx.keeps_rule("no slot comes early or twice", is_on_time)
-    proved require kept_time
-
-    is_afterwards = posting_rules.catches_up_first(before, after, tx.now)
-      or posting_rules.only_follows_schedules(before, after)
-    kept_order = tx.keeps_rule("an edit only affects the slots after it", is_afterwards)
-    proved require kept_order
-
-    may_give = is_editor or editing_rules.leaves_gifts_alone(before, after)
-    kept_givers = tx.keeps_rule("only an editor can give or take back passes", may_give)
-    proved require kept_givers
-
-    has_same_terms = editing_rules.keeps_gift_terms(before, after)
-    kept_terms = tx.keeps_rule("a gift can be taken back, but not changed", has_same_terms)
-    proved require kept_terms
-
-    kept_open = tx.keeps_rule(
-      "an opened episode stays open for good",
-      openings.all_old_rows(before.openings, _ => false),
-    )
-    proved require kept_open
-
-    kept_free_passes = tx.keeps_rule(
-      "a free pass is only spent by opening an episode",
-      spending_rules.loses_no_free_pass(before, after),
-    )
-    proved require kept_free_passes
-
-    kept_good_passes = tx.keeps_rule(
-      "a reader opens an episode with their own pass that's good for it",
-      spending_rules.spends_only_good_passes(before, after, tx.user_id, tx.now),
-    )
-    proved require kept_good_passes
-
-    kept_samples = tx.keeps_rule(
-      "no pass is spent on a sample episode",
-      spending_rules.spends_none_on_samples(before, after),
-    )
-    proved require kept_samples
-
-    kept_locks = tx.keeps_rule(
-      "only a sample episode opens without a pass",
-      spending_rules.gives_only_samples(before, after),
-    )
-    proved require kept_locks
-
-    kept_free_once = tx.keeps_rule(
-      "no free pass is spent twice",
-      spending_rules.waits_between_free_passes(before, after, tx.now),
-    )
-    proved require kept_free_once
-
-    kept_periods = tx.keeps_rule(
-      "a wait ends when the waiting period does",
-      spending_rules.waits_out_the_period(before, after, tx.now),
-    )
-    proved require kept_periods
+    // Stet only passes the rules' `proved require` lines on, for each change to prove, if this
+    // function has one too.
+    proved require true
   }
 
   // These are also tested on all the saved rows, when a new release starts.
   fn invariants(before: State, after: State, edit checks: saved_state.Checks) {
-    kept_counts = checks.keeps_rule(
-      "each gift pass that's spent opens one episode",
-      spending_rules.counts_spent_gifts(before, after),
-    )
-    proved require kept_counts
+    gift_rules.each_spent_pass_opens_one_episode(before, after, edit checks)
+    gift_rules.none_is_spent_twice(before, after, edit checks)
+    gift_rules.shares_have_gifts(before, after, edit checks)
 
-    kept_gifts_once = checks.keeps_rule(
-      "no gift pass is spent twice",
-      spending_rules.stays_within_gifts(before, after),
-    )
-    proved require kept_gifts_once
+    episode_rules.episodes_are_whole(before, after, edit checks)
+    episode_rules.numbers_have_no_gaps(before, after, edit checks)
 
-    has_gifts = editing_rules.shares_have_gifts(before, after)
-    kept_shares = checks.keeps_rule("a reader's share is of a gift that exists", has_gifts)
-    proved require kept_shares
+    queue_rules.queues_have_their_own_drafts(before, after, edit checks)
 
-    is_whole = editing_rules.episodes_are_whole(before, after)
-    kept_whole = checks.keeps_rule("an episode has a serial and a text", is_whole)
-    proved require kept_whole
-
-    has_no_gaps = posting_rules.leaves_no_gaps(before, after)
-    kept_numbers = checks.keeps_rule("episode numbers have no gaps", has_no_gaps)
-    proved require kept_numbers
-
-    has_drafts = posting_rules.queues_have_drafts(before, after)
-    kept_queues = checks.keeps_rule("a queue has only its own serial's drafts", has_drafts)
-    proved require kept_queues
+    proved require true  // as in `rules`
   }
 }
