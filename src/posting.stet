@@ -37,7 +37,7 @@ pub fn catch_up(edit db: State, serial_id: Str, through: Moment) {
   claim posts_as_saved(first_ids, old db, db, serial_id)
   claim removes_just_drafts(first_ids, old db, db, serial_id)
 
-  // This says the same slot by slot, as `queue_rules.each_slot_posts_a_draft` asks.
+  // This says the same slot by slot, as `State.rules` asks.
   spec posted_count = (old db).episodes.count_in(:under(serial_id))
   claim every i in 0..used.size {
     db.drafts.row((serial_id, queued_ids(old db, serial_id)[i])) is none

@@ -286,10 +286,21 @@ test "each slot posts the first queued draft" {
   rule = "each slot posts the first queued draft"
   expect refusal_from(queued_state(), "eve", db => settle(edit db, ["buoy"], now)) == rule
   expect refusal_at_slot("eve", db => write(edit db, "anchor", "The text.")) == rule
+  expect refusal_at_slot("eve", db => db.episodes.remove(("tides", 4))) == rule
+}
+
+test "a slot's episode is dated at the slot, and is new for as long as its serial said then" {
+  rule = "an episode is new for as long as its serial says"
   expect refusal_at_slot("eve", db => post(edit db, 4, last_slot + 24h * 7)) == rule
   expect refusal_at_slot("eve", db => {
     _ = db.serials.update("tides", it => { it.details.new_days = 1 })
     post(edit db, 4, last_slot + 24h, posted_at: last_slot)
+  }) == rule
+
+  // One that's posted by hand afterwards is dated now, and doesn't excuse the slot's.
+  expect refusal_at_slot("eve", db => post(edit db, 5, in_a_week)) is none
+  expect refusal_at_slot("eve", db => {
+    for number in 4..=5 { post(edit db, number, in_a_week) }
   }) == rule
 }
 
@@ -339,6 +350,12 @@ test "the rules are quick to pass an edit that first makes up a thousand slots" 
 test "episode numbers have no gaps" {
   number = each(0, 5)
   expect refusal("eve", db => post(edit db, number, in_a_week)) == "episode numbers have no gaps"
+
+  // Nor does a gap let a wrong date through, though no episode is then the latest by its number.
+  expect refusal("eve", db => {
+    post(edit db, 4, now)
+    post(edit db, 6, in_a_week)
+  }) == "episode numbers have no gaps"
 }
 
 test "a queue has only its own serial's drafts" {

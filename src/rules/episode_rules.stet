@@ -1,6 +1,6 @@
 // The rules about posted episodes, whether an editor or a slot posts them.
 import server/saved_state { Checks, Tx }
-import ../state { State }
+import ../state { Episode, Serial, State }
 import ./queue_rules
 
 pub fn posted_episodes_stay(before: State, after: State, edit tx: Tx) {
@@ -14,28 +14,34 @@ pub fn posted_episodes_stay(before: State, after: State, edit tx: Tx) {
   proved require kept
 }
 
-// `queue_rules.each_slot_posts_a_draft` has the dates of those that aren't posted by hand.
+// Slots take time to work out, and one change may make up many. So this judges all of a serial's
+// new episodes at once, when it comes to the latest. `numbers_have_no_gaps` sees that there is one.
 pub fn new_episodes_are_dated(before: State, after: State, edit tx: Tx) {
-  holds = after.episodes.all_changes(before.episodes, (key, old_episode, new_episode) => {
-    if old_episode is not none { return true }
-
-    // If the next episode is dated in the past, it has to be for a slot, and then so is this one.
-    // So the slots are only worked out for the last, however many are being made up.
-    next = (copy key.0, key.1 + 1)
-    if not before.episodes.has(next)
-        and after.episodes.get(next) is some(it)
-        and it.posted_at < tx.now {
-      return true
-    }
-
-    if queue_rules.is_for_a_slot(before, after, key) { return true }
-    serial = after.serials.get(key.0) else return false
-    new_episode?.posted_at == tx.now
-      and new_episode?.free_from == tx.now + 24h * serial.details.new_days
+  holds = after.episodes.all_changes(before.episodes, (key, old_episode, _) => {
+    is_latest = old_episode is none and key.1 == after.episodes.count_under(key.0)
+    not is_latest or dates_each_new_episode(before, after, key.0, tx.now)
   })
 
   kept = tx.keeps_rule("an episode is new for as long as its serial says", holds)
   proved require kept
+}
+
+// The slots' episodes come first, and go by the serial as it was. Any others are posted by hand.
+fn dates_each_new_episode(before: State, after: State, serial_id: Str, now: Moment) -> Bool {
+  used = queue_rules.used_slots(before, after, serial_id)
+  posted_count = before.episodes.count_under(serial_id)
+  every number in posted_count + 1..=after.episodes.count_under(serial_id) {
+    after.episodes.get((serial_id, number)) is some(episode)
+      and match used.get(number - posted_count - 1) {
+        some(slot) => is_new_from(slot, episode, before.serials.get(serial_id))
+        none => is_new_from(now, episode, after.serials.get(serial_id))
+      }
+  }
+}
+
+fn is_new_from(moment: Moment, episode: Episode, serial: Serial?) -> Bool {
+  new_days = serial?.details.new_days else return false
+  episode.posted_at == moment and episode.free_from == moment + 24h * new_days
 }
 
 // Other rules see that no serial or text is removed, so this only looks at new episodes.

@@ -3,17 +3,15 @@ import server/saved_state { Checks, Tx }
 import ../slots
 import ../state { State }
 
-// Rules can't look inside a draft, so it's a claim on `posting.catch_up` that covers the words.
+// `episode_rules.new_episodes_are_dated` has the episode's dates. Rules can't look inside a draft,
+// so it's a claim on `posting.catch_up` that covers its words.
 pub fn each_slot_posts_a_draft(before: State, after: State, edit tx: Tx) {
   holds = after.queues.all_changes(before.queues, (serial_id, old_queue, _) => {
     queue = old_queue else return true
     used = used_slots(before, after, serial_id)
     posted_count = before.episodes.count_under(serial_id)
     every i in 0..used.size {
-      before.serials.get(serial_id) is some(serial)
-        and after.episodes.get((serial_id, posted_count + 1 + i)) is some(episode)
-        and episode.posted_at == used[i]
-        and episode.free_from == used[i] + 24h * serial.details.new_days
+      after.episodes.has((serial_id, posted_count + 1 + i))
         and not after.drafts.has((serial_id, queue.draft_ids[i]))
     }
   })
@@ -58,13 +56,13 @@ pub fn queues_have_their_own_drafts(before: State, after: State, edit checks: Ch
 // ## What a change does to a queue
 
 // The slots that a change settles, and that had a draft waiting.
-fn used_slots(before: State, after: State, serial_id: Str) -> List<Moment> {
+pub fn used_slots(before: State, after: State, serial_id: Str) -> List<Moment> {
   old_queue = before.queues.get(serial_id) else return []
   new_queue = after.queues.get(serial_id) else return []
   slots.of_drafts(old_queue, through: new_queue.settled_at)
 }
 
-pub fn is_for_a_slot(before: State, after: State, episode: (Text, Int)) -> Bool {
+fn is_for_a_slot(before: State, after: State, episode: (Text, Int)) -> Bool {
   (serial_id, number) = episode
   posted_count = before.episodes.count_under(serial_id)
   posted_count < number <= posted_count + used_slots(before, after, serial_id).size
