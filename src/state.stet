@@ -179,16 +179,19 @@ pub State is saved_state.Stored {
     queue_rules.edits_only_affect_later_slots(before, after, edit tx)
 
     opening_rules.openings_stay(before, after, edit tx)
-    opening_rules.passes_are_good(before, after, edit tx)
+    opening_rules.readers_open_for_themselves(before, after, edit tx)
+    opening_rules.only_posted_episodes_open(before, after, edit tx)
     opening_rules.samples_take_no_pass(before, after, edit tx)
     opening_rules.only_samples_need_no_pass(before, after, edit tx)
 
     free_pass_rules.each_wait_has_an_opening(before, after, edit tx)
+    free_pass_rules.none_opens_a_new_episode(before, after, edit tx)
     free_pass_rules.none_is_spent_twice(before, after, edit tx)
     free_pass_rules.waits_end_with_the_period(before, after, edit tx)
 
     gift_rules.only_editors_give_or_take_back(before, after, edit tx)
     gift_rules.gifts_keep_their_terms(before, after, edit tx)
+    gift_rules.only_good_passes_are_spent(before, after, edit tx)
 
     // Stet only passes the rules' `proved require` lines on, for each change to prove, if this
     // function has one too.

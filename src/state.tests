@@ -161,14 +161,35 @@ test "a free pass is only spent by opening an episode" {
   expect refusal("cy", db => db.waits.put(("cy", "tides"), wait)) == rule
 }
 
-test "a reader opens an episode with their own pass that's good for it" {
-  rule = "a reader opens an episode with their own pass that's good for it"
-  expect refusal("ann", db => spend_gift(edit db, "welcome", 2)) is none
-  expect refusal("ann", db => spend_free(edit db, "ann", 2)) is none
-  expect refusal("ann", db => spend_free(edit db, "ann", 3)) == rule
+test "nobody opens an episode for someone else" {
+  rule = "nobody opens an episode for someone else"
   expect refusal("eve", db => spend_gift(edit db, "welcome", 1)) == rule
+  expect refusal("bo", db => spend_free(edit db, "ann", 1)) == rule
+
+  // An opening names its reader twice.
+  by_ann = Opening { reader_id: "ann", paid_with: :gift("welcome"), opened_at: now }
+  expect refusal(each("ann", "bo"), db => db.openings.put(("bo", "tides", 1), by_ann)) == rule
+}
+
+test "only a posted episode is opened" {
+  var before = tides_state()
+  set_sample(edit before, 5)
+  paid_with: Payment = each(:sample, :free, :gift("welcome"))
+  expect refusal_from(before, "ann", db => open(edit db, "ann", 4, paid_with))
+    == "only a posted episode is opened"
+}
+
+test "a gift pass is only spent while it's good, and on its own serial" {
+  expect refusal("ann", db => spend_gift(edit db, "welcome", 2)) is none
   bad_gift = each("expired", "taken back", "elsewhere")
-  expect refusal("ann", db => spend_gift(edit db, bad_gift, 1)) == rule
+  expect refusal("ann", db => spend_gift(edit db, bad_gift, 1))
+    == "a gift pass is only spent while it's good, and on its own serial"
+}
+
+test "a free pass never opens a new episode" {
+  expect refusal("ann", db => spend_free(edit db, "ann", 2)) is none
+  expect refusal("ann", db => spend_free(edit db, "ann", 3))
+    == "a free pass never opens a new episode"
 }
 
 test "no free pass is spent twice" {
@@ -224,7 +245,7 @@ test "only a sample episode opens without a pass, and only for the reader who as
   expect refusal_with_sample("ann", db => open(edit db, "ann", 2, :sample))
     == "only a sample episode opens without a pass"
   expect refusal_with_sample("bo", db => open(edit db, "ann", 1, :sample))
-    == "a reader opens an episode with their own pass that's good for it"
+    == "nobody opens an episode for someone else"
 }
 
 // ## Schedules and queues

@@ -13,6 +13,16 @@ pub fn each_wait_has_an_opening(before: State, after: State, edit tx: Tx) {
   proved require kept
 }
 
+pub fn none_opens_a_new_episode(before: State, after: State, edit tx: Tx) {
+  holds = after.openings.all_changes(before.openings, (key, _, opening) => {
+    if opening?.paid_with != :free { return true }
+    before.episodes.get((key.1, key.2)) is some(episode) and episode.free_from <= tx.now
+  })
+
+  kept = tx.keeps_rule("a free pass never opens a new episode", holds)
+  proved require kept
+}
+
 // A wait names the one episode that began it, so two can't share a free pass.
 pub fn none_is_spent_twice(before: State, after: State, edit tx: Tx) {
   holds = after.openings.all_changes(before.openings, (key, _, opening) => {

@@ -26,6 +26,24 @@ pub fn gifts_keep_their_terms(before: State, after: State, edit tx: Tx) {
   proved require kept
 }
 
+// `each_spent_pass_opens_one_episode` sees that the pass is the reader's own.
+pub fn only_good_passes_are_spent(before: State, after: State, edit tx: Tx) {
+  holds = after.openings.all_changes(before.openings, (key, _, opening) => {
+    some(:gift(id)) = opening?.paid_with else return true
+    is_good_gift(before, id, key.1, tx.now)
+  })
+
+  kept = tx.keeps_rule("a gift pass is only spent while it's good, and on its own serial", holds)
+  proved require kept
+}
+
+fn is_good_gift(db: State, gift_id: Str, serial_id: Str, now: Moment) -> Bool {
+  gift = db.gifts.get(gift_id) else return false
+  now < gift.expires_at
+    and not gift.is_taken_back
+    and (gift.serial_id is none or gift.serial_id == serial_id)
+}
+
 pub fn each_spent_pass_opens_one_episode(before: State, after: State, edit checks: Checks) {
   holds = after.openings.totals_match(
     before.openings,

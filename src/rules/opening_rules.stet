@@ -10,29 +10,24 @@ pub fn openings_stay(before: State, after: State, edit tx: Tx) {
   proved require kept
 }
 
-pub fn passes_are_good(before: State, after: State, edit tx: Tx) {
+pub fn readers_open_for_themselves(before: State, after: State, edit tx: Tx) {
   holds = after.openings.all_changes(before.openings, (key, _, new_opening) => {
     opening = new_opening else return true
-    (reader_id, serial_id, number) = key
-    episode = before.episodes.get((serial_id, number)) else return false
-    is_good = match opening.paid_with {
-      :free => episode.free_from <= tx.now
-      :gift(id) => is_good_gift(before, id, serial_id, tx.now)
-      :sample => true  // `only_samples_need_no_pass` judges these.
-    }
-
-    is_good and reader_id == tx.user_id and opening.reader_id == tx.user_id
+    key.0 == tx.user_id and opening.reader_id == tx.user_id
   })
 
-  kept = tx.keeps_rule("a reader opens an episode with their own pass that's good for it", holds)
+  kept = tx.keeps_rule("nobody opens an episode for someone else", holds)
   proved require kept
 }
 
-fn is_good_gift(db: State, gift_id: Str, serial_id: Str, now: Moment) -> Bool {
-  gift = db.gifts.get(gift_id) else return false
-  now < gift.expires_at
-    and not gift.is_taken_back
-    and (gift.serial_id is none or gift.serial_id == serial_id)
+// A sample may reach past what has been posted.
+pub fn only_posted_episodes_open(before: State, after: State, edit tx: Tx) {
+  holds = after.openings.all_changes(before.openings, (key, _, opening) => {
+    opening is none or before.episodes.has((key.1, key.2))
+  })
+
+  kept = tx.keeps_rule("only a posted episode is opened", holds)
+  proved require kept
 }
 
 pub fn samples_take_no_pass(before: State, after: State, edit tx: Tx) {
