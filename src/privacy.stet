@@ -1,7 +1,12 @@
-// Proves that nothing a reader is sent depends on a locked episode's text, on a draft, or on more
-// of a queue than when its first draft comes. Nothing calls this code. Each function makes its
-// calls twice, on saved data that differs only in its writing or queues, and compares the replies
-// and refusals. Add any new export that a reader can call.
+// Proves that nothing a reader is sent depends on a secret. The secrets are the writing, which is
+// the drafts and the texts that the reader may not have, and all of a queue but when its first
+// draft comes. Nothing calls this code. Each proof makes its calls twice, on saved data that
+// differs only in secrets, and compares the replies and refusals.
+//
+// Each export that a reader can call on the saved data goes in just one place here:
+// - A query that says when the next episode comes goes in `announcements_hide_secrets`.
+// - A query that gives an episode's text, or a mutation, gets a proof like those at the end.
+// - Any other query goes in `queries_hide_secrets`.
 import calls { Seen }
 import server/backend { Now, User }
 import ./access
@@ -28,59 +33,13 @@ fn with_writing_of(db: State, other: State) -> State {
   State { ..copy db, texts: copy other.texts, drafts: copy other.drafts }
 }
 
-pub fn queries_hide_writing(db: State, other: State, asking: Asking) -> ProofOnly<Bool>
-    fails nothing {
-  claim result
-
-  Asking { user, now, serial_id, number, run, .. } = asking
-  replies = [copy db, with_writing_of(db, other)].map(
-    world => (
-      outcome(() => account.my_name(user, world)),
-      outcome(() => library.shelf(user, world, now)),
-      outcome(() => library.serial_page(user, world, now, serial_id)),
-      outcome(() => reading.episode_page(user, world, now, serial_id, number)),
-      outcome(() => runs.preview(user, world, now, run)),
-      outcome(() => wallet.for_serial(user, world, now, serial_id)),
-      outcome(() => wallet.all_passes(user, world, now)),
-      outcome(() => wallet.history(user, world)),
-    )
-  )
-
-  proof_only(identical(replies[0], replies[1]))
-}
-
-// These three say when the next episode comes. A serial's queue is swapped for any other whose
-// first draft comes at the same time.
-pub fn dates_hide_queues(edit db: State, id: Str, other: Queue, asking: Asking) -> ProofOnly<Bool>
-    fails nothing {
-  claim result
-
-  Asking { user, now, serial_id, number, .. } = asking
-  if access.next_episode_at(db, id) != slots.of_first_draft(other) { return proof_only(true) }
-
-  shelf = outcome(() => library.shelf(user, db, now))
-  list = outcome(() => library.serial_page(user, db, now, serial_id))
-  page = outcome(() => reading.episode_page(user, db, now, serial_id, number))
-
-  db.queues.put(id, other)
-  prove every it: Text {
-    posting_spec.first_slot(db, it) == posting_spec.first_slot(old db, it)
-  }
-
-  other_shelf = outcome(() => library.shelf(user, db, now))
-  other_list = outcome(() => library.serial_page(user, db, now, serial_id))
-  other_page = outcome(() => reading.episode_page(user, db, now, serial_id, number))
-  prove identical(shelf, other_shelf)
-  prove identical(list, other_list)
-  proof_only(identical((shelf, list, page), (other_shelf, other_list, other_page)))
-}
-
-// The other calls don't depend on the queues at all.
 fn with_secrets_of(db: State, other: State) -> State {
   State { ..with_writing_of(db, other), queues: copy other.queues }
 }
 
-pub fn queries_hide_queues(db: State, other: State, asking: Asking) -> ProofOnly<Bool>
+// ## Queries that go by no secret
+
+pub fn queries_hide_secrets(db: State, other: State, asking: Asking) -> ProofOnly<Bool>
     fails nothing {
   claim result
 
@@ -98,7 +57,52 @@ pub fn queries_hide_queues(db: State, other: State, asking: Asking) -> ProofOnly
   proof_only(identical(replies[0], replies[1]))
 }
 
-pub fn text_hides_locked_writing(db: State, other: State, asking: Asking) -> ProofOnly<Bool>
+// ## Queries that say when the next episode comes
+
+// The writing is swapped, and so is one serial's queue, for any other whose first draft comes at
+// the same time.
+pub fn announcements_hide_secrets(
+  db: State,
+  other: State,
+  id: Str,
+  queue: Queue,
+  asking: Asking,
+) -> ProofOnly<Bool> fails nothing {
+  claim result
+
+  Asking { user, now, serial_id, number, .. } = asking
+  if access.next_episode_at(db, id) != slots.of_first_draft(queue) { return proof_only(true) }
+
+  var swapped = with_writing_of(db, other)
+  swapped.queues.put(id, queue)
+  prove every it: Text {
+    posting_spec.first_slot(swapped, it) == posting_spec.first_slot(db, it)
+  }
+
+  replies = [copy db, swapped].map(
+    world => (
+      outcome(() => library.shelf(user, world, now)),
+      outcome(() => library.serial_page(user, world, now, serial_id)),
+      outcome(() => reading.episode_page(user, world, now, serial_id, number)),
+    )
+  )
+
+  prove identical(replies[0].0, replies[1].0)
+  prove identical(replies[0].1, replies[1].1)
+  proof_only(identical(replies[0], replies[1]))
+}
+
+// That time doesn't give away which drafts are queued, or how many follow the first.
+pub proof fn first_slot_hides_drafts(a: Queue, b: Queue) {
+  require a.schedule == b.schedule and a.settled_at == b.settled_at
+  require a.draft_ids.is_empty() == b.draft_ids.is_empty()
+  claim if slots.of_first_draft(a) returns slot { slots.of_first_draft(b) == slot }
+}
+
+// ## The text, and the mutations
+
+// A text that the user may have is no secret, so it has to be the same in both.
+pub fn text_hides_secrets(db: State, other: State, asking: Asking) -> ProofOnly<Bool>
     fails nothing {
   claim result
 
@@ -114,7 +118,7 @@ pub fn text_hides_locked_writing(db: State, other: State, asking: Asking) -> Pro
 }
 
 // The claims on these mutations say all that they save, so none copies writing elsewhere.
-pub fn confirming_hides_writing(
+pub fn confirming_hides_secrets(
   edit db: State,
   edit other: State,
   asking: Asking,
@@ -134,7 +138,7 @@ pub fn confirming_hides_writing(
   proof_only(identical(before, after))
 }
 
-pub fn sampling_hides_writing(edit db: State, edit other: State, asking: Asking) -> ProofOnly<Bool>
+pub fn sampling_hides_secrets(edit db: State, edit other: State, asking: Asking) -> ProofOnly<Bool>
     fails nothing {
   claim result
 
@@ -145,7 +149,7 @@ pub fn sampling_hides_writing(edit db: State, edit other: State, asking: Asking)
   proof_only(identical(before, after))
 }
 
-pub fn bookmarking_hides_writing(
+pub fn bookmarking_hides_secrets(
   edit db: State,
   edit other: State,
   asking: Asking,

@@ -53,12 +53,6 @@ pub fn of_first_draft(queue: Queue) -> Moment? {
   if queue.draft_ids.is_empty() { none } else { next_slot(try queue.schedule, queue.settled_at) }
 }
 
-pub proof fn first_slot_hides_drafts(a: Queue, b: Queue) {
-  require a.schedule == b.schedule and a.settled_at == b.settled_at
-  require a.draft_ids.is_empty() == b.draft_ids.is_empty()
-  claim if of_first_draft(a) returns slot { of_first_draft(b) == slot }
-}
-
 // Returns none if the zone isn't known, or if the calendar ends first, in the year 9999.
 pub fn next_slot(schedule: Schedule, after: Moment) -> Moment? {
   claim if result is some(slot) { after < slot }
