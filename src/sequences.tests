@@ -136,7 +136,13 @@ fn Game.visit(edit self, serial: Int) {
   expect (text is not none) == may_have_text
   expect opening.status() == reply.status()
   expect reply.status()
-    == if may_have_text { 200 } else if number > @model.serials[serial].titles.size { 404 } else { 403 }
+    == if may_have_text {
+      200
+    } else if number > @model.serials[serial].titles.size {
+      404
+    } else {
+      403
+    }
 }
 
 fn Game.new_title(edit self) -> Title {
