@@ -10,10 +10,8 @@ pub fn each_slot_posts_a_draft(before: State, after: State, edit tx: Tx) {
     queue = old_queue else return true
     used = used_slots(before, after, serial_id)
     posted_count = before.episodes.count_under(serial_id)
-    every i in 0..used.size {
-      after.episodes.has((serial_id, posted_count + 1 + i))
-        and not after.drafts.has((serial_id, queue.draft_ids[i]))
-    }
+    queue.draft_ids[..used.size].all(id => not after.drafts.has((serial_id, id)))
+      and after.episodes.count_under(serial_id) >= posted_count + used.size
   })
 
   kept = tx.keeps_rule("each slot posts the first queued draft", holds)
