@@ -111,6 +111,20 @@ test "Cancel only throws writing away once the editor has agreed" with test_tabs
   })
 }
 
+test "a rewrite or a correction doesn't replace another editor's without asking" with test_tabs {
+  play(() => {
+    editor = signed_in("admin")
+    (address, field) = set_up(editor, each(:draft, :correction))
+    (tab, other) = (editor.open_tab(address), editor.open_tab(address, browser: "phone"))
+    tab.type(field, words)
+    other.type(field, "It came back.")
+    for saving in [other, tab] { saving.click(css("form .primary")) }
+    expect tab.is_visible("Keep mine") and tab.value(field) == words
+    other.visit(address)
+    expect other.value(field) == "It came back."
+  })
+}
+
 // ## Signing out
 
 const question = css("dialog.confirm p", showing: "saved")

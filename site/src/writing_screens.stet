@@ -1,5 +1,5 @@
 // The screens where an editor writes a draft, proofreads and posts it, and corrects an episode.
-import calls
+import calls { Edit }
 import drafts
 import editing { Draft }
 import icons { Icon }
@@ -39,28 +39,20 @@ view NewDraft(serial_id: Text) at "/serials/{serial_id}/write" in Shell {
 view EditDraft(serial_id: Text, id: Text) at "/serials/{serial_id}/drafts/{id}/edit" in Shell {
   live draft = await Server.writing.draft(serial_id, id)
   live queue = await Server.queues.of_serial(serial_id)
-  var typed = Draft.of(@draft.manuscript)
 
   <title>"Edit draft"</title>
   <h1>"Edit draft"</h1>
   if @queue.drafts.first_where(it => it.id == id) is some(place) { <QueuedNotice draft={place}/> }
-  <form
-    id="manuscript"
-    edits={edit @typed}
-    key={id}
-    on.submit={
-      await Server.writing.change_draft(serial_id, id, form)
+  <RewriteForm
+    saved={@draft.manuscript}
+    saved_id={id}
+    verb="Save and preview"
+    back="/serials/{serial_id}/drafts/{id}"
+    on.save={
+      await Server.writing.change_draft(serial_id, id, value)
       router.push("/serials/{serial_id}/drafts/{id}")
     }
-  >
-    <ManuscriptFields typed={edit @typed}/>
-    <drafts.Autosave name="manuscript"/>
-    <SaveOrCancel
-      form_id="manuscript"
-      verb="Save and preview"
-      back="/serials/{serial_id}/drafts/{id}"
-    />
-  </form>
+  />
 }
 
 view DraftPreview(serial_id: Text, id: Text) at "/serials/{serial_id}/drafts/{id}" in Shell {
@@ -118,22 +110,36 @@ view CorrectEpisode(
   number: Int,
 ) at "/serials/{serial_id}/episodes/{number}/edit" in Shell {
   live manuscript = await Server.writing.posted(serial_id, number)
-  var typed = Draft.of(@manuscript)
 
   <title>"Correct episode {number}"</title>
   <h1>"Correct episode {number}"</h1>
-  <form
-    id="manuscript"
-    edits={edit @typed}
-    key="{serial_id}/{number}"
-    on.submit={
-      await Server.writing.correct(serial_id, number, form)
+  <RewriteForm
+    saved={@manuscript}
+    saved_id="{serial_id}/{number}"
+    verb="Save"
+    back="/serials/{serial_id}"
+    on.save={
+      await Server.writing.correct(serial_id, number, value)
       router.push("/serials/{serial_id}")
     }
-  >
+  />
+}
+
+// `NewDraft` can't use this. Stet has a form's own view declare its draft, as either blank or
+// saved.
+view RewriteForm(
+  saved: Manuscript,
+  saved_id: Text,
+  verb: Str,
+  back: Href,
+  on.save: Edit<Manuscript>,
+) {
+  var typed = Draft.of(saved)
+
+  <form id="manuscript" edits={edit @typed} key={saved_id} on.submit={await on.save(form)}>
     <ManuscriptFields typed={edit @typed}/>
     <drafts.Autosave name="manuscript"/>
-    <SaveOrCancel form_id="manuscript" verb="Save" back="/serials/{serial_id}"/>
+    <SaveOrCancel form_id="manuscript" verb={verb} back={back}/>
   </form>
 }
 
