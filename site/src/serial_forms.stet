@@ -9,6 +9,15 @@ import ./form_buttons { SaveOrCancel }
 import ./layout { Field, Shell }
 import ../../src/account
 
+// Signing out says this of unsaved writing at a form's address, so keep it in step with each `at`.
+pub fn describe_unsaved(address: [Str], serial_title: Str) -> Text? {
+  match address {
+    ["new-serial"] => "a new serial"
+    ["serials", _, "edit"] => "changes to the details of {serial_title}"
+    else => none
+  }
+}
+
 view NewSerial() at "/new-serial" in Shell {
   live is_editor = await Server.account.is_editor()
   var draft = Draft<SerialDetails>.blank()

@@ -3,6 +3,8 @@ import drafts
 import locale
 import widgets/dialog
 import ../../src/library { ShelvedSerial }
+import ./serial_forms
+import ./writing_screens
 
 pub action begin() {
   skip if running
@@ -47,12 +49,7 @@ fn serials_if_quick() -> List<ShelvedSerial> {
 fn describe(path: Str, serials: [ShelvedSerial]) -> Text {
   segments = path.split('/').list()
   title = serials.first_where(it => segments.has(it.id))?.details.title else "a serial"
-  match segments[1..] {
-    ["new-serial"] => "a new serial"
-    ["serials", _, "edit"] => "changes to the details of {title}"
-    ["serials", _, "write"] => "a new episode of {title}"
-    ["serials", _, "drafts", _, "edit"] => "a rewrite of a draft of {title}"
-    ["serials", _, "episodes", number, "edit"] => "a correction to episode {number} of {title}"
-    else => "what you wrote at {path}"
-  }
+  serial_forms.describe_unsaved(segments[1..], title)
+    else writing_screens.describe_unsaved(segments[1..], title)
+    else "what you wrote at {path}"
 }

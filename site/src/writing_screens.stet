@@ -15,6 +15,16 @@ import ./layout { BackLink, Field, Shell }
 import ./queue_list { QueuedNotice }
 import ./story_text { StoryText }
 
+// Signing out says this of unsaved writing at a form's address, so keep it in step with each `at`.
+pub fn describe_unsaved(address: [Str], serial_title: Str) -> Text? {
+  match address {
+    ["serials", _, "write"] => "a new episode of {serial_title}"
+    ["serials", _, "drafts", _, "edit"] => "a rewrite of a draft of {serial_title}"
+    ["serials", _, "episodes", n, "edit"] => "a correction to episode {n} of {serial_title}"
+    else => none
+  }
+}
+
 view NewDraft(serial_id: Text) at "/serials/{serial_id}/write" in Shell {
   live details = await Server.serials.details_of(serial_id)
   var typed = Draft<Manuscript>.blank()
