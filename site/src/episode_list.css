@@ -14,9 +14,7 @@
 .control { display: grid; place-content: center; min-height: 2.5rem; cursor: pointer }
 .control input { width: 1.25rem; height: 1.25rem; margin: 0 }
 
-.ordinal { color: var(--muted-foreground); font: 1.3rem var(--font-heading); text-align: center; white-space: nowrap }
-.heading a { color: inherit; font: 600 1.15rem var(--font-heading); text-decoration: none }
-.heading a:hover { text-decoration: underline }
+.episodes :global(.ordinal) { text-align: center; white-space: nowrap }
 
 .availability {
   display: grid;
@@ -36,7 +34,7 @@
 @media (width < 40rem) {
   .episodes > li { grid-template-columns: 1.5rem minmax(0, 1fr) 2.5rem }
   .coming { grid-template-columns: 1.5rem minmax(0, 1fr) }
-  .ordinal, .control { grid-row: 1 / 3 }
+  .episodes :global(.ordinal), .control { grid-row: 1 / 3 }
   .control { grid-column: 3 }
   .availability { grid-area: 2 / 2; grid-template-columns: auto 1fr; justify-items: start }
 }

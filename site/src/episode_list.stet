@@ -3,6 +3,7 @@ import icons { Icon }
 import locale
 import ../../src/library { ComingEpisode, ListedEpisode }
 import ./picking { Span, toggled }
+import ./row_heading { RowHeading }
 import ./run_picker { RunBar, RunDialog }
 
 pub view EpisodeList(
@@ -77,13 +78,9 @@ pub view EpisodeList(
 }
 
 view Heading(serial_id: Str, episode: ListedEpisode) {
-  <span class="ordinal">"{episode.number}"</span>
-  <div class="heading">
-    <a href="/serials/{serial_id}/episodes/{episode.number}">{episode.title}</a>
-    <small class="aside">
-      "{locale.moment_date(episode.posted_at)} · {episode.minutes} min read"
-    </small>
-  </div>
+  <RowHeading ordinal="{episode.number}" title={episode.title} to="/serials/{serial_id}/episodes/{episode.number}">
+    "{locale.moment_date(episode.posted_at)} · {episode.minutes} min read"
+  </RowHeading>
 }
 
 view Availability(episode: ListedEpisode, shows_opened: Bool) {

@@ -4,6 +4,7 @@ import locale
 import extra/sortable { Sortable }
 import ../../share/schedule { Schedule, Weekday }
 import ../../src/queues { QueuedDraft }
+import ./row_heading { RowHeading }
 
 // Draws nothing if the serial has no schedule and nothing queued.
 pub view QueueList(serial_id: Str) {
@@ -41,17 +42,13 @@ view Rows(serial_id: Str, drafts: [QueuedDraft]) {
     view row(draft) {
       position = drafts.find_where(it => it.id == draft.id) else return
       <div class="queued">
-        <span class="ordinal">"{draft.number} "</span>
-        <div class="heading">
-          <a href="/serials/{serial_id}/drafts/{draft.id}">{draft.title}</a>
-          <small class="aside">
-            if draft.slot is some(slot) {
-              " {locale.date_time(slot, :full)}"
-            } else {
-              " No slot yet"
-            }
-          </small>
-        </div>
+        <RowHeading ordinal="{draft.number} " title={draft.title} to="/serials/{serial_id}/drafts/{draft.id}">
+          if draft.slot is some(slot) {
+            " {locale.date_time(slot, :full)}"
+          } else {
+            " No slot yet"
+          }
+        </RowHeading>
         <IconButton
           label="Move {draft.title} up"
           icon={icons.arrow_up}

@@ -3,11 +3,11 @@ import icons { Icon }
 import ../../src/library
 import ../../src/wallet
 import ./cover { Cover }
+import ./draft_list { DraftList }
 import ./episode_list { EpisodeList }
 import ./layout { Shell }
 import ./pass_panel { PassPanel }
 import ./queue_list { QueueList }
-import ./writing_screens { DraftList }
 import ../../src/account
 
 view SerialScreen(id: Text) at "/serials/{id}" in Shell {
