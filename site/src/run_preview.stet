@@ -3,38 +3,66 @@ import calls
 import icons { Icon }
 import locale
 import widgets/toasts
-import ../../src/runs { Plan, Run, Shortfall, Step }
+import ../../src/runs { Plan, Preview, Run, Shortfall, Step }
 
 // `sample_count` is how many of the run's episodes are in the sample.
 pub view RunPreview(run: Run, sample_count: Int = 0, on.opened) {
   live preview = Server.runs.preview(run)
 
   <div class="stack" aria-live="polite">
-    match @preview {
-      some(:ready(plan)) => <Confirmation
-        key="{run.first}-{run.last}"
-        plan={plan}
-        sample_count={sample_count}
-        on.opened={on.opened()}
-      />
-      some(:short(shortfall)) => {
-        <p class="alert warning">{explain(shortfall)}</p>
-        <SkippedSamples count={sample_count}/>
+    if @preview is some(shown) {
+      <Cost key="{run.first}-{run.last}" preview={shown} has_samples={sample_count > 0}/>
+      <Skipped preview={shown} sample_count={sample_count}/>
+      if shown is :ready(plan) {
+        <SpendButton key="{run.first}-{run.last}" plan={plan} on.opened={on.opened()}/>
       }
-      some(:already_open) if sample_count > 0 => {
-        <p class="alert">"This run takes no pass."</p>
-        <SkippedSamples count={sample_count}/>
-      }
-      some(:already_open) => <p class="alert">"You've already opened all of this run."</p>
-      none => <p class="muted">{@preview.failure?.message else "Counting your passes…"}</p>
+    } else {
+      <p class="muted">{@preview.failure?.message else "Counting your passes…"}</p>
     }
   </div>
 }
 
-view Confirmation(plan: Plan, sample_count: Int, on.opened) {
+view Cost(preview: Preview, has_samples: Bool) {
+  match preview {
+    :ready(plan) => <ol class="list steps">
+      for step in plan.steps { <StepRow step={step}/> }
+    </ol>
+    :short(shortfall) => <p class="alert warning">{explain(shortfall)}</p>
+
+    // A sample episode is open whether or not the reader has opened it.
+    :already_open => <p class="alert">
+      if has_samples { "This run takes no pass." } else { "You've already opened all of this run." }
+    </p>
+  }
+}
+
+// Any preview says how many sample episodes it skips. A plan also says how many others.
+view Skipped(preview: Preview, sample_count: Int) {
+  live other_count = if preview is :ready(plan) { opened_outside_sample(plan, sample_count) } else { 0 }
+
+  if sample_count > 0 {
+    <small class="muted">
+      "This skips {sample_count.with_noun("sample episode", "sample episodes")}."
+    </small>
+  }
+  if @other_count > 0 {
+    <small class="muted">
+      "This skips {@other_count.with_noun("episode", "episodes")} that you've already opened."
+    </small>
+  }
+}
+
+// A plan has a step for each locked episode, so the rest of its run is open. Of those, any that
+// isn't in the sample is open because the reader has opened it.
+fn opened_outside_sample(plan: Plan, sample_count: Int) -> Int {
+  run_length = plan.run.last - plan.run.first + 1
+  open_count = run_length - plan.steps.size
+  open_count - sample_count
+}
+
+view SpendButton(plan: Plan, on.opened) {
   live decision = calls.deciding_on(plan)
   live count = plan.steps.size
-  live skipped = plan.run.last - plan.run.first + 1 - @count - sample_count
 
   fn confirm() {
     episodes = @count.with_noun("episode", "episodes")
@@ -43,26 +71,9 @@ view Confirmation(plan: Plan, sample_count: Int, on.opened) {
     await on.opened()
   }
 
-  <ol class="list steps">
-    for step in plan.steps { <StepRow step={step}/> }
-  </ol>
-  <SkippedSamples count={sample_count}/>
-  if @skipped > 0 {
-    <small class="muted">
-      "This skips {@skipped.with_noun("episode", "episodes")} that you've already opened."
-    </small>
-  }
   <button class="primary" on.click={await confirm()}>
     <Icon name={icons.lock_open}/>"Spend {@count.with_noun("pass", "passes")}"
   </button>
-}
-
-view SkippedSamples(count: Int) {
-  if count > 0 {
-    <small class="muted">
-      "This skips {count.with_noun("sample episode", "sample episodes")}."
-    </small>
-  }
 }
 
 view StepRow(step: Step) {
