@@ -78,7 +78,11 @@ pub view EpisodeList(
 }
 
 view Heading(serial_id: Str, episode: ListedEpisode) {
-  <RowHeading ordinal="{episode.number}" title={episode.title} to="/serials/{serial_id}/episodes/{episode.number}">
+  <RowHeading
+    ordinal="{episode.number}"
+    title={episode.title}
+    to="/serials/{serial_id}/episodes/{episode.number}"
+  >
     "{locale.moment_date(episode.posted_at)} · {episode.minutes} min read"
   </RowHeading>
 }

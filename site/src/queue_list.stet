@@ -42,12 +42,12 @@ view Rows(serial_id: Str, drafts: [QueuedDraft]) {
     view row(draft) {
       position = drafts.find_where(it => it.id == draft.id) else return
       <div class="queued">
-        <RowHeading ordinal="{draft.number} " title={draft.title} to="/serials/{serial_id}/drafts/{draft.id}">
-          if draft.slot is some(slot) {
-            " {locale.date_time(slot, :full)}"
-          } else {
-            " No slot yet"
-          }
+        <RowHeading
+          ordinal="{draft.number} "
+          title={draft.title}
+          to="/serials/{serial_id}/drafts/{draft.id}"
+        >
+          if draft.slot is some(slot) { " {locale.date_time(slot, :full)}" } else { " No slot yet" }
         </RowHeading>
         <IconButton
           label="Move {draft.title} up"

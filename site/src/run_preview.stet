@@ -38,7 +38,11 @@ view Cost(preview: Preview, has_samples: Bool) {
 
 // Any preview says how many sample episodes it skips. A plan also says how many others.
 view Skipped(preview: Preview, sample_count: Int) {
-  live other_count = if preview is :ready(plan) { opened_outside_sample(plan, sample_count) } else { 0 }
+  live other_count = if preview is :ready(plan) {
+    opened_outside_sample(plan, sample_count)
+  } else {
+    0
+  }
 
   if sample_count > 0 {
     <small class="muted">
