@@ -179,10 +179,8 @@ pub State is saved_state.Stored {
     queue_rules.edits_only_affect_later_slots(before, after, edit tx)
 
     opening_rules.openings_stay(before, after, edit tx)
-    opening_rules.readers_open_for_themselves(before, after, edit tx)
-    opening_rules.only_posted_episodes_open(before, after, edit tx)
-    opening_rules.samples_take_no_pass(before, after, edit tx)
-    opening_rules.only_samples_need_no_pass(before, after, edit tx)
+    opening_rules.readers_open_posted_episodes(before, after, edit tx)
+    opening_rules.just_samples_take_no_pass(before, after, edit tx)
 
     free_pass_rules.each_wait_has_an_opening(before, after, edit tx)
     free_pass_rules.none_opens_a_new_episode(before, after, edit tx)

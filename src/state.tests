@@ -162,7 +162,7 @@ test "a free pass is only spent by opening an episode" {
 }
 
 test "nobody opens an episode for someone else" {
-  rule = "nobody opens an episode for someone else"
+  rule = "a reader only opens a posted episode, and only for themselves"
   expect refusal("eve", db => spend_gift(edit db, "welcome", 1)) == rule
   expect refusal("bo", db => spend_free(edit db, "ann", 1)) == rule
 
@@ -176,7 +176,7 @@ test "only a posted episode is opened" {
   set_sample(edit before, 5)
   paid_with: Payment = each(:sample, :free, :gift("welcome"))
   expect refusal_from(before, "ann", db => open(edit db, "ann", 4, paid_with))
-    == "only a posted episode is opened"
+    == "a reader only opens a posted episode, and only for themselves"
 }
 
 test "a gift pass is only spent while it's good, and on its own serial" {
@@ -190,6 +190,11 @@ test "a free pass never opens a new episode" {
   expect refusal("ann", db => spend_free(edit db, "ann", 2)) is none
   expect refusal("ann", db => spend_free(edit db, "ann", 3))
     == "a free pass never opens a new episode"
+
+  // Nor does it behind a wait that names an older one.
+  expect refusal("ann", db => {
+    for number in [3, 2] { spend_free(edit db, "ann", number) }
+  }) == "no free pass is spent twice"
 }
 
 test "no free pass is spent twice" {
@@ -234,7 +239,7 @@ test "only an editor changes a sample" {
 }
 
 test "no pass is spent on a sample episode" {
-  rule = "no pass is spent on a sample episode"
+  rule = "a sample episode takes no pass, and any other takes one"
   expect refusal_with_sample("ann", db => spend_free(edit db, "ann", 2)) is none
   expect refusal_with_sample("ann", db => spend_free(edit db, "ann", 1)) == rule
   expect refusal_with_sample("ann", db => spend_gift(edit db, "welcome", 1)) == rule
@@ -243,9 +248,9 @@ test "no pass is spent on a sample episode" {
 test "only a sample episode opens without a pass, and only for the reader who asks" {
   expect refusal_with_sample("ann", db => open(edit db, "ann", 1, :sample)) is none
   expect refusal_with_sample("ann", db => open(edit db, "ann", 2, :sample))
-    == "only a sample episode opens without a pass"
+    == "a sample episode takes no pass, and any other takes one"
   expect refusal_with_sample("bo", db => open(edit db, "ann", 1, :sample))
-    == "nobody opens an episode for someone else"
+    == "a reader only opens a posted episode, and only for themselves"
 }
 
 // ## Schedules and queues

@@ -13,10 +13,12 @@ pub fn each_wait_has_an_opening(before: State, after: State, edit tx: Tx) {
   proved require kept
 }
 
+// `none_is_spent_twice` sees that each one that's spent begins a wait, which names its episode.
 pub fn none_opens_a_new_episode(before: State, after: State, edit tx: Tx) {
-  holds = after.openings.all_changes(before.openings, (key, _, opening) => {
-    if opening?.paid_with != :free { return true }
-    before.episodes.get((key.1, key.2)) is some(episode) and episode.free_from <= tx.now
+  holds = after.waits.all_changes(before.waits, (key, _, new_wait) => {
+    wait = new_wait else return true
+    before.episodes.get((key.1, wait.after_episode)) is some(episode)
+      and episode.free_from <= tx.now
   })
 
   kept = tx.keeps_rule("a free pass never opens a new episode", holds)

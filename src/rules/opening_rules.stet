@@ -10,41 +10,24 @@ pub fn openings_stay(before: State, after: State, edit tx: Tx) {
   proved require kept
 }
 
-pub fn readers_open_for_themselves(before: State, after: State, edit tx: Tx) {
+// This holds for a pass and a sample alike. A sample may reach past what has been posted.
+pub fn readers_open_posted_episodes(before: State, after: State, edit tx: Tx) {
   holds = after.openings.all_changes(before.openings, (key, _, new_opening) => {
     opening = new_opening else return true
-    key.0 == tx.user_id and opening.reader_id == tx.user_id
+    key.0 == tx.user_id and opening.reader_id == tx.user_id and before.episodes.has((key.1, key.2))
   })
 
-  kept = tx.keeps_rule("nobody opens an episode for someone else", holds)
+  kept = tx.keeps_rule("a reader only opens a posted episode, and only for themselves", holds)
   proved require kept
 }
 
-// A sample may reach past what has been posted.
-pub fn only_posted_episodes_open(before: State, after: State, edit tx: Tx) {
-  holds = after.openings.all_changes(before.openings, (key, _, opening) => {
-    opening is none or before.episodes.has((key.1, key.2))
+pub fn just_samples_take_no_pass(before: State, after: State, edit tx: Tx) {
+  holds = after.openings.all_changes(before.openings, (key, _, new_opening) => {
+    opening = new_opening else return true
+    (opening.paid_with == :sample) == is_sample(before, key.1, key.2)
   })
 
-  kept = tx.keeps_rule("only a posted episode is opened", holds)
-  proved require kept
-}
-
-pub fn samples_take_no_pass(before: State, after: State, edit tx: Tx) {
-  holds = after.openings.all_changes(before.openings, (key, _, opening) => {
-    opening is none or opening?.paid_with == :sample or not is_sample(before, key.1, key.2)
-  })
-
-  kept = tx.keeps_rule("no pass is spent on a sample episode", holds)
-  proved require kept
-}
-
-pub fn only_samples_need_no_pass(before: State, after: State, edit tx: Tx) {
-  holds = after.openings.all_changes(before.openings, (key, _, opening) => {
-    opening?.paid_with != :sample or is_sample(before, key.1, key.2)
-  })
-
-  kept = tx.keeps_rule("only a sample episode opens without a pass", holds)
+  kept = tx.keeps_rule("a sample episode takes no pass, and any other takes one", holds)
   proved require kept
 }
 
